@@ -1,0 +1,183 @@
+// The accounts of a tree of groups. All processor time is handed out here, by `Ledger.charge`.
+import ./account { Account }
+import ./units { CoreCount, Limit, Micros, Span }
+
+// Groups are numbered in the order they were added. One without a quota has no account.
+pub type Ledger {
+  pub readonly cores: CoreCount,
+  pub readonly slice_size: Span,
+  pub readonly parents: List<Size?> = [],
+  pub readonly accounts: List<Account?> = [],
+}
+  claim @accounts.size == @parents.size
+  claim every group, parent in @parents {
+    if parent is some(above) { above < group }
+  }
+  claim every entry in @accounts {
+    if entry is some(account) { account.slices.size == @cores }
+  }
+
+// Either how long a task may run, or the group that has no time for it.
+pub type Answer = run_for(Micros) | dry(Size)
+
+// Whether `ancestor` is the group itself, its parent, its parent's parent and so on.
+pub spec fn is_within(parents: [Size?], group: Int, ancestor: Int) -> Bool {
+  claim if result { ancestor <= group }
+  decreases max(group, 0)
+
+  if group == ancestor { return true }
+  if not 0 <= group < parents.size { return false }
+  parents[group] is some(parent) and parent < group and is_within(parents, parent, ancestor)
+}
+
+// Whether a group has a quota, and none of it is left in its pool or on this core.
+pub spec fn is_dry(entry: Account?, core: Int) -> Bool {
+  entry is some(account) and account.pool == 0 and account.slices.get(core) == 0
+}
+
+pub fn Ledger.new(cores: CoreCount, slice_size: Span) -> Ledger { Ledger { cores, slice_size } }
+
+pub fn Ledger.add_group(edit self, parent: Size?, limit: Limit?) {
+  require if parent is some(above) { above < @parents.size }
+  claim @parents == old @parents + [parent]
+
+  @parents.push(parent)
+  @accounts.push(limit.map(given => Account(given, @slice_size, @cores)))
+}
+
+// Lets a task of `group` run on `core` from `now`, for as much of `wanted` as it can, and charges
+// that to the group and all its ancestors. If `wanted` is 0, it only fetches any missing slices.
+//
+// It borrows from no pool unless every level has time. Otherwise one core could hold the last of a
+// child's quota and another the last of its parent's, and neither would ever run.
+pub fn Ledger.charge(edit self, group: Size, core: Size, now: Micros, wanted: Micros) -> Answer {
+  require group < @accounts.size, core < @cores
+
+  // A task is refused exactly when its own group or an ancestor is dry, and then nothing changes.
+  claim (result is :dry(_)) == any level in 0..@accounts.size {
+    is_within(@parents, group, level) and is_dry((old @accounts)[level], core)
+  }
+
+  claim if result is :dry(level) {
+    is_within(@parents, group, level) and is_dry(@accounts[level], core) and self == old self
+  }
+
+  // Every level had all the time that's given, in its current period, and is charged for it.
+  claim if result is :run_for(time) {
+    every level in 0..@accounts.size {
+      if is_within(@parents, group, level) {
+        was_charged((old @accounts)[level], @accounts[level], core, now, time)
+      }
+    }
+  }
+
+  claim if result is :run_for(time) { min(wanted, 1) <= time <= wanted }
+
+  // No other group is touched.
+  claim @parents == old @parents
+  claim every level in 0..@accounts.size {
+    is_within(@parents, group, level) or @accounts[level] == (old @accounts)[level]
+  }
+
+  answer = @allowance(group, core, now, wanted)
+  :run_for(time) = answer else return answer
+
+  var next: Size? = group
+  while next is some(level) {
+    invariant @parents == old @parents and @cores == old @cores and @accounts.size == @parents.size
+    invariant if next is some(at) { at < @accounts.size }
+    invariant every each in 0..@accounts.size {
+      if is_ahead(@parents, next, each) { is_within(@parents, group, each) }
+    }
+
+    invariant every each in 0..@accounts.size {
+      if is_within(@parents, group, each) and not is_ahead(@parents, next, each) {
+        was_charged((old @accounts)[each], @accounts[each], core, now, time)
+      } else {
+        @accounts[each] == (old @accounts)[each]
+      }
+    }
+
+    if edit @accounts[level] is some(account) { account.spend(core, time) }
+    next = @parents[level]
+  }
+
+  answer
+}
+
+spec fn was_charged(before: Account?, after: Account?, core: Int, now: Int, time: Int) -> Bool {
+  had = before else return after is none
+  has = after else return false
+  time <= had.pool + (had.slices.get(core) else 0)
+    and now + time <= had.refill_at
+    and has.used == had.used + time
+    and has.period_used == had.period_used + time
+    and has.granted == had.granted
+}
+
+spec fn can_give(entry: Account?, core: Int, now: Int, time: Int) -> Bool {
+  account = entry else return true
+  slice = account.slices.get(core) else 0
+  available = if slice > 0 { slice } else { min(account.slice_size, account.pool) }
+  available > 0 and time <= available and now + time <= account.refill_at
+}
+
+// Whether a walk up the tree that has got to `next` has yet to visit `level`.
+spec fn is_ahead(parents: [Size?], next: Size?, level: Int) -> Bool {
+  next is some(at) and is_within(parents, at, level)
+}
+
+// Finds the longest time that every level can give, or else the innermost level that's dry.
+fn Ledger.allowance(self, group: Size, core: Size, now: Micros, wanted: Micros) -> Answer {
+  require group < @accounts.size, core < @cores
+  claim if result is :dry(level) {
+    level < @accounts.size and is_within(@parents, group, level) and is_dry(@accounts[level], core)
+  }
+
+  claim if result is :run_for(time) {
+    min(wanted, 1) <= time <= wanted and every level in 0..@accounts.size {
+      if is_within(@parents, group, level) { can_give(@accounts[level], core, now, time) }
+    }
+  }
+
+  var time = wanted, next: Size? = group
+  while next is some(level) {
+    invariant min(wanted, 1) <= time <= wanted
+    invariant if next is some(at) { at < @accounts.size }
+    invariant every each in 0..@accounts.size {
+      if is_ahead(@parents, next, each) { is_within(@parents, group, each) }
+    }
+
+    invariant every each in 0..@accounts.size {
+      if is_within(@parents, group, each) and not is_ahead(@parents, next, each) {
+        can_give(@accounts[each], core, now, time)
+      }
+    }
+
+    if @accounts[level] is some(account) {
+      if account.refill_at <= now { panic("a group's refill is overdue") }
+      available = account.available(core)
+      if available == 0 { return :dry(level) }
+      time = min(min(time, available), account.refill_at - now)
+    }
+
+    next = @parents[level]
+  }
+
+  :run_for(time)
+}
+
+// The account of a group that has a quota.
+pub fn Ledger.account(self, group: Size) -> read Account {
+  @accounts[group] else panic("the group has no quota")
+}
+
+pub fn Ledger.refill(edit self, group: Size) {
+  require group < @accounts.size
+  claim every other in 0..@accounts.size {
+    other == group or @accounts[other] == (old @accounts)[other]
+  }
+
+  edit account = @accounts[group] else panic("the group has no quota")
+  account.refill()
+}
