@@ -1,0 +1,32 @@
+// What the operator wants simulated: the machine, the groups and their bursts of requests.
+import ./units { CoreCount, Limit, Micros, Span }
+
+pub data Scenario {
+  cores: CoreCount,
+  duration: Span,
+  slice: Span,  // how much a core borrows from a pool at once
+  turn: Span,   // how long a group keeps a core that others are waiting for
+  groups: List<Group>,
+  bursts: List<Burst>,
+}
+
+// Groups are named by their position in the scenario, and a parent comes before its children.
+pub data Group {
+  name: Text,
+  parent: Size?,
+  limit: Limit?,
+  slow: Micros,  // a request that takes longer than this is slow
+}
+
+pub type RequestCount = Int where it >= 1
+
+// Requests that arrive together, and are dealt in turn to a range of cores.
+pub data Burst {
+  group: Size,
+  requests: RequestCount,
+  work: Span,  // the processor time that each request needs
+  at: Micros,
+  repeat: Span?,
+  first_core: Size,
+  last_core: Size,
+}
