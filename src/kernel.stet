@@ -1,0 +1,218 @@
+// The simulated kernel. It jumps from one moment at which something happens to the next. At each,
+// pools are refilled, then parked lanes wake, then requests arrive, and then each core in order
+// chooses what to run.
+import ./events { Event, Period, Run, Stall, Stranding }
+import ./lane { Lane }
+import ./ledger { Ledger }
+import ./scenario { Scenario }
+import ./timers { Timers }
+import ./units { Micros }
+
+// A lane that has requests is either in its core's `ready` or parked, and an empty one is neither.
+type Core {
+  ready: Deque<Size> = Deque(),  // The first of these lanes has the core.
+  turn_used: Micros = 0,
+  state: CoreState = :idle,
+}
+
+type CoreState = idle | woken | running
+
+// Where a burst's lanes begin, and which of its cores is dealt the next request.
+type Dealer { first_lane: Size, next: Size = 0 }
+
+type Kernel {
+  scenario: read Scenario,
+  ledger: Ledger,
+  cores: List<Core>,
+  lanes: List<Lane> = [],
+  dealers: List<Dealer> = [],
+  parked: List<List<Size>>,  // the lanes that wait for each group's refill, oldest first
+  released: List<Size> = [],
+  refill_timers: Timers = Timers(),
+  burst_timers: Timers = Timers(),
+  core_timers: Timers = Timers(),
+}
+
+// Runs a scenario to its end, and returns the accounts as they stand then.
+pub fn run<E>(scenario: Scenario, observe: fn(Event) fails E) -> Ledger {
+  var kernel = Kernel(scenario), now: Micros = 0
+  while now < scenario.duration {
+    kernel.refill_pools(now, observe)
+    while kernel.burst_timers.take_due(now) is some(burst) { kernel.deal(burst, now) }
+    now = kernel.burst_timers.next_time(kernel.refill_timers.next_time(scenario.duration))
+    kernel.run_cores(now, observe)
+  }
+
+  kernel.shut_down(observe)
+  kernel.ledger
+}
+
+fn Kernel.new(scenario: Scenario) -> Kernel {
+  var kernel = Kernel {
+    scenario,
+    ledger: Ledger(scenario.cores, scenario.slice),
+    cores: List.filled(scenario.cores, Core {}),
+    parked: List.filled(scenario.groups.size, List<Size>()),
+  }
+
+  for id, group in scenario.groups {
+    kernel.ledger.add_group(group.parent, group.limit)
+    if group.limit is some(limit) { kernel.refill_timers.set(id, limit.period) }
+  }
+
+  // Only a group that gets requests has lanes.
+  var first_lanes = Map<Size, Size>()
+  for id, burst in scenario.bursts {
+    first_lane = first_lanes.get_or_insert(burst.group, kernel.lanes.size)
+    if first_lane == kernel.lanes.size {
+      for core in 0..scenario.cores { kernel.lanes.push(Lane(burst.group, core)) }
+    }
+
+    kernel.dealers.push(Dealer { first_lane: first_lane + burst.first_core })
+    kernel.burst_timers.set(id, burst.at)
+  }
+
+  kernel
+}
+
+// No lane wakes until every pool that's due has been refilled, since it may need several of them.
+fn Kernel.refill_pools<E>(edit self, now: Micros, observe: fn(Event) fails E) {
+  while @refill_timers.take_due(now) is some(group) {
+    @end_period(group, now, observe)
+    @ledger.refill(group)
+    @refill_timers.set(group, @ledger.account(group).refill_at)
+  }
+
+  for at in 0..@released.size { @wake(@released[at], now) }
+  @released.clear()
+}
+
+fn Kernel.end_period<E>(edit self, group: Size, now: Micros, observe: fn(Event) fails E) {
+  account = @ledger.account(group)
+  ran_dry = not @parked[group].is_empty()
+
+  // In a period that's cut short, the slices might yet have been used.
+  stranded: Micros = if ran_dry and now == account.refill_at { account.lent() } else { 0 }
+  for id in @parked[group] {
+    edit lane = @lanes[id]
+    from = lane.unpark(now, stranded)
+    observe(:stalled(Stall { group: lane.group, core: lane.core, by: group, from, until: now }))
+    @released.push(id)
+  }
+
+  @parked[group].clear()
+  if stranded > 0 {
+    for core, time in account.slices {
+      if time > 0 { observe(:stranded(Stranding { group, core, at: now, time })) }
+    }
+  }
+
+  used = account.period_used
+  observe(:period(Period { group, used, stranded, trips: account.period_trips, ran_dry }))
+}
+
+fn Kernel.deal(edit self, id: Size, now: Micros) {
+  burst = @scenario.bursts[id]
+  width = burst.last_core - burst.first_core + 1
+  share = burst.requests / width
+  extra = burst.requests % width
+  for dealt in 0..min(burst.requests, width) {
+    lane = @dealers[id].first_lane + (@dealers[id].next + dealt) % width
+    was_empty = @lanes[lane].is_empty()
+    @lanes[lane].add(share + Int(dealt < extra), burst.work, now)
+    if was_empty { @wake(lane, now) }
+  }
+
+  @dealers[id].next = (@dealers[id].next + extra) % width
+  if burst.repeat is some(interval) { @burst_timers.set(id, now + interval) }
+}
+
+// A lane fetches its slices as it wakes, and not when it gets its core. Otherwise a lane on a busy
+// core would reach the pool last after every refill, and could starve.
+fn Kernel.wake(edit self, id: Size, now: Micros) {
+  core = @lanes[id].core
+  if @ledger.charge(@lanes[id].group, core, now, 0) is :dry(group) {
+    @park(id, group, now)
+    return
+  }
+
+  @cores[core].ready.push_back(id)
+  if @cores[core].state is :idle {
+    @cores[core].state = :woken
+    @core_timers.set(core, now)
+  }
+}
+
+fn Kernel.park(edit self, id: Size, dry_group: Size, now: Micros) {
+  @lanes[id].park(now)
+  @parked[dry_group].push(id)
+}
+
+fn Kernel.run_cores<E>(edit self, until: Micros, observe: fn(Event) fails E) {
+  loop {
+    now = @core_timers.next_time(until)
+    if now == until { return }
+    core = @core_timers.take_due(now) else panic("a timer is due")
+    if @cores[core].state is :running { @end_run(core, now, observe) }
+    @start_run(core, now, observe)
+  }
+}
+
+// A run is paid for as it starts. Nothing interrupts it, and it ends by the next refill of every
+// pool that paid, so each period is charged for exactly the time that was run in it.
+fn Kernel.start_run<E>(edit self, core: Size, now: Micros, observe: fn(Event) fails E) {
+  while @cores[core].ready.first() is some(id) {
+    group = @lanes[id].group
+    turn_left = @scenario.turn - @cores[core].turn_used
+    wanted = min(@lanes[id].work_left(), min(turn_left, @scenario.duration - now))
+    match @ledger.charge(group, core, now, wanted) {
+      :run_for(time) => {
+        @lanes[id].advance(time)
+        @cores[core].turn_used += time
+        @cores[core].state = :running
+        @core_timers.set(core, now + time)
+        observe(:ran(Run { group, core, from: now, until: now + time }))
+        return
+      }
+      :dry(dry_group) => {
+        @cores[core].end_turn()
+        @park(id, dry_group, now)
+      }
+    }
+  }
+
+  @cores[core].state = :idle
+}
+
+fn Kernel.end_run<E>(edit self, core_id: Size, now: Micros, observe: fn(Event) fails E) {
+  edit core = @cores[core_id]
+  id = core.ready[0]
+  edit lane = @lanes[id]
+  if lane.work_left() == 0 { observe(:request(lane.take_first(now))) }
+  if lane.is_empty() {
+    core.end_turn()
+  } else if core.turn_used == @scenario.turn {
+    core.end_turn()
+    core.ready.push_back(id)
+  }
+}
+
+fn Core.end_turn(edit self) {
+  @ready.pop_front()
+  @turn_used = 0
+}
+
+fn Kernel.shut_down<E>(edit self, observe: fn(Event) fails E) {
+  now = @scenario.duration
+  for core in 0..@cores.size {
+    if @cores[core].state is :running { @end_run(core, now, observe) }
+  }
+
+  for group in 0..@scenario.groups.size {
+    if @scenario.groups[group].limit is not none { @end_period(group, now, observe) }
+  }
+
+  for edit lane in @lanes {
+    while not lane.is_empty() { observe(:request(lane.take_first(now))) }
+  }
+}

@@ -1,0 +1,79 @@
+// One group's requests on one core, which are served in the order they came.
+import ./events { Request }
+import ./units { Micros, Span }
+
+// Requests that arrived together. It notes the lane's totals on arrival, so that what each request
+// went through is a subtraction, and parking a lane costs the same however long it is.
+data Batch {
+  count: Int,
+  arrived: Micros,
+  work: Span,
+  throttled_before: Micros,
+  stranded_before: i128,
+}
+
+pub type Lane {
+  pub readonly group: Size,
+  pub readonly core: Size,
+  batches: Deque<Batch> = Deque(),
+  progress: Micros = 0,  // how long the first request has run
+  parked_at: Micros? = none,
+
+  // Totals over the stalls that have ended.
+  throttled: Micros = 0,
+  stranded: i128 = 0,
+}
+
+pub fn Lane.new(group: Size, core: Size) -> Lane { Lane { group, core } }
+
+pub fn Lane.is_empty(self) -> Bool { @batches.is_empty() }
+
+pub fn Lane.add(edit self, count: Int, work: Span, now: Micros) {
+  require count > 0
+
+  throttled_before = @throttled + (now - (@parked_at else now))
+  @batches.push_back(Batch {
+    count,
+    arrived: now,
+    work,
+    throttled_before,
+    stranded_before: @stranded,
+  })
+}
+
+// The processor time that the first request still needs.
+pub fn Lane.work_left(self) -> Micros { @batches[0].work - @progress }
+
+pub fn Lane.advance(edit self, time: Micros) { @progress += time }
+
+pub fn Lane.park(edit self, now: Micros) { @parked_at = now }
+
+// Ends a stall, and returns when it began.
+pub fn Lane.unpark(edit self, now: Micros, stranded: Micros) -> Micros {
+  since = @parked_at.take() else panic("the lane isn't parked")
+  @throttled += now - since
+  @stranded += stranded
+  since
+}
+
+// Removes the first request, whether or not it has finished.
+pub fn Lane.take_first(edit self, now: Micros) -> Request {
+  require @parked_at is none
+
+  edit batch = @batches[0]
+  request = Request {
+    group: @group,
+    core: @core,
+    arrived: batch.arrived,
+    ended: now,
+    is_finished: @progress == batch.work,
+    running: @progress,
+    throttled: @throttled - batch.throttled_before,
+    stranded: @stranded - batch.stranded_before,
+  }
+
+  batch.count -= 1
+  if batch.count == 0 { @batches.pop_front() }
+  @progress = 0
+  request
+}
