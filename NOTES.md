@@ -21,3 +21,16 @@ SPEC.md is a brief, so these were decided here. The owner may want them otherwis
    slice or all that's left.
 6. Every request is reported once, even if it never finished, and each microsecond that it took is
    put down to running, being throttled or waiting for a core.
+
+## Other rules that a user would notice
+- A task pays as it starts to run, up to the end of its work, its turn, a slice or a period. That
+  time is spoken for, so a group that wakes on the same core meanwhile can't count on it.
+- A group fetches its slices when it wakes on a core, from every level that lacks one or from none.
+- A refill serves cores in the order they were parked. A core that gets nothing is parked again.
+- If several levels are dry, the stall is put down to the innermost, until that one's refill.
+- A group's stall on a core starts when it wakes or its turn comes, and finds no time. Until then
+  its requests count as queued.
+- At any one moment, pools are refilled, then parked groups wake, then bursts arrive in the file's
+  order, and then cores choose what to run, lowest first.
+- Nothing arrives or is refilled at the moment that the run ends, but a request can finish then.
+- A period that the end of the run cuts short strands nothing.

@@ -1,0 +1,212 @@
+// A plain version of the kernel, which goes one microsecond at a time and keeps one list of all
+// requests. It shares no code with the real one.
+import ./events { Request }
+import ./kernel
+import ./samples
+import ./scenario { Scenario }
+
+data Task { work: Int, request: Request }
+data Books { pool: Int, slices: List<Int>, granted: Int, used: Int, expired: Int, trips: Int }
+data Parked { group: Size, core: Size, by: Size }
+
+type Model {
+  scenario: Scenario,
+  books: Map<Size, Books> = Map(),
+  tasks: List<Task> = [],
+  ended: List<Request> = [],
+  ready: List<List<Size>>,
+  turn_used: List<Int>,
+  paid: List<Int>,
+  parked: List<Parked> = [],
+  dealt: List<Int>,
+}
+
+fn run_model(scenario: Scenario) -> Model {
+  var model = Model {
+    scenario,
+    ready: List.filled(scenario.cores, List<Size>()),
+    turn_used: List.filled(scenario.cores, 0),
+    paid: List.filled(scenario.cores, 0),
+    dealt: List.filled(scenario.bursts.size, 0),
+  }
+
+  for now in 0..scenario.duration {
+    model.strand(now)
+    model.refill(now)
+    model.arrive(now)
+    for core in 0..scenario.cores {
+      model.settle(core, now)
+      model.tick(core, now)
+    }
+
+    for edit task in model.tasks {
+      task.request.ended = now + 1
+      if model.parked.any(each => task.is_on(each.group, each.core)) { task.request.throttled += 1 }
+    }
+  }
+
+  model.strand(scenario.duration)
+  for core in 0..scenario.cores { model.settle(core, scenario.duration) }
+  model.ended.append(model.tasks.map(task => task.request))
+  model
+}
+
+fn Task.is_on(self, group: Size, core: Size) -> Bool {
+  @request.group == group and @request.core == core
+}
+
+fn Model.is_due(self, group: Size, now: Int) -> Bool {
+  @scenario.groups[group].limit is some(limit) and now % limit.period == 0
+}
+
+fn Model.strand(edit self, now: Int) {
+  for each in @parked.filter(each => @is_due(each.by, now)) {
+    unused = @books.get(each.by)?.slices.sum() else panic("it has a quota")
+    for edit task in @tasks {
+      if task.is_on(each.group, each.core) { task.request.stranded += unused }
+    }
+  }
+}
+
+fn Model.refill(edit self, now: Int) {
+  for id in 0..@scenario.groups.size {
+    limit = @scenario.groups[id].limit else continue
+    if not @is_due(id, now) { continue }
+    nothing = Books { pool: 0, slices: [], granted: 0, used: 0, expired: 0, trips: 0 }
+    edit books = @books.get_or_insert(id, nothing)
+    books.expired += books.pool + books.slices.sum()
+    books.slices = List.filled(@scenario.cores, 0)
+    books.pool = limit.quota
+    books.granted += limit.quota
+  }
+
+  woken = @parked.filter(each => @is_due(each.by, now)).sorted_by(each => each.by)
+  @parked = @parked.filter(each => not @is_due(each.by, now))
+  for each in woken {
+    if @borrow_or_park(each.group, each.core) { @ready[each.core].push(each.group) }
+  }
+}
+
+fn Model.arrive(edit self, now: Int) {
+  for id, burst in copy @scenario.bursts {
+    since = now - burst.at
+    if not (since == 0 or (since > 0 and burst.repeat is some(gap) and since % gap == 0)) {
+      continue
+    }
+
+    group = burst.group
+    for _ in 0..burst.requests {
+      core = burst.first_core + @dealt[id] % (burst.last_core - burst.first_core + 1)
+      @dealt[id] += 1
+      is_first = not @tasks.any(task => task.is_on(group, core))
+      request = Request {
+        group,
+        core,
+        arrived: now,
+        ended: now,
+        is_finished: false,
+        running: 0,
+        throttled: 0,
+        stranded: 0,
+      }
+
+      @tasks.push(Task { work: burst.work, request })
+      if is_first and @borrow_or_park(group, core) { @ready[core].push(group) }
+    }
+  }
+}
+
+fn Model.borrow_or_park(edit self, group: Size, core: Size) -> Bool {
+  levels = samples.lineage(@scenario, group)
+  for level in levels {
+    if @books.get(level) is some(books) and books.slices[core] == 0 and books.pool == 0 {
+      @parked.push(Parked { group, core, by: level })
+      return false
+    }
+  }
+
+  for level in levels {
+    edit books = @books.get(level) else continue
+    if books.slices[core] > 0 { continue }
+    books.slices[core] = min(@scenario.slice, books.pool)
+    books.pool -= books.slices[core]
+    books.trips += 1
+  }
+
+  true
+}
+
+// Acts on what the core did in the last microsecond.
+fn Model.settle(edit self, core: Size, now: Int) {
+  group = @ready[core].first() else return
+  if @tasks.find_where(task => task.is_on(group, core) and task.request.running == task.work)
+      is some(at) {
+    @ended.push(Request { ..@tasks.remove(at).request, ended: now, is_finished: true })
+  }
+
+  has_more = @tasks.any(task => task.is_on(group, core))
+  if has_more and @turn_used[core] < @scenario.turn { return }
+  @ready[core].remove(0)
+  @turn_used[core] = 0
+  if has_more { @ready[core].push(group) }
+}
+
+fn Model.tick(edit self, core: Size, now: Int) {
+  while @ready[core].first() is some(group) {
+    if @paid[core] > 0 or @borrow_or_park(group, core) {
+      at = @tasks.find_where(task => task.is_on(group, core)) else panic("it has a task")
+      if @paid[core] == 0 {
+        @pay(group, core, now, @tasks[at].work - @tasks[at].request.running)
+      }
+
+      @paid[core] -= 1
+      @turn_used[core] += 1
+      @tasks[at].request.ended = now + 1
+      @tasks[at].request.running += 1
+      return
+    }
+
+    @ready[core].remove(0)
+    @turn_used[core] = 0
+  }
+}
+
+// Pays ahead for each microsecond until the task, its turn, a slice, a period or the run ends.
+fn Model.pay(edit self, group: Size, core: Size, now: Int, work_left: Int) {
+  levels = samples.lineage(@scenario, group).filter(level => @books.has(level))
+  for ahead in 0..work_left {
+    if @turn_used[core] + ahead == @scenario.turn or now + ahead == @scenario.duration { return }
+    if levels.any(level => @books.get(level)?.slices.get(core) == 0) { return }
+    if ahead > 0 and levels.any(level => @is_due(level, now + ahead)) { return }
+    @paid[core] += 1
+    for level in levels {
+      edit books = @books.get(level) else panic("it has a quota")
+      books.slices[core] -= 1
+      books.used += 1
+    }
+  }
+}
+
+fn by_lane(requests: [Request]) -> List<Request> {
+  requests.sorted_by(request => (request.group, request.core))
+}
+
+test "the kernel agrees with the plain version on every request and account" (seed: Int) {
+  for index in 0..4 {
+    scenario = samples.sample(seed, index)
+    model = run_model(scenario)
+    var requests = List<Request>(), trips = List.filled(scenario.groups.size, 0)
+    ledger = kernel.run(scenario, event => {
+      if event is :request(request) { requests.push(request) }
+      if event is :period(period) { trips[period.group] += period.trips }
+    })
+
+    expect by_lane(requests) == by_lane(model.ended)
+    for group, books in model.books {
+      account = ledger.account(group)
+      expect account.granted == books.granted and account.used == books.used
+      expect account.expired == books.expired and account.pool == books.pool
+      expect account.slices.map(slice => Int(slice)) == books.slices and trips[group] == books.trips
+    }
+  }
+}
