@@ -1,0 +1,49 @@
+// These tests run the real main on a simulated machine.
+import server/scenarios { CommandResult, run_command }
+
+const stranding = """
+  cores 3
+  duration 150ms
+  group api quota=10ms  # two slices
+  burst api requests=3 work=1ms every=145ms
+  """
+
+fn with_tool(scene: fn()) {
+  scenarios.run(main, autostart: false, files: [("in", stranding)], scene)
+}
+
+test "requests are listed as they end, from a file or standard input" with scenarios {
+  stdout = """
+    group,core,arrived_us,latency_us,running_us,throttled_us,queued_us,stranded_us,finished
+    api,0,0,1000,1000,0,0,0,true
+    api,1,0,1000,1000,0,0,0,true
+    api,2,0,101000,1000,100000,0,8000,true
+    api,0,145000,1000,1000,0,0,0,true
+    api,2,145000,1000,1000,0,0,0,true
+    api,1,145000,5000,0,5000,0,0,false
+
+    """
+
+  with_tool(() => {
+    expect run_command("in") == CommandResult { stdout }
+    expect run_command("-", input: stranding) == CommandResult { stdout }
+  })
+}
+
+test "each kind of failure has its message and exit code" with scenarios {
+  with_tool(() => {
+    expect run_command("-", input: "cores 2\nduration 0s") == CommandResult {
+      exit_code: 1,
+      stderr: "explain-quota: line 2: `0s` has to be more than 0\n",
+    }
+
+    expect run_command("-", input: "") == CommandResult {
+      exit_code: 1,
+      stderr: "explain-quota: a line such as `cores 8` is missing\n",
+    }
+
+    expect run_command("x")
+      == CommandResult { exit_code: 2, stderr: "explain-quota: \"x\": no such file or folder\n" }
+    expect run_command("").exit_code == 2
+  })
+}
