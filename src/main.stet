@@ -4,11 +4,13 @@ import cli
 import io
 import system
 import ./parser
+import ./report
 import ./request_list
 
 // Simulates nested processor quotas, and explains why requests were slow.
 data Options {
   file: cli.FileOrDash,  // the scenario, or - for standard input
+  csv: Bool,             // list every request as CSV, in place of the report
 }
 
 Options is cli.Cli { file as "SCENARIO" }
@@ -26,7 +28,9 @@ fn main() -> u8 {
     return complain(1, "{place}{mistake.message}")
   }
 
-  io.with_stdout(add => request_list.write(scenario, add)) catch e {
+  io.with_stdout(add => {
+    if options.csv { request_list.write(scenario, add) } else { add(report.report(scenario)) }
+  }) catch e {
     return complain(3, "the output is incomplete: {e}")
   }
 

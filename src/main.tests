@@ -25,8 +25,8 @@ test "requests are listed as they end, from a file or standard input" with scena
     """
 
   with_tool(() => {
-    expect run_command("in") == CommandResult { stdout }
-    expect run_command("-", input: stranding) == CommandResult { stdout }
+    expect run_command("in --csv") == CommandResult { stdout }
+    expect run_command("--csv -", input: stranding) == CommandResult { stdout }
   })
 }
 
@@ -45,5 +45,14 @@ test "each kind of failure has its message and exit code" with scenarios {
     expect run_command("x")
       == CommandResult { exit_code: 2, stderr: "explain-quota: \"x\": no such file or folder\n" }
     expect run_command("").exit_code == 2
+  })
+}
+
+const shop: [u8] = embed "../examples/shop.txt"
+const shop_report: [u8] = embed "../examples/shop.report"
+
+test "the example's report" with scenarios {
+  with_tool(() => {
+    expect run_command("-", input: shop) == CommandResult { stdout: shop_report.utf8_lossy() }
   })
 }

@@ -1,0 +1,21 @@
+12 cores for 2s, with slices of 5ms
+
+QUOTAS
+  group                  limit  average use  dry periods  stranded  charges  pool trips
+  shop         600ms per 100ms           7%      0 of 20       0ms      412         228
+  shop/search  100ms per 100ms          32%      4 of 20       0ms      308         128
+  shop/api      40ms per 100ms          25%     10 of 20     240ms      104         100
+  mail         100ms per 100ms          50%      0 of 20       0ms     4000         200
+
+REQUESTS
+  group        requests  unfinished  slow     p50      p99      max
+  shop/search        32           0    16  27.5ms  109.5ms  109.5ms
+  shop/api          100           0    20     2ms     92ms     92ms
+  mail             4000           0     0   1.5ms   5.25ms      6ms
+
+ACCOUNTS
+  group        granted  = used  + held  + expired
+  shop             12s   840ms   596ms    10.564s
+  shop/search       2s   640ms   100ms      1.26s
+  shop/api       800ms   200ms    36ms      564ms
+  mail              2s      1s    50ms      950ms

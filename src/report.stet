@@ -1,0 +1,70 @@
+// The report that an operator reads.
+import ./scenario { Scenario }
+import ./summary { Summary }
+import ./units { time_text }
+import ./wording { percent, titled_table }
+
+pub fn report(scenario: Scenario) -> Text {
+  totals = summary.summarize(scenario)
+  cores = scenario.cores.with_noun("core", "cores")
+  "{cores} for {time_text(scenario.duration)}, with slices of {time_text(scenario.slice)}\n"
+    + quota_table(scenario, totals)
+    + request_table(scenario, totals)
+    + account_table(scenario, totals)
+}
+
+fn quota_table(scenario: Scenario, totals: Summary) -> Text {
+  var rows = List<List<Text>>()
+  for id, group in scenario.groups {
+    limit = group.limit else continue
+    quota = totals.quotas[id]
+    allowed = i128(limit.quota) * scenario.duration
+    rows.push([
+      group.name,
+      "{time_text(limit.quota)} per {time_text(limit.period)}",
+      percent(totals.ledger.account(id).used * limit.period, allowed),
+      "{quota.dry_periods} of {quota.periods}",
+      time_text(quota.stranded),
+      "{quota.charges}",
+      "{quota.trips}",
+    ])
+  }
+
+  headings: List<Text> = [
+    "group", "limit", "average use", "dry periods", "stranded", "charges", "pool trips",
+  ]
+  titled_table("QUOTAS", headings, rows)
+}
+
+fn request_table(scenario: Scenario, totals: Summary) -> Text {
+  var rows = List<List<Text>>()
+  for id, service in totals.services {
+    if service.latencies.is_empty() { continue }
+    var row: List<Text> = [scenario.groups[id].name]
+    for count in [service.latencies.size, service.unfinished, service.slow.count] {
+      row.push("{count}")
+    }
+
+    for rank in [50, 99, 100] { row.push(time_text(service.percentile(rank))) }
+    rows.push(row)
+  }
+
+  if rows.is_empty() { return "\nNo requests arrived.\n" }
+  titled_table("REQUESTS", ["group", "requests", "unfinished", "slow", "p50", "p99", "max"], rows)
+}
+
+fn account_table(scenario: Scenario, totals: Summary) -> Text {
+  var rows = List<List<Text>>()
+  for id, entry in totals.ledger.accounts {
+    account = entry else continue
+    rows.push([
+      scenario.groups[id].name,
+      time_text(account.granted),
+      time_text(account.used),
+      time_text(account.held()),
+      time_text(account.expired),
+    ])
+  }
+
+  titled_table("ACCOUNTS", ["group", "granted", "= used", "+ held", "+ expired"], rows)
+}
