@@ -13,6 +13,21 @@ REQUESTS
   shop/api          100           0    20     2ms     92ms     92ms
   mail             4000           0     0   1.5ms   5.25ms      6ms
 
+WHY shop/search WAS SLOW
+  16 of 32 requests took more than 50ms. That time was 20% running, 52%
+  throttled and 28% queued for a core. Throttling held up 16, of which none
+  waited for a refill while slices were stranded on other cores.
+  shop/search used 32% of its limit on average, and ran dry in 4 of 20 periods.
+  When it did, it used 100% of the period's 100ms, and none was stranded.
+
+WHY shop/api WAS SLOW
+  20 of 100 requests took more than 50ms. That time was 2% running, 98%
+  throttled and 0% queued for a core. Throttling held up 20, of which 20 waited
+  for a refill while slices were stranded on other cores.
+  shop/api used 25% of its limit on average, and ran dry in 10 of 20 periods.
+  When it did, it used 40% of the period's 40ms, and 60% was stranded in slices
+  that expired unused.
+
 ACCOUNTS
   group        granted  = used  + held  + expired
   shop             12s   840ms   596ms    10.564s

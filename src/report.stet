@@ -1,8 +1,9 @@
 // The report that an operator reads.
+import ./explanation
 import ./scenario { Scenario }
 import ./summary { Summary }
 import ./units { time_text }
-import ./wording { percent, titled_table }
+import ./wording { titled_table }
 
 pub fn report(scenario: Scenario) -> Text {
   totals = summary.summarize(scenario)
@@ -10,7 +11,17 @@ pub fn report(scenario: Scenario) -> Text {
   "{cores} for {time_text(scenario.duration)}, with slices of {time_text(scenario.slice)}\n"
     + quota_table(scenario, totals)
     + request_table(scenario, totals)
+    + explanations(scenario, totals)
     + account_table(scenario, totals)
+}
+
+fn explanations(scenario: Scenario, totals: Summary) -> Text {
+  var text = ""
+  for id, service in totals.services {
+    if service.slow.count > 0 { text += explanation.explain(scenario, totals, id) }
+  }
+
+  text
 }
 
 fn quota_table(scenario: Scenario, totals: Summary) -> Text {
@@ -18,11 +29,10 @@ fn quota_table(scenario: Scenario, totals: Summary) -> Text {
   for id, group in scenario.groups {
     limit = group.limit else continue
     quota = totals.quotas[id]
-    allowed = i128(limit.quota) * scenario.duration
     rows.push([
       group.name,
       "{time_text(limit.quota)} per {time_text(limit.period)}",
-      percent(totals.ledger.account(id).used * limit.period, allowed),
+      explanation.average_use(scenario, totals.ledger.account(id)),
       "{quota.dry_periods} of {quota.periods}",
       time_text(quota.stranded),
       "{quota.charges}",

@@ -1,5 +1,8 @@
 // How the report writes shares, tables and paragraphs.
 import unicode
+import unicode/wrapping
+
+const paragraph_width = 78.0
 
 // Rounds to a whole percentage, but only says 0% or 100% when that's exact.
 pub fn percent(part: i128, whole: i128) -> Text {
@@ -24,4 +27,9 @@ pub fn titled_table(title: Str, headings: List<Text>, rows: List<List<Text>>) ->
   var text = "\n{title}\n"
   for line in unicode.format_table([headings] + rows, alignments).lines() { text.add("  {line}\n") }
   text
+}
+
+pub fn paragraph(sentences: Str) -> Text {
+  lines = wrapping.at_spaces(sentences, paragraph_width, word => F64(word.size))
+  lines.map(line => "  {line}\n").join("")
 }

@@ -1,0 +1,56 @@
+// Says in words where a service's slow requests spent their time, and which quotas held them up.
+import ./account { Account }
+import ./scenario { Scenario }
+import ./summary { SlowRequests, Summary }
+import ./units { time_text }
+import ./wording { paragraph, percent }
+
+pub fn explain(scenario: Scenario, totals: Summary, id: Size) -> Text {
+  require totals.services[id].slow.count > 0
+
+  group = scenario.groups[id]
+  service = totals.services[id]
+  requests = service.latencies.size.with_noun("request", "requests")
+  var text = "\nWHY {group.name} WAS SLOW\n"
+  text += paragraph(
+    "{service.slow.count} of {requests} took more than {time_text(group.slow)}. {describe_slow(service.slow)}"
+  )
+
+  for level in service.throttled_by.sorted() {
+    text += paragraph(describe_quota(scenario, totals, level))
+  }
+
+  text
+}
+
+fn describe_slow(slow: SlowRequests) -> Text {
+  whole = slow.running + slow.throttled + slow.queued
+  shares = "That time was {percent(slow.running, whole)} running, "
+    + "{percent(slow.throttled, whole)} throttled and {percent(slow.queued, whole)} queued for a core."
+  if slow.throttled_count == 0 { return shares }
+
+  stranded = if slow.stranded_count == 0 { "none" } else { "{slow.stranded_count}" }
+  "{shares} Throttling held up {slow.throttled_count}, of which {stranded} waited for a refill while "
+    + "slices were stranded on other cores."
+}
+
+fn describe_quota(scenario: Scenario, totals: Summary, id: Size) -> Text {
+  account = totals.ledger.account(id)
+  quota = totals.quotas[id]
+  periods = quota.periods.with_noun("period", "periods")
+  dry_quota = i128(account.limit.quota) * quota.dry_periods
+  stranded = if quota.stranded == 0 {
+    "none was stranded"
+  } else {
+    "{percent(quota.stranded, dry_quota)} was stranded in slices that expired unused"
+  }
+
+  "{scenario.groups[id].name} used {average_use(scenario, account)} of its limit on average, and ran dry in "
+    + "{quota.dry_periods} of {periods}. When it did, it used {percent(quota.dry_used, dry_quota)} "
+    + "of the period's {time_text(account.limit.quota)}, and {stranded}."
+}
+
+// The share of its limit that a group used over the whole run, as a dashboard would show it.
+pub fn average_use(scenario: Scenario, account: Account) -> Text {
+  percent(account.used * account.limit.period, i128(account.limit.quota) * scenario.duration)
+}

@@ -1,0 +1,31 @@
+import ./parser
+
+// The explanation for the last group, on one line.
+fn explained(text: Str) -> Text {
+  scenario = parser.parse("cores 3\nduration 200ms\n{text}")
+  explain(scenario, summary.summarize(scenario), scenario.groups.size - 1).words().list().join(" ")
+}
+
+test "stranded slices are blamed on the ancestor that lent them" {
+  expect explained("group a quota=10ms\ngroup a/b quota=1s\nburst a/b requests=3 work=1ms")
+    == "WHY a/b WAS SLOW 1 of 3 requests took more than 50ms. That time was 1% running, "
+      + "99% throttled and 0% queued for a core. Throttling held up 1, of which 1 waited for a "
+      + "refill while slices were stranded on other cores. a used 15% of its limit on average, and "
+      + "ran dry in 1 of 2 periods. When it did, it used 20% of the period's 10ms, and 80% was "
+      + "stranded in slices that expired unused."
+}
+
+test "a quota that's really used up isn't blamed on stranding" {
+  expect explained("group a quota=20ms\nburst a work=25ms")
+    == "WHY a WAS SLOW 1 of 1 request took more than 50ms. That time was 24% running, "
+      + "76% throttled and 0% queued for a core. Throttling held up 1, of which none waited for a "
+      + "refill while slices were stranded on other cores. a used 63% of its limit on average, and "
+      + "ran dry in 1 of 2 periods. When it did, it used 100% of the period's 20ms, and none was "
+      + "stranded."
+}
+
+test "a busy core isn't blamed on a quota" {
+  expect explained("group a quota=1s\nburst a requests=2 work=40ms cores=0")
+    == "WHY a WAS SLOW 1 of 2 requests took more than 50ms. That time was 50% running, "
+      + "0% throttled and 50% queued for a core."
+}
