@@ -20,6 +20,15 @@ WHY shop/search WAS SLOW
   shop/search used 32% of its limit on average, and ran dry in 4 of 20 periods.
   When it did, it used 100% of the period's 100ms, and none was stranded.
 
+  The slowest reached core 2 at 520ms and took 109.5ms: 20ms running, 52.5ms
+  throttled by shop/search and 37ms queued.
+
+                  520ms                                    629.5ms
+  cores 0-1       #############+xxxxxxxxxxxxxxxxxxxxx+####........
+  core 2          ############+xxxxxxxxxxxxxxxxxxxxxx+#####.######  <- the request
+  core 3          ############+xxxxxxxxxxxxxxxxxxxxxx+#####.######
+                  # running   x throttled   + both   . neither
+
 WHY shop/api WAS SLOW
   20 of 100 requests took more than 50ms. That time was 2% running, 98%
   throttled and 0% queued for a core. Throttling held up 20, of which 20 waited
@@ -27,6 +36,16 @@ WHY shop/api WAS SLOW
   shop/api used 25% of its limit on average, and ran dry in 10 of 20 periods.
   When it did, it used 40% of the period's 40ms, and 60% was stranded in slices
   that expired unused.
+
+  The slowest reached core 10 at 10ms and took 92ms: 2ms running, 90ms throttled
+  by shop/api and 0ms queued. While it was parked, 24ms expired unused on other
+  cores.
+
+                  10ms                                       102ms
+  cores 2-9       ##..............................................  3ms stranded each
+  core 10         xxxxxxxxxxxxxxxxxxxxxxxxxxxxxxxxxxxxxxxxxxxxxx+#  <- the request
+  core 11         xxxxxxxxxxxxxxxxxxxxxxxxxxxxxxxxxxxxxxxxxxxxxx+#
+                  # running   x throttled   + both   . neither
 
 ACCOUNTS
   group        granted  = used  + held  + expired

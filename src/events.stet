@@ -1,6 +1,7 @@
 // What the kernel says as it runs. Every part of the report is worked out from these.
 import ./units { Micros }
 
+// When a period ends, its stalls come first, then its strandings, and then the period itself.
 pub type Event = ran(Run) | stalled(Stall) | stranded(Stranding) | period(Period) | request(Request)
 
 // A task of the group had the core.
@@ -9,8 +10,7 @@ pub data Run { group: Size, core: Size, from: Micros, until: Micros }
 // The group was parked on a core, because `by`, which is itself or an ancestor, was dry.
 pub data Stall { group: Size, core: Size, by: Size, from: Micros, until: Micros }
 
-// A core's slice went unused to the end of a period in which its group ran dry elsewhere. It's told
-// after the stalls that ended with that period.
+// A core's slice went unused to the end of a period in which its group ran dry elsewhere.
 pub data Stranding { group: Size, core: Size, at: Micros, time: Micros }
 
 // One period of a group that has a quota. The end of the run may have cut it short.

@@ -1,4 +1,5 @@
 // The report that an operator reads.
+import ./closeup
 import ./explanation
 import ./scenario { Scenario }
 import ./summary { Summary }
@@ -17,8 +18,9 @@ pub fn report(scenario: Scenario) -> Text {
 
 fn explanations(scenario: Scenario, totals: Summary) -> Text {
   var text = ""
-  for id, service in totals.services {
-    if service.slow.count > 0 { text += explanation.explain(scenario, totals, id) }
+  for id, entry in closeup.watch(scenario, totals.services.map(service => service.slowest)) {
+    slowest = entry else continue
+    text += explanation.explain(scenario, totals, id) + slowest.describe(scenario)
   }
 
   text

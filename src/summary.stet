@@ -25,7 +25,7 @@ pub data Service {
   latencies: List<Micros> = [],  // sorted, once the run has ended
   unfinished: Int = 0,
   slow: SlowRequests = SlowRequests {},
-  slowest: Request? = none,
+  slowest: Request? = none,  // none unless it's slow
   throttled_by: List<Size> = [],
 }
 

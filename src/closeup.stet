@@ -1,0 +1,138 @@
+// A picture of what a service was doing on each core while its slowest request was in progress.
+import ./events { Request, Run, Stall }
+import ./kernel
+import ./scenario { Scenario }
+import ./units { Micros, time_text }
+import ./wording { paragraph }
+
+const columns = 48  // A row has a bit for each, so there can be at most 63.
+const max_other_rows = 12
+
+pub type Closeup {
+  request: Request,
+  rows: List<Row>,  // one for each core
+  throttled_by: Map<Size, Int> = Map(),
+}
+
+data Row { ran: u64 = 0, throttled: u64 = 0, stranded: i128 = 0 }
+
+// `slowest` has an entry for each group. Those requests are only known once a run has ended, so
+// this runs the scenario again, which needs far less memory than keeping its events.
+pub fn watch(scenario: Scenario, slowest: [Request?]) -> List<Closeup?> {
+  var closeups = slowest.map(entry => {
+    entry.map(request => Closeup { request, rows: List.filled(scenario.cores, Row {}) })
+  })
+
+  if closeups.all(entry => entry is none) { return closeups }
+
+  // The services whose watched request waited for the period that's now ending.
+  var waiting = List<Size>()
+  _ = kernel.run(scenario, event => match event {
+    :ran(run) => if edit closeups[run.group] is some(closeup) { closeup.add_run(run) }
+    :stalled(stall) => if edit closeups[stall.group] is some(closeup) {
+      if closeup.add_stall(stall) { waiting.push(stall.group) }
+    }
+    :stranded(slice) => for group in waiting {
+      edit closeup = closeups[group] else panic("only a watched service waits")
+      closeup.rows[slice.core].stranded += slice.time
+    }
+    :period(_) => waiting.clear()
+    :request(_) => {}
+  })
+
+  closeups
+}
+
+fn Closeup.add_run(edit self, run: Run) { @rows[run.core].ran |= @columns_of(run.from, run.until) }
+
+// Returns whether the stall held up the watched request.
+fn Closeup.add_stall(edit self, stall: Stall) -> Bool {
+  @rows[stall.core].throttled |= @columns_of(stall.from, stall.until)
+  overlap = min(stall.until, @request.ended) - max(stall.from, @request.arrived)
+  if stall.core != @request.core or overlap <= 0 { return false }
+  @throttled_by.get_or_insert(stall.by, 0) += overlap
+  true
+}
+
+// The columns that a stretch of time touches, as bits.
+fn Closeup.columns_of(self, from: Micros, until: Micros) -> u64 {
+  start = max(from, @request.arrived) - @request.arrived
+  end = min(until, @request.ended) - @request.arrived
+  if start >= end { return 0 }
+
+  first = start * columns / @request.latency()
+  after_last = (end * columns).ceil_div(@request.latency())
+  (u64(1) << after_last) - (u64(1) << first)
+}
+
+pub fn Closeup.describe(self, scenario: Scenario) -> Text {
+  "\n{paragraph(@story(scenario))}\n{@picture()}"
+}
+
+fn Closeup.story(self, scenario: Scenario) -> Text {
+  took = if @request.is_finished { "took" } else { "was still unfinished after" }
+  var parts: List<Text> = ["{time_text(@request.running)} running"]
+  for group, time in @throttled_by {
+    parts.push("{time_text(time)} throttled by {scenario.groups[group].name}")
+  }
+
+  var text = "The slowest reached core {@request.core} at {time_text(@request.arrived)} and {took} "
+    + "{time_text(@request.latency())}: {parts.join(", ")} and {time_text(@request.queued())} queued."
+  if @request.stranded > 0 {
+    text += " While it was parked, {time_text(@request.stranded)} expired unused on other cores."
+  }
+
+  text
+}
+
+// Neighboring cores that look alike share a line, and those with nothing to show are left out.
+fn Closeup.picture(self) -> Text {
+  from = time_text(@request.arrived)
+  var text = picture_line("", from + time_text(@request.ended).pad_start(columns - from.size), "")
+  var first = 0, other_rows = 0, hidden_cores = 0
+  for core, row in @rows {
+    is_watched = core == @request.core
+    if not is_watched and core + 1 != @request.core and @rows.get(core + 1) == row { continue }
+
+    label = if first == core { "core {core}" } else { "cores {first}-{core}" }
+    if is_watched {
+      text += picture_line(label, row.bar(), "<- the request")
+    } else if row != Row {} and other_rows < max_other_rows {
+      each = if first == core { "" } else { " each" }
+      note = if row.stranded > 0 { "{time_text(row.stranded)} stranded{each}" } else { "" }
+      text += picture_line(label, row.bar(), note)
+      other_rows += 1
+    } else if row != Row {} {
+      hidden_cores += core - first + 1
+    }
+
+    first = core + 1
+  }
+
+  if hidden_cores > 0 {
+    text += picture_line("", "and {hidden_cores.with_noun("more core", "more cores")}", "")
+  }
+
+  text + picture_line("", "# running   x throttled   + both   . neither", "")
+}
+
+fn picture_line(label: Str, middle: Str, note: Str) -> Text {
+  line = "  {label.pad_end(15)} {middle}  {note}"
+  "{line.trim_end()}\n"
+}
+
+table symbol(ran: Bool, throttled: Bool) -> Str {
+  true  | true  => "+"
+  true  | false => "#"
+  false | true  => "x"
+  false | false => "."
+}
+
+fn Row.bar(self) -> Text {
+  var bar = ""
+  for column in 0..columns {
+    bar.add(symbol(((@ran >> column) & 1) == 1, ((@throttled >> column) & 1) == 1))
+  }
+
+  bar
+}
