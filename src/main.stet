@@ -11,7 +11,8 @@ import ./request_list
 data Options {
   file: cli.FileOrDash,  // the scenario, or - for standard input
   csv: Bool,             // list every request as CSV, in place of the report
-}
+  what_if: Bool,         // also compare with smaller slices, and with no quotas
+} where not (csv and what_if), "--what-if is part of the report, so it can't go with --csv"
 
 Options is cli.Cli { file as "SCENARIO" }
 
@@ -29,7 +30,11 @@ fn main() -> u8 {
   }
 
   io.with_stdout(add => {
-    if options.csv { request_list.write(scenario, add) } else { add(report.report(scenario)) }
+    if options.csv {
+      request_list.write(scenario, add)
+    } else {
+      add(report.report(scenario, options.what_if))
+    }
   }) catch e {
     return complain(3, "the output is incomplete: {e}")
   }

@@ -45,6 +45,7 @@ test "each kind of failure has its message and exit code" with scenarios {
     expect run_command("x")
       == CommandResult { exit_code: 2, stderr: "explain-quota: \"x\": no such file or folder\n" }
     expect run_command("").exit_code == 2
+    expect run_command("in --csv --what-if").exit_code == 2
   })
 }
 
@@ -53,6 +54,15 @@ const shop_report: [u8] = embed "../examples/shop.report"
 
 test "the example's report" with scenarios {
   with_tool(() => {
-    expect run_command("-", input: shop) == CommandResult { stdout: shop_report.utf8_lossy() }
+    expect run_command("--what-if -", input: shop)
+      == CommandResult { stdout: shop_report.utf8_lossy() }
+  })
+}
+
+test "a scenario with nothing in it says so" with scenarios {
+  with_tool(() => {
+    expect run_command("-", input: "cores 1\nduration 1us") == CommandResult {
+      stdout: "1 core for 0.001ms, with slices of 5ms\n\nNo requests arrived.\n",
+    }
   })
 }

@@ -4,15 +4,18 @@ import ./explanation
 import ./scenario { Scenario }
 import ./summary { Summary }
 import ./units { time_text }
+import ./what_if
 import ./wording { titled_table }
 
-pub fn report(scenario: Scenario) -> Text {
+pub fn report(scenario: Scenario, has_what_if: Bool) -> Text {
   totals = summary.summarize(scenario)
+  comparison = if has_what_if { what_if.comparison(scenario, totals) } else { "" }
   cores = scenario.cores.with_noun("core", "cores")
   "{cores} for {time_text(scenario.duration)}, with slices of {time_text(scenario.slice)}\n"
     + quota_table(scenario, totals)
     + request_table(scenario, totals)
     + explanations(scenario, totals)
+    + comparison
     + account_table(scenario, totals)
 }
 

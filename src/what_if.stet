@@ -1,0 +1,54 @@
+// Runs the same requests again with one thing changed. Unlike the breakdown of a request's time,
+// this also shows the queues that a stall leaves behind it.
+import ./scenario { Group, Scenario }
+import ./summary { Summary }
+import ./units { time_text }
+import ./wording { titled_table }
+
+const slice_divisor = 5  // This takes the default of 5ms to 1ms.
+
+pub fn comparison(scenario: Scenario, given: Summary) -> Text {
+  var headings: List<Text> = ["group", "as given"]
+  var columns: List<List<Text>> = [row_names(scenario, given), results(given)]
+  for (heading, changed) in alternatives(scenario) {
+    headings.push(heading)
+    columns.push(results(summary.summarize(changed)))
+  }
+
+  rows = List.filled_by(columns[0].size, row => columns.map(column => column[row]))
+  titled_table("WHAT IF (p99, and slow requests)", headings, rows)
+}
+
+fn alternatives(scenario: Scenario) -> List<(Text, Scenario)> {
+  var changes = List<(Text, Scenario)>()
+  slice = scenario.slice.ceil_div(slice_divisor)
+  if slice < scenario.slice {
+    changes.push(("{time_text(slice)} slices", Scenario { ..scenario, slice }))
+  }
+
+  groups = scenario.groups.map(group => Group { ..group, limit: none })
+  changes.push(("no quotas", Scenario { ..scenario, groups }))
+  changes
+}
+
+// The same requests arrive in every run, so these line up with each run's results.
+fn row_names(scenario: Scenario, totals: Summary) -> List<Text> {
+  var names = List<Text>()
+  for id, service in totals.services {
+    if not service.latencies.is_empty() { names.push(scenario.groups[id].name) }
+  }
+
+  names.push("pool trips")
+  names
+}
+
+fn results(totals: Summary) -> List<Text> {
+  var cells = List<Text>()
+  for service in totals.services {
+    if service.latencies.is_empty() { continue }
+    cells.push("{time_text(service.percentile(99))} ({service.slow.count})")
+  }
+
+  cells.push("{totals.quotas.sum(quota => quota.trips)}")
+  cells
+}

@@ -1,0 +1,29 @@
+import ./parser
+
+fn compared(text: Str) -> Text {
+  scenario = parser.parse("cores 3\nduration 200ms\n{text}")
+  comparison(scenario, summary.summarize(scenario))
+}
+
+test "smaller slices cure stranding, at the cost of trips, but don't cure a small quota" {
+  expect compared("""
+    group idle
+    group stranded quota=10ms
+    group spent quota=20ms
+    burst stranded requests=3 work=1ms
+    burst spent work=25ms at=10ms
+    """)
+    == """
+
+      WHAT IF (p99, and slow requests)
+        group        as given  1ms slices  no quotas
+        stranded    101ms (1)     1ms (0)    1ms (0)
+        spent        95ms (1)    95ms (1)   25ms (0)
+        pool trips          8          28          0
+
+      """
+}
+
+test "the smallest slice can't be made smaller" {
+  expect compared("slice 1us").lines()[2] == "  group       as given  no quotas"
+}
