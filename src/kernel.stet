@@ -28,9 +28,9 @@ type Kernel {
   dealers: List<Dealer> = [],
   parked: List<List<Size>>,  // the lanes that wait for each group's refill, oldest first
   released: List<Size> = [],
-  refill_timers: Timers = Timers(),
-  burst_timers: Timers = Timers(),
-  core_timers: Timers = Timers(),
+  refill_timers: Timers,
+  burst_timers: Timers,
+  core_timers: Timers,
 }
 
 // Runs a scenario to its end, and returns the accounts as they stand then.
@@ -38,7 +38,7 @@ pub fn run<E>(scenario: Scenario, observe: fn(Event) fails E) -> Ledger {
   var kernel = Kernel(scenario), now: Micros = 0
   while now < scenario.duration {
     kernel.refill_pools(now, observe)
-    while kernel.burst_timers.take_due(now) is some(burst) { kernel.deal(burst, now) }
+    while kernel.burst_timers.due(now) is some(burst) { kernel.deal(burst, now) }
     now = kernel.burst_timers.next_time(kernel.refill_timers.next_time(scenario.duration))
     kernel.run_cores(now, observe)
   }
@@ -53,6 +53,9 @@ fn Kernel.new(scenario: Scenario) -> Kernel {
     ledger: Ledger(scenario.cores, scenario.slice),
     cores: List.filled(scenario.cores, Core {}),
     parked: List.filled(scenario.groups.size, List<Size>()),
+    refill_timers: Timers(scenario.groups.size),
+    burst_timers: Timers(scenario.bursts.size),
+    core_timers: Timers(scenario.cores),
   }
 
   for id, group in scenario.groups {
@@ -77,7 +80,7 @@ fn Kernel.new(scenario: Scenario) -> Kernel {
 
 // No lane wakes until every pool that's due has been refilled, since it may need several of them.
 fn Kernel.refill_pools<E>(edit self, now: Micros, observe: fn(Event) fails E) {
-  while @refill_timers.take_due(now) is some(group) {
+  while @refill_timers.due(now) is some(group) {
     @end_period(group, now, observe)
     @ledger.refill(group)
     @refill_timers.set(group, @ledger.account(group).refill_at)
@@ -124,7 +127,11 @@ fn Kernel.deal(edit self, id: Size, now: Micros) {
   }
 
   @dealers[id].next = (@dealers[id].next + extra) % width
-  if burst.repeat is some(interval) { @burst_timers.set(id, now + interval) }
+  if burst.repeat is some(interval) {
+    @burst_timers.set(id, now + interval)
+  } else {
+    @burst_timers.cancel(id)
+  }
 }
 
 // A lane fetches its slices as it wakes, and not when it gets its core. Otherwise a lane on a busy
@@ -152,7 +159,7 @@ fn Kernel.run_cores<E>(edit self, until: Micros, observe: fn(Event) fails E) {
   loop {
     now = @core_timers.next_time(until)
     if now == until { return }
-    core = @core_timers.take_due(now) else panic("a timer is due")
+    core = @core_timers.due(now) else panic("a timer is due")
     if @cores[core].state is :running { @end_run(core, now, observe) }
     @start_run(core, now, observe)
   }
@@ -182,6 +189,7 @@ fn Kernel.start_run<E>(edit self, core: Size, now: Micros, observe: fn(Event) fa
   }
 
   @cores[core].state = :idle
+  @core_timers.cancel(core)
 }
 
 fn Kernel.end_run<E>(edit self, core_id: Size, now: Micros, observe: fn(Event) fails E) {
