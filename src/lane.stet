@@ -15,7 +15,10 @@ data Batch {
 pub type Lane {
   pub readonly group: Size,
   pub readonly core: Size,
-  batches: Deque<Batch> = Deque(),
+
+  // A lane seldom has a second batch, so the first is kept inline, which saves a cache miss.
+  first: Batch? = none,
+  later: Deque<Batch> = Deque(),
   progress: Micros = 0,  // how long the first request has run
   parked_at: Micros? = none,
 
@@ -26,23 +29,19 @@ pub type Lane {
 
 pub fn Lane.new(group: Size, core: Size) -> Lane { Lane { group, core } }
 
-pub fn Lane.is_empty(self) -> Bool { @batches.is_empty() }
+pub fn Lane.is_empty(self) -> Bool { @first is none }
 
 pub fn Lane.add(edit self, count: Int, work: Span, now: Micros) {
   require count > 0
 
   throttled_before = @throttled + (now - (@parked_at else now))
-  @batches.push_back(Batch {
-    count,
-    arrived: now,
-    work,
-    throttled_before,
-    stranded_before: @stranded,
-  })
+  batch = Batch { count, arrived: now, work, throttled_before, stranded_before: @stranded }
+
+  if @first is none { @first = batch } else { @later.push_back(batch) }
 }
 
 // The processor time that the first request still needs.
-pub fn Lane.work_left(self) -> Micros { @batches[0].work - @progress }
+pub fn Lane.work_left(self) -> Micros { (@first?.work else panic("the lane is empty")) - @progress }
 
 pub fn Lane.advance(edit self, time: Micros) { @progress += time }
 
@@ -60,7 +59,7 @@ pub fn Lane.unpark(edit self, now: Micros, stranded: Micros) -> Micros {
 pub fn Lane.take_first(edit self, now: Micros) -> Request {
   require @parked_at is none
 
-  edit batch = @batches[0]
+  edit batch = @first else panic("the lane is empty")
   request = Request {
     group: @group,
     core: @core,
@@ -73,7 +72,7 @@ pub fn Lane.take_first(edit self, now: Micros) -> Request {
   }
 
   batch.count -= 1
-  if batch.count == 0 { @batches.pop_front() }
+  if batch.count == 0 { @first = @later.pop_front() }
   @progress = 0
   request
 }
