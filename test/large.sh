@@ -1,0 +1,61 @@
+#!/bin/sh
+# Runs the built program on a busy machine, and at the ends of every range.
+set -eu
+
+# Checks that the report has a line, whatever its spacing.
+expect_line() {
+  tr -s ' ' < report | grep -qxF -- " $1" || { echo "expected '$1' in:"; cat report; exit 1; }
+}
+
+# 100 services in 10 teams, on 256 cores, get 1.5 million requests.
+{
+  echo "cores 256"
+  echo "duration 30s"
+  for team in 0 1 2 3 4 5 6 7 8 9; do
+    echo "group t$team quota=1500ms"
+    for service in 0 1 2 3 4 5 6 7 8 9; do
+      echo "group t$team/s$service quota=$((150 + service * 30))ms"
+      echo "burst t$team/s$service requests=60 work=$((2000 + team * 311))us every=120ms" \
+        "at=$((team * 7 + service * 5))ms cores=$((service * 20))-$((service * 20 + 63))"
+    done
+  done
+} > busy
+
+# The report and the list agree on one team's use, and on how many requests there were.
+"$PROGRAM" --what-if busy > report
+"$PROGRAM" --csv busy > list
+test "$(wc -l < list)" -eq 1500001
+listed=$(awk -F, '/^t9\// { sum += $5 } END { printf "%.6f", sum / 1e6 }' list)
+reported=$(sed -n '/^ACCOUNTS/,$p' report | awk '$1 == "t9" { printf "%.6f", $3 + 0 }')
+test "$listed" = "$reported"
+
+# The most cores, all busy for the longest run.
+"$PROGRAM" --what-if - > report <<END
+cores 8192
+duration 1000000s
+slice 1000000s
+turn 1000000s
+group free
+group capped quota=1000000s period=1000000s
+burst capped requests=2 work=1000000s cores=0-1
+burst free requests=16384 work=1000000s
+END
+expect_line "free 16384 8193 16384 1000000s 1000000s 1000000s"
+expect_line "capped 1000000s 1000000s 0ms 0ms"
+
+# The largest quota in the shortest period, whose totals don't fit in 64 bits.
+"$PROGRAM" - > report <<END
+cores 2
+duration 10s
+slice 1000000s
+group huge quota=1000000s period=1us
+burst huge requests=2 work=10s
+END
+expect_line "huge 10000000000000s 10s 999999.999999s 9999998999990.000001s"
+
+# Output that can't be written isn't reported as success.
+if [ -w /dev/full ]; then
+  code=0
+  "$PROGRAM" --csv busy > /dev/full 2> error || code=$?
+  test "$code" -eq 3
+fi
