@@ -72,6 +72,7 @@ pub fn Account.spend(edit self, core: Size, amount: Micros) {
   proved require @available(core) > 0 and amount <= @available(core)
   claim @used == old @used + amount and @period_used == old @period_used + amount
   claim @granted == old @granted and @expired == old @expired
+  claim @limit == old @limit and @slice_size == old @slice_size
   claim @slices.size == old @slices.size and @refill_at == old @refill_at
   claim every other in 0..@slices.size { other == core or @slices[other] == (old @slices)[other] }
   claim if (old @slices)[core] > 0 {

@@ -40,6 +40,8 @@ pub fn Ledger.new(cores: CoreCount, slice_size: Span) -> Ledger { Ledger { cores
 pub fn Ledger.add_group(edit self, parent: Size?, limit: Limit?) {
   require if parent is some(above) { above < @parents.size }
   claim @parents == old @parents + [parent]
+  claim @accounts[..old @accounts.size] == old @accounts
+  claim @accounts[old @accounts.size]?.limit == limit
 
   @parents.push(parent)
   @accounts.push(limit.map(given => Account(given, @slice_size, @cores)))
@@ -113,6 +115,8 @@ spec fn was_charged(before: Account?, after: Account?, core: Int, now: Int, time
     and has.used == had.used + time
     and has.period_used == had.period_used + time
     and has.granted == had.granted
+    and has.limit == had.limit
+    and has.refill_at == had.refill_at
 }
 
 spec fn can_give(entry: Account?, core: Int, now: Int, time: Int) -> Bool {
