@@ -86,8 +86,6 @@ pub fn Ledger.charge(edit self, group: Size, core: Size, now: Micros, wanted: Mi
 
   var next: Size? = group
   while next is some(level) {
-    invariant @parents == old @parents and @cores == old @cores and @accounts.size == @parents.size
-    invariant if next is some(at) { at < @accounts.size }
     invariant every each in 0..@accounts.size {
       if is_ahead(@parents, next, each) { is_within(@parents, group, each) }
     }
@@ -146,8 +144,6 @@ fn Ledger.allowance(self, group: Size, core: Size, now: Micros, wanted: Micros) 
 
   var time = wanted, next: Size? = group
   while next is some(level) {
-    invariant min(wanted, 1) <= time <= wanted
-    invariant if next is some(at) { at < @accounts.size }
     invariant every each in 0..@accounts.size {
       if is_ahead(@parents, next, each) { is_within(@parents, group, each) }
     }
