@@ -77,7 +77,8 @@ fn Closeup.story(self, scenario: Scenario) -> Text {
   }
 
   var text = "The slowest reached core {@request.core} at {time_text(@request.arrived)} and {took} "
-    + "{time_text(@request.latency())}: {parts.join(", ")} and {time_text(@request.queued())} queued."
+    + "{time_text(@request.latency())}: {parts.join(", ")} "
+    + "and {time_text(@request.queued())} queued."
   if @request.stranded > 0 {
     text += " While it was parked, {time_text(@request.stranded)} expired unused on other cores."
   }

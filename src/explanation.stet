@@ -12,9 +12,8 @@ pub fn explain(scenario: Scenario, totals: Summary, id: Size) -> Text {
   service = totals.services[id]
   requests = service.latencies.size.with_noun("request", "requests")
   var text = "\nWHY {group.name} WAS SLOW\n"
-  text += paragraph(
-    "{service.slow.count} of {requests} took more than {time_text(group.slow)}. {describe_slow(service.slow)}"
-  )
+  opening = "{service.slow.count.with_commas()} of {requests} took more than"
+  text += paragraph("{opening} {time_text(group.slow)}. {describe_slow(service.slow)}")
 
   for level in service.throttled_by.sorted() {
     text += paragraph(describe_quota(scenario, totals, level))
@@ -26,12 +25,13 @@ pub fn explain(scenario: Scenario, totals: Summary, id: Size) -> Text {
 fn describe_slow(slow: SlowRequests) -> Text {
   whole = slow.running + slow.throttled + slow.queued
   shares = "That time was {percent(slow.running, whole)} running, "
-    + "{percent(slow.throttled, whole)} throttled and {percent(slow.queued, whole)} queued for a core."
+    + "{percent(slow.throttled, whole)} throttled and "
+    + "{percent(slow.queued, whole)} queued for a core."
   if slow.throttled_count == 0 { return shares }
 
-  stranded = if slow.stranded_count == 0 { "none" } else { "{slow.stranded_count}" }
-  "{shares} Throttling held up {slow.throttled_count}, of which {stranded} waited for a refill while "
-    + "slices were stranded on other cores."
+  stranded = if slow.stranded_count == 0 { "none" } else { "{slow.stranded_count.with_commas()}" }
+  "{shares} Throttling held up {slow.throttled_count.with_commas()}, of which {stranded} "
+    + "waited for a refill while slices were stranded on other cores."
 }
 
 fn describe_quota(scenario: Scenario, totals: Summary, id: Size) -> Text {
@@ -45,9 +45,10 @@ fn describe_quota(scenario: Scenario, totals: Summary, id: Size) -> Text {
     "{percent(quota.stranded, dry_quota)} was stranded in slices that expired unused"
   }
 
-  "{scenario.groups[id].name} used {average_use(scenario, account)} of its limit on average, and ran dry in "
-    + "{quota.dry_periods} of {periods}. When it did, it used {percent(quota.dry_used, dry_quota)} "
-    + "of the period's {time_text(account.limit.quota)}, and {stranded}."
+  "{scenario.groups[id].name} used {average_use(scenario, account)} of its limit on average, "
+    + "and ran dry in {quota.dry_periods.with_commas()} of {periods}. When it did, it used "
+    + "{percent(quota.dry_used, dry_quota)} of the period's {time_text(account.limit.quota)}, "
+    + "and {stranded}."
 }
 
 // The share of its limit that a group used over the whole run, as a dashboard would show it.

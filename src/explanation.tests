@@ -29,3 +29,7 @@ test "a busy core isn't blamed on a quota" {
     == "WHY a WAS SLOW 1 of 2 requests took more than 50ms. That time was 50% running, "
       + "0% throttled and 50% queued for a core."
 }
+
+test "large counts are all written alike" {
+  expect explained("group a slow=0s\nburst a requests=2000 work=1us").contains("2,000 of 2,000")
+}
