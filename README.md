@@ -2,3 +2,90 @@
 
 Enforces nested processor quotas on simulated cores, and shows why a service stalls even though its
 average use is below its limit.
+
+    stet build -o tmp/explain-quota
+    tmp/explain-quota examples/shop.txt            # the report
+    tmp/explain-quota --what-if examples/shop.txt  # and a comparison: smaller slices, no quotas
+    tmp/explain-quota --csv examples/shop.txt      # one line for each request
+
+This is part of that report, all of which is in [examples/shop.report](examples/shop.report):
+
+    WHY shop/api WAS SLOW
+      20 of 100 requests took more than 50ms. That time was 2% running, 98%
+      throttled and 0% queued for a core. Throttling held up 20, of which 20 waited
+      for a refill while slices were stranded on other cores.
+      shop/api used 25% of its limit on average, and ran dry in 10 of 20 periods.
+      When it did, it used 40% of the period's 40ms, and 60% was stranded in slices
+      that expired unused.
+
+      The slowest reached core 10 at 10ms and took 92ms: 2ms running, 90ms throttled
+      by shop/api and 0ms queued. While it was parked, 24ms expired unused on other
+      cores.
+
+                      10ms                                       102ms
+      cores 2-9       ##..............................................  3ms stranded each
+      core 10         xxxxxxxxxxxxxxxxxxxxxxxxxxxxxxxxxxxxxxxxxxxxxx+#  <- the request
+      core 11         xxxxxxxxxxxxxxxxxxxxxxxxxxxxxxxxxxxxxxxxxxxxxx+#
+                      # running   x throttled   + both   . neither
+
+It exits with 1 for a mistake in the scenario, 2 for a wrong option or a file that can't be read,
+and 3 if output was lost.
+
+## Scenarios
+A scenario is a file, or standard input if it's named `-`. `#` starts a comment.
+
+    cores 8
+    duration 1s
+    group shop quota=400ms period=100ms
+    group shop/api quota=20ms slow=30ms
+    burst shop/api requests=6 work=2ms at=10ms every=200ms cores=2-7
+
+| Line | Says |
+|-|-|
+| `cores N` | How many cores there are, up to 8192. Required |
+| `duration TIME` | How long to simulate. Required |
+| `slice TIME` | How much a core borrows from a pool at once (5ms) |
+| `turn TIME` | How long a group keeps a core before the next has its turn (3ms) |
+| `group NAME` | A group. `a/b` is inside `a`, which is declared first. It may use `quota` (no limit) in each `period` (100ms). Its requests are slow if they take more than `slow` (50ms) |
+| `burst GROUP` | `requests` (1) that each need `work` arrive together `at` a time (0ms), and again `every` so often (never). They're dealt in turn to `cores` (all), counted from 0 |
+
+Defaults are in parentheses. A time is written as `250us`, `2.5ms` or `1s`, and is a whole number of
+microseconds, up to 1000000s.
+
+## Reading the report
+Each period, a group's pool is refilled to its quota, and what was left expires. To run a task, a
+core needs a slice from the task's group and from each ancestor that has a quota. If it has none and
+the pool is dry, the group is parked on that core until the refill. An idle core keeps its slice,
+where Linux would hand back all but 1ms. NOTES.md has the finer rules.
+
+- **Throttled** time is spent parked, and **queued** time behind other requests.
+- A **dry period** is one in which the group's empty pool parked something.
+- **Stranded** time sat in other cores' slices to the end of a dry period. A request's figure is for
+  the refills that it waited for, so requests that waited together show the same time.
+- A **charge** is one stretch of running, paid from a core's slice. A **pool trip** fetches a slice.
+- A request that's **unfinished** when the run ends counts with the time that it had taken by then.
+
+A report on 13 million requests to 100 services on 256 cores takes about 9 seconds and 140 MB. It
+keeps 8 bytes for each request, and `--csv` keeps none once it has ended.
+
+## What's proved
+These hold for the accounting, in src/account.stet and src/ledger.stet:
+
+- Time granted always equals time used, time still held and time expired.
+- A group is never charged more than its quota between two refills.
+- A task is given time only if its group and every ancestor with a quota have that much left in
+  their current period, and each of them is charged exactly that much.
+- A task is refused only if its own group or an ancestor is dry. Charging or refilling a group
+  changes no unrelated group's account.
+- A core takes from a pool only when its slice is empty, and takes a whole slice or all that's left.
+  So a period has at most quota ÷ slice trips, rounded up.
+
+## What's only tested
+- That the scheduler runs just what was charged, refills on time, keeps a group parked until its
+  refill, and never leaves a core idle while an unthrottled request waits for it. On random
+  scenarios, it's compared with a plain version that goes a microsecond at a time, and its rules are
+  checked against what ran where and when.
+- Reading scenarios, the breakdown of each request's time, and everything that's printed.
+
+Indexes and arithmetic that aren't proved safe are checked at run time, as is that no charge is made
+while a refill is overdue.
