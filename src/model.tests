@@ -18,6 +18,7 @@ type Model {
   turn_used: List<Int>,
   paid: List<Int>,
   parked: List<Parked> = [],
+  line: List<(Size, Size)> = [],  // each group and core that was parked and hasn't run since
   dealt: List<Int>,
 }
 
@@ -80,10 +81,10 @@ fn Model.refill(edit self, now: Int) {
     books.granted += limit.quota
   }
 
-  woken = @parked.filter(each => @is_due(each.by, now)).sorted_by(each => each.by)
+  due = @parked.filter(each => @is_due(each.by, now)).map(each => (each.group, each.core))
   @parked = @parked.filter(each => not @is_due(each.by, now))
-  for each in woken {
-    if @borrow_or_park(each.group, each.core) { @ready[each.core].push(each.group) }
+  for (group, core) in copy @line {
+    if due.has((group, core)) and @borrow_or_park(group, core) { @ready[core].push(group) }
   }
 }
 
@@ -121,6 +122,7 @@ fn Model.borrow_or_park(edit self, group: Size, core: Size) -> Bool {
   for level in levels {
     if @books.get(level) is some(books) and books.slices[core] == 0 and books.pool == 0 {
       @parked.push(Parked { group, core, by: level })
+      @line.push_unique((group, core))
       return false
     }
   }
@@ -159,6 +161,7 @@ fn Model.tick(edit self, core: Size, now: Int) {
         @pay(group, core, now, @tasks[at].work - @tasks[at].request.running)
       }
 
+      @line.retain(each => each != (group, core))
       @paid[core] -= 1
       @turn_used[core] += 1
       @tasks[at].request.ended = now + 1

@@ -62,6 +62,99 @@ test "a stall is due to an ancestor whose quota all went, and lasts to its refil
   }
 }
 
+// A stall, and when its group was first parked on that core since it last ran there.
+data Wait { stall: Stall, since: Int }
+
+fn waits_in(events: [Event]) -> List<Wait> {
+  var line = Map<(Size, Size), Int>(), waits = List<Wait>()
+  for event in events {
+    if event is :ran(run) { _ = line.swap_remove((run.group, run.core)) }
+    if event is :stalled(stall) {
+      waits.push(Wait { stall, since: line.get_or_insert((stall.group, stall.core), stall.from) })
+    }
+  }
+
+  waits
+}
+
+// The stall that follows this one at once, if the group woke and found no time.
+fn refusal_after(stalls: [Stall], stall: Stall) -> Stall? {
+  stalls.first_where(next => {
+    next.group == stall.group and next.core == stall.core and next.from == stall.until
+  })
+}
+
+// When a group that woke from this stall reached the front of its core's queue, if it ever did.
+fn turn_after(events: [Event], stall: Stall) -> Int? {
+  for event in events {
+    (group, core, from) = match event {
+      :ran(run) => (run.group, run.core, run.from)
+      :stalled(next) => (next.group, next.core, next.from)
+      else => continue
+    }
+
+    if group == stall.group and core == stall.core and from >= stall.until { return from }
+  }
+
+  none
+}
+
+test "nobody is served ahead of a group that wakes then and has been in line longer" (seed: Int) {
+  for index in 0..4 {
+    scenario = samples.sample(seed, index)
+    events = samples.events_of(scenario)
+    stalls = stalls_in(events)
+    waits = waits_in(events).filter(wait => wait.stall.until < scenario.duration)
+    for now, woken in waits.group_by(wait => wait.stall.until) {
+      served = woken.filter(wait => refusal_after(stalls, wait.stall) is none)
+
+      // A fresh pool that ran out went to cores on which someone had waited at least as long.
+      for wait in woken {
+        refusal = refusal_after(stalls, wait.stall) else continue
+        limit = scenario.groups[refusal.by].limit else panic("a group with no quota ran dry")
+        if now % limit.period != 0 { continue }
+        takers = served.filter(each => samples.lineage(scenario, each.stall.group).has(refusal.by))
+        for taker in takers {
+          expect takers.any(
+            each => each.stall.core == taker.stall.core and each.since <= wait.since
+          )
+        }
+      }
+
+      // On each core, the turns come in the order of the line.
+      for later in served {
+        turn = turn_after(events, later.stall) else continue
+        for earlier in served {
+          if earlier.stall.core == later.stall.core and earlier.since < later.since {
+            expect turn_after(events, earlier.stall) is some(first) and first <= turn
+          }
+        }
+      }
+    }
+  }
+}
+
+// With one period that has room for every group's turn twice over, the group at the front of the
+// line can lose a period to each level above it, and no more. Nobody may wait longer than it takes
+// for everyone to have been at the front.
+test "no group starves on a core, however busy the others are" (seed: Int) {
+  var scenario = samples.sample(seed, 0)
+  period = 2 * scenario.groups.size * scenario.turn
+  for edit group in scenario.groups {
+    if edit group.limit is some(limit) { limit.period = period }
+  }
+
+  longest_wait = scenario.cores * scenario.groups.size * (scenario.groups.size + 1) * period
+  scenario.duration = 2 * longest_wait
+  for edit burst in scenario.bursts {
+    burst.work = scenario.duration
+    burst.repeat = none
+  }
+
+  waits = waits_in(samples.events_of(scenario))
+  expect (waits.map(wait => wait.stall.until - wait.since).max() else 0) <= longest_wait
+}
+
 test "a request waits only while its own group is parked or its core is in use" (seed: Int) {
   events = samples.events_of(samples.sample(seed, 0))
   for event in events {
