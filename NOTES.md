@@ -1,15 +1,19 @@
 # Notes
 
 ## Open questions
-SPEC.md is a brief, so these were decided here. The owner may want them otherwise.
+- **Should a group that's waiting for its core keep a claim on the next refill?** Today it doesn't,
+  since places order only the groups that wake. So a group can still starve on a core whose queue
+  takes longer than the group's period: its slice expires before its turn, and other cores take the
+  new quota first. Here `a` never runs on core 0:
 
-- **Is a group throttled everywhere at once?** No, a core at a time. It's parked on a core whose
-  slice is empty when the pool is empty too, and other cores finish the slices that they hold.
-- **Does an idle core give its slice back?** No. The slice stays there until it's used or the period
-  ends, so a dry pool stays dry and "parked until the next refill" has no exception. Linux hands
-  back all but 1ms, and so strands less than this kernel does with slices of the same size.
-- **Does unused time carry over?** No. At a refill, what's left in the pool and on the cores expires.
-- **Do requests move between cores?** No. They're dealt to cores in turn, and stay there.
+      cores 2
+      duration 10s
+      turn 10ms
+      group a quota=1ms period=4ms
+      group hog
+      burst hog work=10s cores=0
+      burst a work=10s cores=1
+      burst a work=1ms at=1ms cores=0
 
 ## Rules that must always hold
 1. A task runs only while its group and every ancestor have time left, so no group uses more than
@@ -21,12 +25,20 @@ SPEC.md is a brief, so these were decided here. The owner may want them otherwis
    slice or all that's left.
 6. Every request is reported once, even if it never finished, and each microsecond that it took is
    put down to running, being throttled or waiting for a core.
+7. At a refill, nobody is served ahead of a group that wakes then and has been in line longer.
 
 ## Other rules that a user would notice
+- A group is throttled a core at a time. Other cores finish the slices that they hold.
+- Requests stay on the core that they're dealt to.
 - A task pays as it starts to run, up to the end of its work, its turn, a slice or a period. That
   time is spoken for, so a group that wakes on the same core meanwhile can't count on it.
 - A group fetches its slices when it wakes on a core, from every level that lacks one or from none.
-- A refill serves cores in the order they were parked. A core that gets nothing is parked again.
+- A group takes a place at the back of the line when it's parked on a core. Those parked at one
+  moment line up in the order they were parked.
+- It keeps that place until it has run on that core. Being parked again, by the same quota or
+  another, doesn't move it, even if it woke in between.
+- All that wake at one moment fetch slices and join their cores' queues in the order of their
+  places, whichever quotas they waited for. One that gets nothing is parked again.
 - If several levels are dry, the stall is put down to the innermost, until that one's refill.
 - A group's stall on a core starts when it wakes or its turn comes, and finds no time. Until then
   its requests count as queued.

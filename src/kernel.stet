@@ -20,14 +20,18 @@ type CoreState = idle | woken | running
 // Where a burst's lanes begin, and which of its cores is dealt the next request.
 type Dealer { first_lane: Size, next: Size = 0 }
 
+// A lane that's about to wake. Its place is copied here so that sorting doesn't visit the lanes.
+data Released { lane: Size, place: Int }
+
 type Kernel {
   scenario: read Scenario,
   ledger: Ledger,
   cores: List<Core>,
   lanes: List<Lane> = [],
   dealers: List<Dealer> = [],
-  parked: List<List<Size>>,  // the lanes that wait for each group's refill, oldest first
-  released: List<Size> = [],
+  parked: List<List<Size>>,  // the lanes that wait for each group's refill
+  released: List<Released> = [],
+  back_of_line: Int = 0,  // later than every lane's place
   refill_timers: Timers,
   burst_timers: Timers,
   core_timers: Timers,
@@ -79,6 +83,7 @@ fn Kernel.new(scenario: Scenario) -> Kernel {
 }
 
 // No lane wakes until every pool that's due has been refilled, since it may need several of them.
+// They then wake in the order of their places, whichever pools they waited for.
 fn Kernel.refill_pools<E>(edit self, now: Micros, observe: fn(Event) fails E) {
   while @refill_timers.due(now) is some(group) {
     @end_period(group, now, observe)
@@ -86,7 +91,8 @@ fn Kernel.refill_pools<E>(edit self, now: Micros, observe: fn(Event) fails E) {
     @refill_timers.set(group, @ledger.account(group).refill_at)
   }
 
-  for at in 0..@released.size { @wake(@released[at], now) }
+  @released.sort_by_int(each => each.place)
+  for at in 0..@released.size { @wake(@released[at].lane, now) }
   @released.clear()
 }
 
@@ -100,7 +106,7 @@ fn Kernel.end_period<E>(edit self, group: Size, now: Micros, observe: fn(Event) 
     edit lane = @lanes[id]
     from = lane.unpark(now, stranded)
     observe(:stalled(Stall { group: lane.group, core: lane.core, by: group, from, until: now }))
-    @released.push(id)
+    @released.push(Released { lane: id, place: lane.place else panic("a parked lane has a place") })
   }
 
   @parked[group].clear()
@@ -151,7 +157,8 @@ fn Kernel.wake(edit self, id: Size, now: Micros) {
 }
 
 fn Kernel.park(edit self, id: Size, dry_group: Size, now: Micros) {
-  @lanes[id].park(now)
+  @lanes[id].park(now, @back_of_line)
+  @back_of_line += 1
   @parked[dry_group].push(id)
 }
 

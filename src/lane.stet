@@ -22,10 +22,18 @@ pub type Lane {
   progress: Micros = 0,  // how long the first request has run
   parked_at: Micros? = none,
 
+  // Its place in the line for refills, lowest first. Waking doesn't give it up, since the lane may
+  // find another level dry, or lose its slice to a sibling before its turn.
+  pub readonly place: Int? = none,
+
   // Totals over the stalls that have ended.
   throttled: Micros = 0,
   stranded: i128 = 0,
 }
+  // A lane keeps its place in line until it has run.
+  claim every method {
+    if old @place is not none { @place == old @place or @progress > old @progress }
+  }
 
 pub fn Lane.new(group: Size, core: Size) -> Lane { Lane { group, core } }
 
@@ -43,9 +51,15 @@ pub fn Lane.add(edit self, count: Int, work: Span, now: Micros) {
 // The processor time that the first request still needs.
 pub fn Lane.work_left(self) -> Micros { (@first?.work else panic("the lane is empty")) - @progress }
 
-pub fn Lane.advance(edit self, time: Micros) { @progress += time }
+pub fn Lane.advance(edit self, time: Span) {
+  @progress += time
+  @place = none
+}
 
-pub fn Lane.park(edit self, now: Micros) { @parked_at = now }
+pub fn Lane.park(edit self, now: Micros, back_of_line: Int) {
+  @parked_at = now
+  @place = @place else back_of_line
+}
 
 // Ends a stall, and returns when it began.
 pub fn Lane.unpark(edit self, now: Micros, stranded: Micros) -> Micros {
