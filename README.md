@@ -55,8 +55,9 @@ microseconds, up to 1000000s.
 ## Reading the report
 Each period, a group's pool is refilled to its quota, and what was left expires. To run a task, a
 core needs a slice from the task's group and from each ancestor that has a quota. If it has none and
-the pool is dry, the group is parked on that core until the refill. An idle core keeps its slice,
-where Linux would hand back all but 1ms. NOTES.md has the finer rules.
+the pool is dry, the group is parked on that core until the refill. Those that wake together are
+served in the order they were first parked since they last ran. An idle core keeps its slice, where
+Linux would hand back all but 1ms. NOTES.md has the finer rules.
 
 - **Throttled** time is spent parked, and **queued** time behind other requests.
 - A **dry period** is one in which the group's empty pool parked something.
@@ -65,8 +66,9 @@ where Linux would hand back all but 1ms. NOTES.md has the finer rules.
 - A **charge** is one stretch of running, paid from a core's slice. A **pool trip** fetches a slice.
 - A request that's **unfinished** when the run ends counts with the time that it had taken by then.
 
-A report on 13 million requests to 100 services on 256 cores takes about 9 seconds and 140 MB. It
-keeps 8 bytes for each request, and `--csv` keeps none once it has ended.
+A report on 13 million requests to 100 services on 256 cores takes about 10 seconds and 390 MB,
+when many of them back up (the busy machine in test/large.sh, run for 270s). It keeps 8 bytes for
+each request that has ended, and `--csv` keeps none.
 
 ## What's proved
 These hold for the accounting, in src/account.stet and src/ledger.stet:
@@ -80,11 +82,17 @@ These hold for the accounting, in src/account.stet and src/ledger.stet:
 - A core takes from a pool only when its slice is empty, and takes a whole slice or all that's left.
   So a period has at most quota ÷ slice trips, rounded up.
 
+And in src/lane.stet, a group's place in line on a core stays the same until running time is added
+to its work there.
+
 ## What's only tested
 - That the scheduler runs just what was charged, refills on time, keeps a group parked until its
   refill, and never leaves a core idle while an unthrottled request waits for it. On random
   scenarios, it's compared with a plain version that goes a microsecond at a time, and its rules are
   checked against what ran where and when.
+- That places are given out in order, and that groups wake in the order of their places. Also that
+  no group starves on a core, where all quotas share a period with room for every turn twice over.
+  With shorter periods one still can, as NOTES.md shows.
 - Reading scenarios, the breakdown of each request's time, and everything that's printed.
 
 Indexes and arithmetic that aren't proved safe are checked at run time, as is that no charge is made
