@@ -98,7 +98,7 @@ pub fn Account.refill(edit self) {
   claim @expired == old @expired + old @pool + (old @slices).sum()
   claim @granted == old @granted + @limit.quota and @used == old @used
   claim @pool == @limit.quota and @limit == old @limit and @slices.size == old @slices.size
-  claim @refill_at == old @refill_at + @limit.period
+  claim @refill_at == old @refill_at + @limit.period and @slice_size == old @slice_size
 
   unused = @held()
   if @lent() > 0 { @slices.fill(0) }

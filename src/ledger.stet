@@ -14,8 +14,11 @@ pub type Ledger {
     if parent is some(above) { above < group }
   }
   claim every entry in @accounts {
-    if entry is some(account) { account.slices.size == @cores }
+    if entry is some(account) {
+      account.slices.size == @cores and account.slice_size == @slice_size
+    }
   }
+  claim every method { @cores == old @cores and @slice_size == old @slice_size }
 
 // Either how long a task may run, or the group that has no time for it.
 pub type Answer = run_for(Micros) | dry(Size)
@@ -42,6 +45,7 @@ pub fn Ledger.add_group(edit self, parent: Size?, limit: Limit?) {
   claim @parents == old @parents + [parent]
   claim @accounts[..old @accounts.size] == old @accounts
   claim @accounts[old @accounts.size]?.limit == limit
+  claim @accounts[old @accounts.size]?.refill_at == limit?.period
 
   @parents.push(parent)
   @accounts.push(limit.map(given => Account(given, @slice_size, @cores)))
@@ -75,6 +79,15 @@ pub fn Ledger.charge(edit self, group: Size, core: Size, now: Micros, wanted: Mi
 
   claim if result is :run_for(time) { min(wanted, 1) <= time <= wanted }
 
+  // At each level, the core goes to the pool only if its slice is empty.
+  claim if result is :run_for(time) {
+    every level in 0..@accounts.size {
+      if is_within(@parents, group, level) {
+        borrowed_sparingly((old @accounts)[level], @accounts[level], core, time)
+      }
+    }
+  }
+
   // No other group is touched.
   claim @parents == old @parents
   claim every level in 0..@accounts.size {
@@ -93,6 +106,7 @@ pub fn Ledger.charge(edit self, group: Size, core: Size, now: Micros, wanted: Mi
     invariant every each in 0..@accounts.size {
       if is_within(@parents, group, each) and not is_ahead(@parents, next, each) {
         was_charged((old @accounts)[each], @accounts[each], core, now, time)
+          and borrowed_sparingly((old @accounts)[each], @accounts[each], core, time)
       } else {
         @accounts[each] == (old @accounts)[each]
       }
@@ -115,6 +129,19 @@ spec fn was_charged(before: Account?, after: Account?, core: Int, now: Int, time
     and has.granted == had.granted
     and has.limit == had.limit
     and has.refill_at == had.refill_at
+}
+
+// A core that had a slice paid from it. One that had none made one trip, for a whole slice or all
+// that was left. No other core's slice changed.
+spec fn borrowed_sparingly(before: Account?, after: Account?, core: Int, time: Int) -> Bool {
+  had = before else return after is none
+  has = after else return false
+  slice = had.slices.get(core) else return false
+  loan = if slice > 0 { 0 } else { min(had.slice_size, had.pool) }
+  has.pool == had.pool - loan
+    and has.period_trips == had.period_trips + Int(slice == 0)
+    and has.slices.get(core) == slice + loan - time
+    and every other, held in had.slices { other == core or has.slices.get(other) == held }
 }
 
 spec fn can_give(entry: Account?, core: Int, now: Int, time: Int) -> Bool {
@@ -174,10 +201,29 @@ pub fn Ledger.account(self, group: Size) -> read Account {
 
 pub fn Ledger.refill(edit self, group: Size) {
   require group < @accounts.size
+  claim was_refilled((old @accounts)[group], @accounts[group])
+
+  // No other group is touched.
+  claim @parents == old @parents
   claim every other in 0..@accounts.size {
     other == group or @accounts[other] == (old @accounts)[other]
   }
 
   edit account = @accounts[group] else panic("the group has no quota")
   account.refill()
+}
+
+// The next period has begun with the whole quota in the pool, and all that was left has expired.
+spec fn was_refilled(before: Account?, after: Account?) -> Bool {
+  had = before else return false
+  has = after else return false
+  has.limit == had.limit
+    and has.refill_at == had.refill_at + had.limit.period
+    and has.pool == had.limit.quota
+    and has.period_used == 0
+    and has.period_trips == 0
+    and has.granted == had.granted + had.limit.quota
+    and has.used == had.used
+    and has.expired == had.expired + had.pool + had.slices.sum()
+    and every slice in has.slices { slice == 0 }
 }
