@@ -20,7 +20,7 @@ pub type Lane {
   first: Batch? = none,
   later: Deque<Batch> = Deque(),
   progress: Micros = 0,  // how long the first request has run
-  parked_at: Micros? = none,
+  pub readonly parked_at: Micros? = none,
 
   // Its place in the line for refills, lowest first. Waking doesn't give it up, since the lane may
   // find another level dry, or lose its slice to a sibling before its turn.
@@ -34,6 +34,10 @@ pub type Lane {
   claim every method {
     if old @place is not none { @place == old @place or @progress > old @progress }
   }
+
+  // Only parking takes a place, and only running gives one up.
+  claim every method except [park, advance] { @place == old @place }
+  claim if @parked_at is not none { @place is not none }
 
 pub fn Lane.new(group: Size, core: Size) -> Lane { Lane { group, core } }
 
@@ -52,11 +56,17 @@ pub fn Lane.add(edit self, count: Int, work: Span, now: Micros) {
 pub fn Lane.work_left(self) -> Micros { (@first?.work else panic("the lane is empty")) - @progress }
 
 pub fn Lane.advance(edit self, time: Span) {
+  require @parked_at is none
+  claim @progress == old @progress + time and @place is none
+
   @progress += time
   @place = none
 }
 
 pub fn Lane.park(edit self, now: Micros, back_of_line: Int) {
+  claim @parked_at == now
+  claim @place == if old @place is some(kept) { kept } else { back_of_line }
+
   @parked_at = now
   @place = @place else back_of_line
 }
