@@ -1,12 +1,12 @@
 // The simulated kernel. It jumps from one moment at which something happens to the next. At each,
 // pools are refilled, then parked lanes wake, then requests arrive, and then each core in order
 // chooses what to run.
-import ./events { Event, Period, Run, Stall, Stranding }
+import ./events { Event, Period, Request, Run, Stall, Stranding }
 import ./lane { Lane }
 import ./ledger { Ledger }
 import ./scenario { Scenario }
 import ./timers { Timers }
-import ./units { Micros }
+import ./units { Micros, Span }
 
 // A lane that has requests is either in its core's `ready` or parked, and an empty one is neither.
 type Core {
@@ -15,7 +15,8 @@ type Core {
   state: CoreState = :idle,
 }
 
-type CoreState = idle | woken | running
+// A core that's choosing will pick what to run before any time passes.
+type CoreState = idle | choosing | running
 
 // Where a burst's lanes begin, and which of its cores is dealt the next request.
 type Dealer { first_lane: Size, next: Size = 0 }
@@ -25,6 +26,7 @@ data Released { lane: Size, place: Int }
 
 type Kernel {
   scenario: read Scenario,
+  now: Micros = 0,
   ledger: Ledger,
   cores: List<Core>,
   lanes: List<Lane> = [],
@@ -39,15 +41,16 @@ type Kernel {
 
 // Runs a scenario to its end, and returns the accounts as they stand then.
 pub fn run<E>(scenario: Scenario, observe: fn(Event) fails E) -> Ledger {
-  var kernel = Kernel(scenario), now: Micros = 0
-  while now < scenario.duration {
-    kernel.refill_pools(now, observe)
-    while kernel.burst_timers.due(now) is some(burst) { kernel.deal(burst, now) }
-    now = kernel.burst_timers.next_time(kernel.refill_timers.next_time(scenario.duration))
-    kernel.run_cores(now, observe)
+  var kernel = Kernel(scenario)
+  while kernel.now < scenario.duration {
+    kernel.refill_pools(observe)
+    kernel.wake_released()
+    kernel.deal_bursts()
+    kernel.run_cores(observe)
   }
 
   kernel.shut_down(observe)
+  report_unfinished(edit kernel.lanes, kernel.now, observe)
   kernel.ledger
 }
 
@@ -83,36 +86,35 @@ fn Kernel.new(scenario: Scenario) -> Kernel {
 }
 
 // No lane wakes until every pool that's due has been refilled, since it may need several of them.
-// They then wake in the order of their places, whichever pools they waited for.
-fn Kernel.refill_pools<E>(edit self, now: Micros, observe: fn(Event) fails E) {
-  while @refill_timers.due(now) is some(group) {
-    @end_period(group, now, observe)
+fn Kernel.refill_pools<E>(edit self, observe: fn(Event) fails E) {
+  while @refill_timers.due(@now) is some(group) {
+    @end_period(group, observe)
     @ledger.refill(group)
     @refill_timers.set(group, @ledger.account(group).refill_at)
   }
-
-  @released.sort_by_int(each => each.place)
-  for at in 0..@released.size { @wake(@released[at].lane, now) }
-  @released.clear()
 }
 
-fn Kernel.end_period<E>(edit self, group: Size, now: Micros, observe: fn(Event) fails E) {
+fn Kernel.end_period<E>(edit self, group: Size, observe: fn(Event) fails E) {
   account = @ledger.account(group)
   ran_dry = not @parked[group].is_empty()
 
   // In a period that's cut short, the slices might yet have been used.
-  stranded: Micros = if ran_dry and now == account.refill_at { account.lent() } else { 0 }
-  for id in @parked[group] {
+  stranded: Micros = if ran_dry and @now == account.refill_at { account.lent() } else { 0 }
+
+  // Each lane leaves the list as it's released, so that the list is still right if `observe` fails.
+  @parked[group].reverse()
+  while @parked[group].pop() is some(id) {
     edit lane = @lanes[id]
-    from = lane.unpark(now, stranded)
-    observe(:stalled(Stall { group: lane.group, core: lane.core, by: group, from, until: now }))
+    from = lane.unpark(@now, stranded)
     @released.push(Released { lane: id, place: lane.place else panic("a parked lane has a place") })
+    observe(:stalled(Stall { group: lane.group, core: lane.core, by: group, from, until: @now }))
   }
 
-  @parked[group].clear()
   if stranded > 0 {
     for core, time in account.slices {
-      if time > 0 { observe(:stranded(Stranding { group, core, at: now, time })) }
+      if time > 0 {
+        observe(:stranded(Stranding { group, core, at: @now, time }))
+      }
     }
   }
 
@@ -120,77 +122,96 @@ fn Kernel.end_period<E>(edit self, group: Size, now: Micros, observe: fn(Event) 
   observe(:period(Period { group, used, stranded, trips: account.period_trips, ran_dry }))
 }
 
-fn Kernel.deal(edit self, id: Size, now: Micros) {
+// Lanes wake in the order of their places, whichever pools they waited for.
+fn Kernel.wake_released(edit self) {
+  @released.sort_by_int(each => each.place)
+  for at in 0..@released.size { @wake(@released[at].lane) }
+  @released.clear()
+}
+
+fn Kernel.deal_bursts(edit self) {
+  while @burst_timers.due(@now) is some(id) {
+    @deal(id)
+    if @scenario.bursts[id].repeat is some(interval) {
+      @burst_timers.set(id, @now + interval)
+    } else {
+      @burst_timers.cancel(id)
+    }
+  }
+}
+
+fn Kernel.deal(edit self, id: Size) {
   burst = @scenario.bursts[id]
   width = burst.last_core - burst.first_core + 1
   share = burst.requests / width
   extra = burst.requests % width
   for dealt in 0..min(burst.requests, width) {
     lane = @dealers[id].first_lane + (@dealers[id].next + dealt) % width
-    was_empty = @lanes[lane].is_empty()
-    @lanes[lane].add(share + Int(dealt < extra), burst.work, now)
-    if was_empty { @wake(lane, now) }
+    @admit(lane, share + Int(dealt < extra), burst.work)
   }
 
   @dealers[id].next = (@dealers[id].next + extra) % width
-  if burst.repeat is some(interval) {
-    @burst_timers.set(id, now + interval)
-  } else {
-    @burst_timers.cancel(id)
-  }
+}
+
+fn Kernel.admit(edit self, id: Size, count: Int, work: Span) {
+  was_empty = @lanes[id].is_empty()
+  @lanes[id].add(count, work, @now)
+  if was_empty { @wake(id) }
 }
 
 // A lane fetches its slices as it wakes, and not when it gets its core. Otherwise a lane on a busy
 // core would reach the pool last after every refill, and could starve.
-fn Kernel.wake(edit self, id: Size, now: Micros) {
+inline fn Kernel.wake(edit self, id: Size) {
   core = @lanes[id].core
-  if @ledger.charge(@lanes[id].group, core, now, 0) is :dry(group) {
-    @park(id, group, now)
+  if @ledger.charge(@lanes[id].group, core, @now, 0) is :dry(group) {
+    @park(id, group)
     return
   }
 
   @cores[core].ready.push_back(id)
   if @cores[core].state is :idle {
-    @cores[core].state = :woken
-    @core_timers.set(core, now)
+    @cores[core].state = :choosing
+    @core_timers.set(core, @now)
   }
 }
 
-fn Kernel.park(edit self, id: Size, dry_group: Size, now: Micros) {
-  @lanes[id].park(now, @back_of_line)
+fn Kernel.park(edit self, id: Size, dry_group: Size) {
+  @lanes[id].park(@now, @back_of_line)
   @back_of_line += 1
   @parked[dry_group].push(id)
 }
 
-fn Kernel.run_cores<E>(edit self, until: Micros, observe: fn(Event) fails E) {
+// Moves time on to the next refill or burst, or to the end of the run.
+fn Kernel.run_cores<E>(edit self, observe: fn(Event) fails E) {
+  until = @burst_timers.next_time(@refill_timers.next_time(@scenario.duration))
   loop {
-    now = @core_timers.next_time(until)
-    if now == until { return }
-    core = @core_timers.due(now) else panic("a timer is due")
-    if @cores[core].state is :running { @end_run(core, now, observe) }
-    @start_run(core, now, observe)
+    @now = @core_timers.next_time(until)
+    if @now == until { return }
+    core = @core_timers.due(@now) else panic("a timer is due")
+    if @cores[core].state is :running { @end_run(core, observe) }
+    @start_run(core, observe)
   }
 }
 
 // A run is paid for as it starts. Nothing interrupts it, and it ends by the next refill of every
 // pool that paid, so each period is charged for exactly the time that was run in it.
-fn Kernel.start_run<E>(edit self, core: Size, now: Micros, observe: fn(Event) fails E) {
+fn Kernel.start_run<E>(edit self, core: Size, observe: fn(Event) fails E) {
   while @cores[core].ready.first() is some(id) {
     group = @lanes[id].group
     turn_left = @scenario.turn - @cores[core].turn_used
-    wanted = min(@lanes[id].work_left(), min(turn_left, @scenario.duration - now))
-    match @ledger.charge(group, core, now, wanted) {
+    wanted = min(@lanes[id].work_left(), min(turn_left, @scenario.duration - @now))
+    match @ledger.charge(group, core, @now, wanted) {
       :run_for(time) => {
         @lanes[id].advance(time)
         @cores[core].turn_used += time
         @cores[core].state = :running
-        @core_timers.set(core, now + time)
-        observe(:ran(Run { group, core, from: now, until: now + time }))
+        @core_timers.set(core, @now + time)
+        observe(:ran(Run { group, core, from: @now, until: @now + time }))
         return
       }
       :dry(dry_group) => {
         @cores[core].end_turn()
-        @park(id, dry_group, now)
+        @park(id, dry_group)
       }
     }
   }
@@ -199,17 +220,27 @@ fn Kernel.start_run<E>(edit self, core: Size, now: Micros, observe: fn(Event) fa
   @core_timers.cancel(core)
 }
 
-fn Kernel.end_run<E>(edit self, core_id: Size, now: Micros, observe: fn(Event) fails E) {
+inline fn Kernel.end_run<E>(edit self, core_id: Size, observe: fn(Event) fails E) {
   edit core = @cores[core_id]
   id = core.ready[0]
   edit lane = @lanes[id]
-  if lane.work_left() == 0 { observe(:request(lane.take_first(now))) }
-  if lane.is_empty() {
-    core.end_turn()
-  } else if core.turn_used == @scenario.turn {
-    core.end_turn()
-    core.ready.push_back(id)
+  core.state = :choosing
+  if lane.work_left() > 0 {
+    core.rotate_after(@scenario.turn)
+    return
   }
+
+  request = lane.take_first(@now)
+  if lane.is_empty() { core.end_turn() } else { core.rotate_after(@scenario.turn) }
+  observe(:request(request))
+}
+
+// Sends the first lane to the back of the queue, if it has had a whole turn.
+fn Core.rotate_after(edit self, turn: Span) {
+  if @turn_used < turn { return }
+  id = @ready[0]
+  @end_turn()
+  @ready.push_back(id)
 }
 
 fn Core.end_turn(edit self) {
@@ -218,16 +249,17 @@ fn Core.end_turn(edit self) {
 }
 
 fn Kernel.shut_down<E>(edit self, observe: fn(Event) fails E) {
-  now = @scenario.duration
   for core in 0..@cores.size {
-    if @cores[core].state is :running { @end_run(core, now, observe) }
+    if @cores[core].state is :running { @end_run(core, observe) }
   }
 
-  for group in 0..@scenario.groups.size {
-    if @scenario.groups[group].limit is not none { @end_period(group, now, observe) }
+  for group in 0..@parked.size {
+    if @ledger.accounts[group] is not none { @end_period(group, observe) }
   }
+}
 
-  for edit lane in @lanes {
+fn report_unfinished<E>(edit lanes: List<Lane>, now: Micros, observe: fn(Event) fails E) {
+  for edit lane in lanes {
     while not lane.is_empty() { observe(:request(lane.take_first(now))) }
   }
 }
