@@ -8,7 +8,8 @@ import ./scenario { Scenario }
 import ./timers { Timers }
 import ./units { Micros, Span }
 
-// A lane that has requests is either in its core's `ready` or parked, and an empty one is neither.
+part kernel_spec
+
 type Core {
   ready: Deque<Size> = Deque(),  // The first of these lanes has the core.
   turn_used: Micros = 0,
@@ -24,13 +25,18 @@ type Dealer { first_lane: Size, next: Size = 0 }
 // A lane that's about to wake. Its place is copied here so that sorting doesn't visit the lanes.
 data Released { lane: Size, place: Int }
 
+// Where a lane is: in a core's queue, or waiting for a group's refill. It's only `waking` on its
+// way to one of those, and never while time passes or a core chooses what to run.
+type Spot = empty | ready(Size) | parked(Size) | waking
+
 type Kernel {
   scenario: read Scenario,
   now: Micros = 0,
   ledger: Ledger,
   cores: List<Core>,
-  lanes: List<Lane> = [],
-  dealers: List<Dealer> = [],
+  lanes: List<Lane>,
+  spots: ProofOnly<List<Spot>>,  // one for each lane
+  dealers: List<Dealer>,
   parked: List<List<Size>>,  // the lanes that wait for each group's refill
   released: List<Released> = [],
   back_of_line: Int = 0,  // later than every lane's place
@@ -38,11 +44,28 @@ type Kernel {
   burst_timers: Timers,
   core_timers: Timers,
 }
+  claim @spots.size == @lanes.size and @parked.size == @ledger.accounts.size
+
+  // A lane that has requests is in one spot, and an empty one is in none.
+  claim every id, lane in @lanes {
+    match @spots[id] {
+      :empty => lane.is_empty() and lane.parked_at is none
+      :ready(core) => is_awake(lane) and core == lane.core and core < @cores.size
+      :parked(group) => not lane.is_empty() and lane.parked_at is not none and group < @parked.size
+      :waking => is_awake(lane)
+    }
+  }
+
+  // Each queue has just the lanes that are in that spot, once each.
+  claim every number, core in @cores { lists(core.ready.items(), @spots, :ready(number)) }
+  claim every group, waiting in @parked { lists(waiting, @spots, :parked(group)) }
 
 // Runs a scenario to its end, and returns the accounts as they stand then.
 pub fn run<E>(scenario: Scenario, observe: fn(Event) fails E) -> Ledger {
   var kernel = Kernel(scenario)
   while kernel.now < scenario.duration {
+    invariant kernel.is_settled()
+
     kernel.refill_pools(observe)
     kernel.wake_released()
     kernel.deal_bursts()
@@ -55,39 +78,59 @@ pub fn run<E>(scenario: Scenario, observe: fn(Event) fails E) -> Ledger {
 }
 
 fn Kernel.new(scenario: Scenario) -> Kernel {
-  var kernel = Kernel {
+  claim result.is_settled()
+
+  var ledger = Ledger(scenario.cores, scenario.slice), refill_timers = Timers(scenario.groups.size)
+  for id, group in scenario.groups {
+    invariant ledger.accounts.size == id
+
+    ledger.add_group(group.parent, group.limit)
+    if group.limit is some(limit) { refill_timers.set(id, limit.period) }
+  }
+
+  var burst_timers = Timers(scenario.bursts.size)
+  for id, burst in scenario.bursts { burst_timers.set(id, burst.at) }
+
+  (lanes, dealers) = lay_out_lanes(scenario)
+  Kernel {
     scenario,
-    ledger: Ledger(scenario.cores, scenario.slice),
+    ledger,
     cores: List.filled(scenario.cores, Core {}),
+    spots: proof_only(lanes.map(_ => Spot.empty)),
+    lanes,
+    dealers,
     parked: List.filled(scenario.groups.size, List<Size>()),
-    refill_timers: Timers(scenario.groups.size),
-    burst_timers: Timers(scenario.bursts.size),
+    refill_timers,
+    burst_timers,
     core_timers: Timers(scenario.cores),
   }
+}
 
-  for id, group in scenario.groups {
-    kernel.ledger.add_group(group.parent, group.limit)
-    if group.limit is some(limit) { kernel.refill_timers.set(id, limit.period) }
-  }
+// Only a group that gets requests has lanes. Each burst has a dealer.
+fn lay_out_lanes(scenario: Scenario) -> (List<Lane>, List<Dealer>) {
+  claim every lane in result.0 { lane.is_empty() and lane.parked_at is none }
 
-  // Only a group that gets requests has lanes.
-  var first_lanes = Map<Size, Size>()
-  for id, burst in scenario.bursts {
-    first_lane = first_lanes.get_or_insert(burst.group, kernel.lanes.size)
-    if first_lane == kernel.lanes.size {
-      for core in 0..scenario.cores { kernel.lanes.push(Lane(burst.group, core)) }
+  var lanes = List<Lane>(), dealers = List<Dealer>(), first_lanes = Map<Size, Size>()
+  for burst in scenario.bursts {
+    first_lane = first_lanes.get_or_insert(burst.group, lanes.size)
+    if first_lane == lanes.size {
+      for core in 0..scenario.cores { lanes.push(Lane(burst.group, core)) }
     }
 
-    kernel.dealers.push(Dealer { first_lane: first_lane + burst.first_core })
-    kernel.burst_timers.set(id, burst.at)
+    dealers.push(Dealer { first_lane: first_lane + burst.first_core })
   }
 
-  kernel
+  (lanes, dealers)
 }
 
 // No lane wakes until every pool that's due has been refilled, since it may need several of them.
 fn Kernel.refill_pools<E>(edit self, observe: fn(Event) fails E) {
+  proved require @are_waking(@released)
+  claim @are_waking(@released)
+
   while @refill_timers.due(@now) is some(group) {
+    invariant @are_waking(@released)
+
     @end_period(group, observe)
     @ledger.refill(group)
     @refill_timers.set(group, @ledger.account(group).refill_at)
@@ -95,6 +138,10 @@ fn Kernel.refill_pools<E>(edit self, observe: fn(Event) fails E) {
 }
 
 fn Kernel.end_period<E>(edit self, group: Size, observe: fn(Event) fails E) {
+  proved require @are_waking(@released)
+  claim @are_waking(@released)
+  claim if succeeds { @parked[group].is_empty() }
+
   account = @ledger.account(group)
   ran_dry = not @parked[group].is_empty()
 
@@ -102,8 +149,14 @@ fn Kernel.end_period<E>(edit self, group: Size, observe: fn(Event) fails E) {
   stranded: Micros = if ran_dry and @now == account.refill_at { account.lent() } else { 0 }
 
   // Each lane leaves the list as it's released, so that the list is still right if `observe` fails.
+  proof reversing_keeps_lanes(@parked[group], @spots, :parked(group))
   @parked[group].reverse()
-  while @parked[group].pop() is some(id) {
+  while @parked[group].last() is some(id) {
+    invariant @are_waking(@released)
+
+    proof last_can_leave(@parked[group], @spots, group)
+    _ = @parked[group].pop()
+    @spots = proof_only(@spots.with_item_at(id, :waking))
     edit lane = @lanes[id]
     from = lane.unpark(@now, stranded)
     @released.push(Released { lane: id, place: lane.place else panic("a parked lane has a place") })
@@ -124,12 +177,24 @@ fn Kernel.end_period<E>(edit self, group: Size, observe: fn(Event) fails E) {
 
 // Lanes wake in the order of their places, whichever pools they waited for.
 fn Kernel.wake_released(edit self) {
+  proved require @are_waking(@released)
+  claim @is_settled()
+
   @released.sort_by_int(each => each.place)
-  for at in 0..@released.size { @wake(@released[at].lane) }
+  spec line = @released
+  for at in 0..@released.size {
+    invariant @released == line and @are_waking(line[at..])
+
+    @wake(@released[at].lane)
+  }
+
   @released.clear()
 }
 
 fn Kernel.deal_bursts(edit self) {
+  proved require @is_settled()
+  claim @is_settled()
+
   while @burst_timers.due(@now) is some(id) {
     @deal(id)
     if @scenario.bursts[id].repeat is some(interval) {
@@ -141,6 +206,9 @@ fn Kernel.deal_bursts(edit self) {
 }
 
 fn Kernel.deal(edit self, id: Size) {
+  proved require @is_settled()
+  claim @is_settled()
+
   burst = @scenario.bursts[id]
   width = burst.last_core - burst.first_core + 1
   share = burst.requests / width
@@ -154,14 +222,23 @@ fn Kernel.deal(edit self, id: Size) {
 }
 
 fn Kernel.admit(edit self, id: Size, count: Int, work: Span) {
+  proved require @is_settled()
+  claim @is_settled()
+
   was_empty = @lanes[id].is_empty()
   @lanes[id].add(count, work, @now)
-  if was_empty { @wake(id) }
+  if was_empty {
+    @spots = proof_only(@spots.with_item_at(id, :waking))
+    @wake(id)
+  }
 }
 
 // A lane fetches its slices as it wakes, and not when it gets its core. Otherwise a lane on a busy
 // core would reach the pool last after every refill, and could starve.
 inline fn Kernel.wake(edit self, id: Size) {
+  proved require @spots.get(id) == :waking
+  claim @spots == (old @spots).with_item_at(id, @spots[id]) and @spots[id] is :ready(_) | :parked(_)
+
   core = @lanes[id].core
   if @ledger.charge(@lanes[id].group, core, @now, 0) is :dry(group) {
     @park(id, group)
@@ -169,6 +246,7 @@ inline fn Kernel.wake(edit self, id: Size) {
   }
 
   @cores[core].ready.push_back(id)
+  @spots = proof_only(@spots.with_item_at(id, :ready(core)))
   if @cores[core].state is :idle {
     @cores[core].state = :choosing
     @core_timers.set(core, @now)
@@ -176,13 +254,20 @@ inline fn Kernel.wake(edit self, id: Size) {
 }
 
 fn Kernel.park(edit self, id: Size, dry_group: Size) {
+  proved require @spots.get(id) == :waking
+  claim @spots == (old @spots).with_item_at(id, :parked(dry_group))
+
   @lanes[id].park(@now, @back_of_line)
   @back_of_line += 1
   @parked[dry_group].push(id)
+  @spots = proof_only(@spots.with_item_at(id, :parked(dry_group)))
 }
 
 // Moves time on to the next refill or burst, or to the end of the run.
 fn Kernel.run_cores<E>(edit self, observe: fn(Event) fails E) {
+  proved require @is_settled()
+  claim @is_settled()
+
   until = @burst_timers.next_time(@refill_timers.next_time(@scenario.duration))
   loop {
     @now = @core_timers.next_time(until)
@@ -196,6 +281,9 @@ fn Kernel.run_cores<E>(edit self, observe: fn(Event) fails E) {
 // A run is paid for as it starts. Nothing interrupts it, and it ends by the next refill of every
 // pool that paid, so each period is charged for exactly the time that was run in it.
 fn Kernel.start_run<E>(edit self, core: Size, observe: fn(Event) fails E) {
+  proved require @is_settled()
+  claim @is_settled()
+
   while @cores[core].ready.first() is some(id) {
     group = @lanes[id].group
     turn_left = @scenario.turn - @cores[core].turn_used
@@ -211,6 +299,7 @@ fn Kernel.start_run<E>(edit self, core: Size, observe: fn(Event) fails E) {
       }
       :dry(dry_group) => {
         @cores[core].end_turn()
+        @spots = proof_only(@spots.with_item_at(id, :waking))
         @park(id, dry_group)
       }
     }
@@ -221,6 +310,9 @@ fn Kernel.start_run<E>(edit self, core: Size, observe: fn(Event) fails E) {
 }
 
 inline fn Kernel.end_run<E>(edit self, core_id: Size, observe: fn(Event) fails E) {
+  proved require @is_settled()
+  claim @is_settled()
+
   edit core = @cores[core_id]
   id = core.ready[0]
   edit lane = @lanes[id]
@@ -231,7 +323,13 @@ inline fn Kernel.end_run<E>(edit self, core_id: Size, observe: fn(Event) fails E
   }
 
   request = lane.take_first(@now)
-  if lane.is_empty() { core.end_turn() } else { core.rotate_after(@scenario.turn) }
+  if lane.is_empty() {
+    core.end_turn()
+    @spots = proof_only(@spots.with_item_at(id, :empty))
+  } else {
+    core.rotate_after(@scenario.turn)
+  }
+
   observe(:request(request))
 }
 
@@ -249,11 +347,15 @@ fn Core.end_turn(edit self) {
 }
 
 fn Kernel.shut_down<E>(edit self, observe: fn(Event) fails E) {
+  proved require @is_settled()
+
   for core in 0..@cores.size {
     if @cores[core].state is :running { @end_run(core, observe) }
   }
 
   for group in 0..@parked.size {
+    invariant @are_waking(@released)
+
     if @ledger.accounts[group] is not none { @end_period(group, observe) }
   }
 }

@@ -1,0 +1,56 @@
+// The terms that the kernel's claims use, and their lemmas. None of this is in the built program.
+part of kernel
+
+spec fn is_awake(lane: Lane) -> Bool { not lane.is_empty() and lane.parked_at is none }
+
+spec fn lists(queue: [Size], spots: [Spot], spot: Spot) -> Bool {
+  (every id in queue { id < spots.size and spots[id] == spot }) and every id: Size {
+    queue.count_of(id) == Int(id < spots.size and spots[id] == spot)
+  }
+}
+
+// Whether every lane that has requests is either ready or parked.
+spec fn Kernel.is_settled(self) -> Bool {
+  @released.is_empty() and every spot in @spots { spot is not :waking }
+}
+
+// Whether these are just the lanes that are waking, once each.
+spec fn Kernel.are_waking(self, released: [Released]) -> Bool {
+  (every each in released { @spots.get(each.lane) == :waking }) and every id, spot in @spots {
+    released.count(each => each.lane == id) == Int(spot is :waking)
+  }
+}
+
+proof fn reversing_keeps_lanes(queue: [Size], spots: [Spot], spot: Spot) {
+  require lists(queue, spots, spot)
+  claim lists(queue.reversed(), spots, spot)
+
+  prove every id: Size { queue.reversed().count_of(id) == queue.count_of(id) } by {
+    reversing_keeps_count(queue, id)
+  }
+}
+
+proof fn reversing_keeps_count(queue: [Size], id: Size) {
+  claim queue.reversed().count_of(id) == queue.count_of(id)
+
+  if queue.size > 0 {
+    reversing_keeps_count(queue[1..], id)
+    prove queue == [queue[0]] + queue[1..]
+    prove queue.reversed() == queue[1..].reversed() + [queue[0]]
+  }
+}
+
+proof fn last_can_leave(queue: [Size], spots: [Spot], group: Size) {
+  require queue.size > 0, lists(queue, spots, :parked(group))
+
+  spec id = queue[queue.size - 1]
+  claim id < spots.size
+    and spots[id] == :parked(group)
+    and lists(queue[..queue.size - 1], spots.with_item_at(id, :waking), :parked(group))
+
+  prove every other: Size {
+    queue.count_of(other) == queue[..queue.size - 1].count_of(other) + Int(other == id)
+  } by {
+    count_of_last(queue, other)
+  }
+}
