@@ -1,10 +1,11 @@
 // The simulated kernel. It jumps from one moment at which something happens to the next. At each,
 // pools are refilled, then parked lanes wake, then requests arrive, and then each core in order
 // chooses what to run.
+import ./account { Account }
 import ./events { Event, Period, Request, Run, Stall, Stranding }
 import ./lane { Lane }
-import ./ledger { Ledger }
-import ./scenario { Scenario }
+import ./ledger { Ledger, is_dry, is_within }
+import ./scenario { Group, Scenario }
 import ./timers { Timers }
 import ./units { Micros, Span }
 
@@ -60,11 +61,45 @@ type Kernel {
   claim every number, core in @cores { lists(core.ready.items(), @spots, :ready(number)) }
   claim every group, waiting in @parked { lists(waiting, @spots, :parked(group)) }
 
+  // The ledger has the scenario's tree and limits.
+  claim @ledger.cores == @scenario.cores and @ledger.slice_size == @scenario.slice
+  claim has_groups(@ledger, @scenario.groups)
+
+  // Throttling stops no unrelated group. A lane is parked only by its own group or an ancestor, and
+  // only while that has no time for its core. Any other lane's core is at work.
+  claim every id, lane in @lanes {
+    if @spots[id] is :parked(group) { is_held_by(@ledger, lane.group, lane.core, group) }
+  }
+  claim @core_timers.count == @cores.size and @now <= @scenario.duration
+  claim every number, core in @cores {
+    timer = @core_timers.times[number]
+    match core.state {
+      :idle => core.ready.is_empty() and timer == timers.unset
+      :choosing => timer == @now
+      :running => not core.ready.is_empty() and @now <= timer <= @scenario.duration
+    }
+  }
+
+  // No refill is early or late, and time never passes a burst that's due.
+  claim @refill_timers.count == @ledger.accounts.size
+  claim every group, entry in @ledger.accounts {
+    is_on_time(entry, @refill_timers.times[group], @now)
+  }
+  claim every time in @burst_timers.times { @now <= time }
+
+  // What each step leaves alone.
+  claim every method { identical(@scenario, old @scenario) }
+  claim every method except [run_cores] { @now == old @now }
+  claim every method except [refill_pools] { @refill_timers.times == old @refill_timers.times }
+  claim every method except [deal_bursts] { @burst_timers.times == old @burst_timers.times }
+
 // Runs a scenario to its end, and returns the accounts as they stand then.
 pub fn run<E>(scenario: Scenario, observe: fn(Event) fails E) -> Ledger {
+  claim if succeeds { has_groups(result, scenario.groups) }
+
   var kernel = Kernel(scenario)
   while kernel.now < scenario.duration {
-    invariant kernel.is_settled()
+    invariant kernel.is_settled() and identical(kernel.scenario, scenario)
 
     kernel.refill_pools(observe)
     kernel.wake_released()
@@ -78,11 +113,18 @@ pub fn run<E>(scenario: Scenario, observe: fn(Event) fails E) -> Ledger {
 }
 
 fn Kernel.new(scenario: Scenario) -> Kernel {
-  claim result.is_settled()
+  claim result.is_settled() and identical(result.scenario, scenario) and result.now == 0
 
   var ledger = Ledger(scenario.cores, scenario.slice), refill_timers = Timers(scenario.groups.size)
   for id, group in scenario.groups {
-    invariant ledger.accounts.size == id
+    invariant has_groups(ledger, scenario.groups[..id])
+    invariant ledger.cores == scenario.cores and ledger.slice_size == scenario.slice
+    invariant refill_timers.count == scenario.groups.size
+    invariant every done in 0..id {
+      is_on_time(ledger.accounts[done], refill_timers.times[done], 0)
+    }
+
+    invariant every later in id..refill_timers.count { refill_timers.times[later] == timers.unset }
 
     ledger.add_group(group.parent, group.limit)
     if group.limit is some(limit) { refill_timers.set(id, limit.period) }
@@ -255,6 +297,7 @@ inline fn Kernel.wake(edit self, id: Size) {
 
 fn Kernel.park(edit self, id: Size, dry_group: Size) {
   proved require @spots.get(id) == :waking
+  proved require is_held_by(@ledger, @lanes[id].group, @lanes[id].core, dry_group)
   claim @spots == (old @spots).with_item_at(id, :parked(dry_group))
 
   @lanes[id].park(@now, @back_of_line)
@@ -270,6 +313,11 @@ fn Kernel.run_cores<E>(edit self, observe: fn(Event) fails E) {
 
   until = @burst_timers.next_time(@refill_timers.next_time(@scenario.duration))
   loop {
+    invariant @is_settled() and identical(@scenario, old @scenario)
+    invariant @refill_timers.times == old @refill_timers.times
+    invariant @burst_timers.times == old @burst_timers.times
+    invariant @now <= until
+
     @now = @core_timers.next_time(until)
     if @now == until { return }
     core = @core_timers.due(@now) else panic("a timer is due")
@@ -282,9 +330,13 @@ fn Kernel.run_cores<E>(edit self, observe: fn(Event) fails E) {
 // pool that paid, so each period is charged for exactly the time that was run in it.
 fn Kernel.start_run<E>(edit self, core: Size, observe: fn(Event) fails E) {
   proved require @is_settled()
+  proved require @cores.get(core)?.state == :choosing
   claim @is_settled()
+  claim if succeeds { @cores[core].state is not :choosing }
 
   while @cores[core].ready.first() is some(id) {
+    invariant @is_settled() and @cores.get(core)?.state == :choosing
+
     group = @lanes[id].group
     turn_left = @scenario.turn - @cores[core].turn_used
     wanted = min(@lanes[id].work_left(), min(turn_left, @scenario.duration - @now))
@@ -311,7 +363,8 @@ fn Kernel.start_run<E>(edit self, core: Size, observe: fn(Event) fails E) {
 
 inline fn Kernel.end_run<E>(edit self, core_id: Size, observe: fn(Event) fails E) {
   proved require @is_settled()
-  claim @is_settled()
+  proved require @cores.get(core_id)?.state == :running and @core_timers.times[core_id] == @now
+  claim @is_settled() and @cores[core_id].state is :choosing
 
   edit core = @cores[core_id]
   id = core.ready[0]
@@ -347,7 +400,7 @@ fn Core.end_turn(edit self) {
 }
 
 fn Kernel.shut_down<E>(edit self, observe: fn(Event) fails E) {
-  proved require @is_settled()
+  proved require @is_settled() and @now == @scenario.duration
 
   for core in 0..@cores.size {
     if @cores[core].state is :running { @end_run(core, observe) }

@@ -9,6 +9,26 @@ spec fn lists(queue: [Size], spots: [Spot], spot: Spot) -> Bool {
   }
 }
 
+spec fn has_groups(ledger: Ledger, groups: [Group]) -> Bool {
+  ledger.accounts.size == groups.size and every id, group in groups {
+    ledger.parents[id] == group.parent and ledger.accounts[id]?.limit == group.limit
+  }
+}
+
+// Whether `level` is the group or an ancestor, and has no time for this core.
+spec fn is_held_by(ledger: Ledger, group: Size, core: Size, level: Size) -> Bool {
+  level < ledger.accounts.size
+    and is_within(ledger.parents, group, level)
+    and is_dry(ledger.accounts[level], core)
+}
+
+// Whether a group's current period includes this moment, and its timer is set for that period's
+// end.
+spec fn is_on_time(entry: Account?, timer: Int, now: Int) -> Bool {
+  account = entry else return timer == timers.unset
+  timer == account.refill_at and timer - account.limit.period <= now <= timer
+}
+
 // Whether every lane that has requests is either ready or parked.
 spec fn Kernel.is_settled(self) -> Bool {
   @released.is_empty() and every spot in @spots { spot is not :waking }
