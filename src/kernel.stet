@@ -87,6 +87,12 @@ type Kernel {
   }
   claim every time in @burst_timers.times { @now <= time }
 
+  // There's one line, in which no two lanes share a place.
+  claim every lane in @lanes {
+    if lane.place is some(place) { place < @back_of_line }
+  }
+  claim have_own_places(@lanes)
+
   // What each step leaves alone.
   claim every method { identical(@scenario, old @scenario) }
   claim every method except [run_cores] { @now == old @now }
@@ -169,6 +175,7 @@ fn lay_out_lanes(scenario: Scenario) -> (List<Lane>, List<Dealer>) {
 fn Kernel.refill_pools<E>(edit self, observe: fn(Event) fails E) {
   proved require @are_waking(@released)
   claim @are_waking(@released)
+  claim if succeeds { @is_refilled() }
 
   while @refill_timers.due(@now) is some(group) {
     invariant @are_waking(@released)
@@ -219,7 +226,7 @@ fn Kernel.end_period<E>(edit self, group: Size, observe: fn(Event) fails E) {
 
 // Lanes wake in the order of their places, whichever pools they waited for.
 fn Kernel.wake_released(edit self) {
-  proved require @are_waking(@released)
+  proved require @are_waking(@released) and @is_refilled()
   claim @is_settled()
 
   @released.sort_by_int(each => each.place)
@@ -227,6 +234,7 @@ fn Kernel.wake_released(edit self) {
   for at in 0..@released.size {
     invariant @released == line and @are_waking(line[at..])
 
+    proof first_released_is_first_in_line(self, line[at..])
     @wake(@released[at].lane)
   }
 
@@ -234,7 +242,7 @@ fn Kernel.wake_released(edit self) {
 }
 
 fn Kernel.deal_bursts(edit self) {
-  proved require @is_settled()
+  proved require @is_settled() and @is_refilled()
   claim @is_settled()
 
   while @burst_timers.due(@now) is some(id) {
@@ -248,7 +256,7 @@ fn Kernel.deal_bursts(edit self) {
 }
 
 fn Kernel.deal(edit self, id: Size) {
-  proved require @is_settled()
+  proved require @is_settled() and @is_refilled()
   claim @is_settled()
 
   burst = @scenario.bursts[id]
@@ -264,7 +272,7 @@ fn Kernel.deal(edit self, id: Size) {
 }
 
 fn Kernel.admit(edit self, id: Size, count: Int, work: Span) {
-  proved require @is_settled()
+  proved require @is_settled() and @is_refilled()
   claim @is_settled()
 
   was_empty = @lanes[id].is_empty()
@@ -279,7 +287,17 @@ fn Kernel.admit(edit self, id: Size, count: Int, work: Span) {
 // core would reach the pool last after every refill, and could starve.
 inline fn Kernel.wake(edit self, id: Size) {
   proved require @spots.get(id) == :waking
+
+  // Nobody is served ahead of a lane that wakes at this moment and has been in line longer.
+  proved require @is_refilled() and @is_first_in_line(id)
+
+  // It's parked again, or else joins the back of its core's queue. No other lane moves.
   claim @spots == (old @spots).with_item_at(id, @spots[id]) and @spots[id] is :ready(_) | :parked(_)
+  claim every other, lane in @lanes { other == id or lane.place == (old @lanes)[other].place }
+  claim every number, each in @cores {
+    had = (old @cores)[number].ready.items()
+    each.ready.items() == if @spots[id] == :ready(number) { had + [id] } else { had }
+  }
 
   core = @lanes[id].core
   if @ledger.charge(@lanes[id].group, core, @now, 0) is :dry(group) {
@@ -299,6 +317,16 @@ fn Kernel.park(edit self, id: Size, dry_group: Size) {
   proved require @spots.get(id) == :waking
   proved require is_held_by(@ledger, @lanes[id].group, @lanes[id].core, dry_group)
   claim @spots == (old @spots).with_item_at(id, :parked(dry_group))
+
+  // It keeps any place that it has, and otherwise goes behind every other lane.
+  claim every other, lane in @lanes { other == id or lane.place == (old @lanes)[other].place }
+  claim if (old @lanes)[id].place is some(kept) {
+    @lanes[id].place == kept
+  } else {
+    every other, lane in @lanes {
+      other == id or lane.place is none or is_ahead(lane, @lanes[id])
+    }
+  }
 
   @lanes[id].park(@now, @back_of_line)
   @back_of_line += 1
@@ -329,7 +357,7 @@ fn Kernel.run_cores<E>(edit self, observe: fn(Event) fails E) {
 // A run is paid for as it starts. Nothing interrupts it, and it ends by the next refill of every
 // pool that paid, so each period is charged for exactly the time that was run in it.
 fn Kernel.start_run<E>(edit self, core: Size, observe: fn(Event) fails E) {
-  proved require @is_settled()
+  proved require @is_settled() and @is_refilled()
   proved require @cores.get(core)?.state == :choosing
   claim @is_settled()
   claim if succeeds { @cores[core].state is not :choosing }

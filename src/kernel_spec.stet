@@ -36,9 +36,42 @@ spec fn Kernel.is_settled(self) -> Bool {
 
 // Whether these are just the lanes that are waking, once each.
 spec fn Kernel.are_waking(self, released: [Released]) -> Bool {
-  (every each in released { @spots.get(each.lane) == :waking }) and every id, spot in @spots {
-    released.count(each => each.lane == id) == Int(spot is :waking)
+  (every each in released {
+    @spots.get(each.lane) == :waking and @lanes.get(each.lane)?.place == each.place
+  })
+    and every id, spot in @spots {
+      released.count(each => each.lane == id) == Int(spot is :waking)
+    }
+}
+
+// Whether every refill that's due by now has been made.
+spec fn Kernel.is_refilled(self) -> Bool {
+  every time in @refill_timers.times { @now < time }
+}
+
+spec fn have_own_places(lanes: [Lane]) -> Bool {
+  every id, lane in lanes {
+    every other, each in lanes {
+      other == id or lane.place is none or lane.place != each.place
+    }
   }
+}
+
+spec fn is_ahead(lane: Lane, other: Lane) -> Bool {
+  lane.place is some(place) and other.place is some(later) and place < later
+}
+
+// Whether a lane is ahead of all the others that are waking.
+spec fn Kernel.is_first_in_line(self, id: Size) -> Bool {
+  id < @lanes.size and every other, lane in @lanes {
+    if other != id and @spots.get(other) == :waking { is_ahead(@lanes[id], lane) }
+  }
+}
+
+proof fn first_released_is_first_in_line(kernel: Kernel, line: [Released]) {
+  require line.size > 0, kernel.are_waking(line)
+  require every each in line { line[0].place <= each.place }
+  claim kernel.is_first_in_line(line[0].lane)
 }
 
 proof fn reversing_keeps_lanes(queue: [Size], spots: [Spot], spot: Spot) {
