@@ -70,7 +70,9 @@ type Kernel {
   claim every id, lane in @lanes {
     if @spots[id] is :parked(group) { is_held_by(@ledger, lane.group, lane.core, group) }
   }
-  claim @core_timers.count == @cores.size and @now <= @scenario.duration
+  claim @core_timers.count == @cores.size
+    and @cores.size == @scenario.cores
+    and @now <= @scenario.duration
   claim every number, core in @cores {
     timer = @core_timers.times[number]
     match core.state {
@@ -86,6 +88,17 @@ type Kernel {
     is_on_time(entry, @refill_timers.times[group], @now)
   }
   claim every time in @burst_timers.times { @now <= time }
+
+  // A lane stays parked until the next refill of the group that ran dry, since that's the only time
+  // at which `Lane.unpark` may be called. A lane's runs and stalls never overlap.
+  claim every id, lane in @lanes {
+    lane.is_current_at(@now) and match @spots[id] {
+      :parked(group) => lane.booked_until == @stall_end(group)
+      :ready(core) if @cores[core].state is :running and @cores[core].ready.items().first() == id =>
+        lane.booked_until == @core_timers.times[core]
+      else => lane.booked_until <= @now
+    }
+  }
 
   // There's one line, in which no two lanes share a place.
   claim every lane in @lanes {
@@ -156,7 +169,9 @@ fn Kernel.new(scenario: Scenario) -> Kernel {
 
 // Only a group that gets requests has lanes. Each burst has a dealer.
 fn lay_out_lanes(scenario: Scenario) -> (List<Lane>, List<Dealer>) {
-  claim every lane in result.0 { lane.is_empty() and lane.parked_at is none }
+  claim every lane in result.0 {
+    lane.is_empty() and lane.place is none and lane.booked_until == 0
+  }
 
   var lanes = List<Lane>(), dealers = List<Dealer>(), first_lanes = Map<Size, Size>()
   for burst in scenario.bursts {
@@ -188,8 +203,9 @@ fn Kernel.refill_pools<E>(edit self, observe: fn(Event) fails E) {
 
 fn Kernel.end_period<E>(edit self, group: Size, observe: fn(Event) fails E) {
   proved require @are_waking(@released)
+  proved require @now == @stall_end(group)
   claim @are_waking(@released)
-  claim if succeeds { @parked[group].is_empty() }
+  claim if succeeds { @parked == (old @parked).with_item_at(group, []) }
 
   account = @ledger.account(group)
   ran_dry = not @parked[group].is_empty()
@@ -328,7 +344,7 @@ fn Kernel.park(edit self, id: Size, dry_group: Size) {
     }
   }
 
-  @lanes[id].park(@now, @back_of_line)
+  @lanes[id].park(@now, proof_only(@stall_end(dry_group)), @back_of_line)
   @back_of_line += 1
   @parked[dry_group].push(id)
   @spots = proof_only(@spots.with_item_at(id, :parked(dry_group)))
@@ -370,7 +386,7 @@ fn Kernel.start_run<E>(edit self, core: Size, observe: fn(Event) fails E) {
     wanted = min(@lanes[id].work_left(), min(turn_left, @scenario.duration - @now))
     match @ledger.charge(group, core, @now, wanted) {
       :run_for(time) => {
-        @lanes[id].advance(time)
+        @lanes[id].advance(@now, time)
         @cores[core].turn_used += time
         @cores[core].state = :running
         @core_timers.set(core, @now + time)
@@ -378,6 +394,7 @@ fn Kernel.start_run<E>(edit self, core: Size, observe: fn(Event) fails E) {
         return
       }
       :dry(dry_group) => {
+        proof first_can_leave(@cores[core].ready.items(), @spots, core)
         @cores[core].end_turn()
         @spots = proof_only(@spots.with_item_at(id, :waking))
         @park(id, dry_group)
@@ -393,6 +410,7 @@ inline fn Kernel.end_run<E>(edit self, core_id: Size, observe: fn(Event) fails E
   proved require @is_settled()
   proved require @cores.get(core_id)?.state == :running and @core_timers.times[core_id] == @now
   claim @is_settled() and @cores[core_id].state is :choosing
+  claim every other, each in @cores { other == core_id or each.state == (old @cores)[other].state }
 
   edit core = @cores[core_id]
   id = core.ready[0]
@@ -429,19 +447,35 @@ fn Core.end_turn(edit self) {
 
 fn Kernel.shut_down<E>(edit self, observe: fn(Event) fails E) {
   proved require @is_settled() and @now == @scenario.duration
+  claim if succeeds {
+    every lane in @lanes { lane.parked_at is none and lane.booked_until <= @now }
+  }
 
   for core in 0..@cores.size {
+    invariant @is_settled() and @now == old @now and identical(@scenario, old @scenario)
+    invariant every done in 0..core { @cores[done].state is not :running }
+
     if @cores[core].state is :running { @end_run(core, observe) }
   }
 
   for group in 0..@parked.size {
     invariant @are_waking(@released)
+    invariant @now == old @now and identical(@scenario, old @scenario)
+    invariant @refill_timers.times == old @refill_timers.times
+    invariant @burst_timers.times == old @burst_timers.times
+    invariant every core in @cores { core.state is not :running }
+    invariant every done in 0..group { @parked[done].is_empty() }
 
+    prove if @parked[group].size > 0 { @spots[@parked[group][0]] == :parked(group) }
     if @ledger.accounts[group] is not none { @end_period(group, observe) }
   }
+
+  proof nobody_is_left_parked(self)
 }
 
 fn report_unfinished<E>(edit lanes: List<Lane>, now: Micros, observe: fn(Event) fails E) {
+  proved require every lane in lanes { lane.parked_at is none and lane.booked_until <= now }
+
   for edit lane in lanes {
     while not lane.is_empty() { observe(:request(lane.take_first(now))) }
   }

@@ -29,6 +29,11 @@ spec fn is_on_time(entry: Account?, timer: Int, now: Int) -> Bool {
   timer == account.refill_at and timer - account.limit.period <= now <= timer
 }
 
+// A group's next refill, or the end of the run if that's sooner.
+spec fn Kernel.stall_end(self, group: Size) -> Int {
+  min(@refill_timers.times.get(group) else timers.unset, @scenario.duration)
+}
+
 // Whether every lane that has requests is either ready or parked.
 spec fn Kernel.is_settled(self) -> Bool {
   @released.is_empty() and every spot in @spots { spot is not :waking }
@@ -105,5 +110,24 @@ proof fn last_can_leave(queue: [Size], spots: [Spot], group: Size) {
     queue.count_of(other) == queue[..queue.size - 1].count_of(other) + Int(other == id)
   } by {
     count_of_last(queue, other)
+  }
+}
+
+proof fn first_can_leave(queue: [Size], spots: [Spot], core: Size) {
+  require queue.size > 0, lists(queue, spots, :ready(core))
+  claim queue[0] < spots.size
+    and spots[queue[0]] == :ready(core)
+    and lists(queue[1..], spots.with_item_at(queue[0], :waking), :ready(core))
+
+  prove queue == [queue[0]] + queue[1..]
+  prove queue[1..].count_of(queue[0]) == 0
+}
+
+proof fn nobody_is_left_parked(kernel: Kernel) {
+  require every waiting in kernel.parked { waiting.is_empty() }
+  claim every lane in kernel.lanes { lane.parked_at is none }
+
+  prove every id, spot in kernel.spots {
+    if spot is :parked(group) { kernel.parked[group].count_of(Size(id)) == 1 }
   }
 }
