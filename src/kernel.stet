@@ -5,7 +5,7 @@ import ./account { Account }
 import ./events { Event, Period, Request, Run, Stall, Stranding }
 import ./lane { Lane }
 import ./ledger { Ledger, is_dry, is_within }
-import ./scenario { Group, Scenario }
+import ./scenario { Burst, Group, Scenario }
 import ./timers { Timers }
 import ./units { Micros, Span }
 
@@ -87,6 +87,7 @@ type Kernel {
   claim every group, entry in @ledger.accounts {
     is_on_time(entry, @refill_timers.times[group], @now)
   }
+  claim @burst_timers.count == @scenario.bursts.size
   claim every time in @burst_timers.times { @now <= time }
 
   // A lane stays parked until the next refill of the group that ran dry, since that's the only time
@@ -114,11 +115,15 @@ type Kernel {
 
 // Runs a scenario to its end, and returns the accounts as they stand then.
 pub fn run<E>(scenario: Scenario, observe: fn(Event) fails E) -> Ledger {
+  // As many requests are reported as the scenario sends, whether or not they finish.
+  claim if succeeds { report_request.calls.size == requests_sent(scenario) }
   claim if succeeds { has_groups(result, scenario.groups) }
 
   var kernel = Kernel(scenario)
   while kernel.now < scenario.duration {
     invariant kernel.is_settled() and identical(kernel.scenario, scenario)
+    invariant report_request.calls.size + waiting_in(kernel.lanes) + kernel.yet_to_come()
+      == requests_sent(scenario)
 
     kernel.refill_pools(observe)
     kernel.wake_released()
@@ -126,6 +131,7 @@ pub fn run<E>(scenario: Scenario, observe: fn(Event) fails E) -> Ledger {
     kernel.run_cores(observe)
   }
 
+  proof nothing_comes_after_the_end(kernel)
   kernel.shut_down(observe)
   report_unfinished(edit kernel.lanes, kernel.now, observe)
   kernel.ledger
@@ -133,6 +139,7 @@ pub fn run<E>(scenario: Scenario, observe: fn(Event) fails E) -> Ledger {
 
 fn Kernel.new(scenario: Scenario) -> Kernel {
   claim result.is_settled() and identical(result.scenario, scenario) and result.now == 0
+  claim waiting_in(result.lanes) == 0 and result.yet_to_come() == requests_sent(scenario)
 
   var ledger = Ledger(scenario.cores, scenario.slice), refill_timers = Timers(scenario.groups.size)
   for id, group in scenario.groups {
@@ -150,7 +157,12 @@ fn Kernel.new(scenario: Scenario) -> Kernel {
   }
 
   var burst_timers = Timers(scenario.bursts.size)
-  for id, burst in scenario.bursts { burst_timers.set(id, burst.at) }
+  for id, burst in scenario.bursts {
+    invariant burst_timers.count == scenario.bursts.size
+    invariant every done in 0..id { burst_timers.times[done] == scenario.bursts[done].at }
+
+    burst_timers.set(id, burst.at)
+  }
 
   (lanes, dealers) = lay_out_lanes(scenario)
   Kernel {
@@ -191,6 +203,7 @@ fn Kernel.refill_pools<E>(edit self, observe: fn(Event) fails E) {
   proved require @are_waking(@released)
   claim @are_waking(@released)
   claim if succeeds { @is_refilled() }
+  claim waiting_in(@lanes) == waiting_in(old @lanes)
 
   while @refill_timers.due(@now) is some(group) {
     invariant @are_waking(@released)
@@ -206,6 +219,7 @@ fn Kernel.end_period<E>(edit self, group: Size, observe: fn(Event) fails E) {
   proved require @now == @stall_end(group)
   claim @are_waking(@released)
   claim if succeeds { @parked == (old @parked).with_item_at(group, []) }
+  claim waiting_in(@lanes) == waiting_in(old @lanes)
 
   account = @ledger.account(group)
   ran_dry = not @parked[group].is_empty()
@@ -243,7 +257,7 @@ fn Kernel.end_period<E>(edit self, group: Size, observe: fn(Event) fails E) {
 // Lanes wake in the order of their places, whichever pools they waited for.
 fn Kernel.wake_released(edit self) {
   proved require @are_waking(@released) and @is_refilled()
-  claim @is_settled()
+  claim @is_settled() and waiting_in(@lanes) == waiting_in(old @lanes)
 
   @released.sort_by_int(each => each.place)
   spec line = @released
@@ -258,10 +272,15 @@ fn Kernel.wake_released(edit self) {
 }
 
 fn Kernel.deal_bursts(edit self) {
-  proved require @is_settled() and @is_refilled()
+  proved require @is_settled() and @is_refilled() and @now < @scenario.duration
   claim @is_settled()
+  claim waiting_in(@lanes) + @yet_to_come() == waiting_in(old @lanes) + (old self).yet_to_come()
 
   while @burst_timers.due(@now) is some(id) {
+    invariant waiting_in(@lanes) + @yet_to_come()
+      == waiting_in(old @lanes) + (old self).yet_to_come()
+
+    proof one_burst_has_come(@scenario, @burst_timers.times, id)
     @deal(id)
     if @scenario.bursts[id].repeat is some(interval) {
       @burst_timers.set(id, @now + interval)
@@ -274,12 +293,15 @@ fn Kernel.deal_bursts(edit self) {
 fn Kernel.deal(edit self, id: Size) {
   proved require @is_settled() and @is_refilled()
   claim @is_settled()
+  claim waiting_in(@lanes) == waiting_in(old @lanes) + @scenario.bursts[id].requests
 
   burst = @scenario.bursts[id]
   width = burst.last_core - burst.first_core + 1
   share = burst.requests / width
   extra = burst.requests % width
   for dealt in 0..min(burst.requests, width) {
+    invariant waiting_in(@lanes) == waiting_in(old @lanes) + dealt * share + min(dealt, extra)
+
     lane = @dealers[id].first_lane + (@dealers[id].next + dealt) % width
     @admit(lane, share + Int(dealt < extra), burst.work)
   }
@@ -289,7 +311,7 @@ fn Kernel.deal(edit self, id: Size) {
 
 fn Kernel.admit(edit self, id: Size, count: Int, work: Span) {
   proved require @is_settled() and @is_refilled()
-  claim @is_settled()
+  claim @is_settled() and waiting_in(@lanes) == waiting_in(old @lanes) + count
 
   was_empty = @lanes[id].is_empty()
   @lanes[id].add(count, work, @now)
@@ -315,6 +337,8 @@ inline fn Kernel.wake(edit self, id: Size) {
     each.ready.items() == if @spots[id] == :ready(number) { had + [id] } else { had }
   }
 
+  claim waiting_in(@lanes) == waiting_in(old @lanes)
+
   core = @lanes[id].core
   if @ledger.charge(@lanes[id].group, core, @now, 0) is :dry(group) {
     @park(id, group)
@@ -333,6 +357,7 @@ fn Kernel.park(edit self, id: Size, dry_group: Size) {
   proved require @spots.get(id) == :waking
   proved require is_held_by(@ledger, @lanes[id].group, @lanes[id].core, dry_group)
   claim @spots == (old @spots).with_item_at(id, :parked(dry_group))
+  claim waiting_in(@lanes) == waiting_in(old @lanes)
 
   // It keeps any place that it has, and otherwise goes behind every other lane.
   claim every other, lane in @lanes { other == id or lane.place == (old @lanes)[other].place }
@@ -354,6 +379,9 @@ fn Kernel.park(edit self, id: Size, dry_group: Size) {
 fn Kernel.run_cores<E>(edit self, observe: fn(Event) fails E) {
   proved require @is_settled()
   claim @is_settled()
+  claim if succeeds {
+    report_request.calls.size + waiting_in(@lanes) == waiting_in(old @lanes)
+  }
 
   until = @burst_timers.next_time(@refill_timers.next_time(@scenario.duration))
   loop {
@@ -361,6 +389,7 @@ fn Kernel.run_cores<E>(edit self, observe: fn(Event) fails E) {
     invariant @refill_timers.times == old @refill_timers.times
     invariant @burst_timers.times == old @burst_timers.times
     invariant @now <= until
+    invariant report_request.calls.size + waiting_in(@lanes) == waiting_in(old @lanes)
 
     @now = @core_timers.next_time(until)
     if @now == until { return }
@@ -375,7 +404,7 @@ fn Kernel.run_cores<E>(edit self, observe: fn(Event) fails E) {
 fn Kernel.start_run<E>(edit self, core: Size, observe: fn(Event) fails E) {
   proved require @is_settled() and @is_refilled()
   proved require @cores.get(core)?.state == :choosing
-  claim @is_settled()
+  claim @is_settled() and waiting_in(@lanes) == waiting_in(old @lanes)
   claim if succeeds { @cores[core].state is not :choosing }
 
   while @cores[core].ready.first() is some(id) {
@@ -411,6 +440,9 @@ inline fn Kernel.end_run<E>(edit self, core_id: Size, observe: fn(Event) fails E
   proved require @cores.get(core_id)?.state == :running and @core_timers.times[core_id] == @now
   claim @is_settled() and @cores[core_id].state is :choosing
   claim every other, each in @cores { other == core_id or each.state == (old @cores)[other].state }
+  claim if succeeds {
+    report_request.calls.size + waiting_in(@lanes) == waiting_in(old @lanes)
+  }
 
   edit core = @cores[core_id]
   id = core.ready[0]
@@ -429,7 +461,7 @@ inline fn Kernel.end_run<E>(edit self, core_id: Size, observe: fn(Event) fails E
     core.rotate_after(@scenario.turn)
   }
 
-  observe(:request(request))
+  report_request(request, observe)
 }
 
 // Sends the first lane to the back of the queue, if it has had a whole turn.
@@ -448,11 +480,16 @@ fn Core.end_turn(edit self) {
 fn Kernel.shut_down<E>(edit self, observe: fn(Event) fails E) {
   proved require @is_settled() and @now == @scenario.duration
   claim if succeeds {
+    report_request.calls.size + waiting_in(@lanes) == waiting_in(old @lanes)
+  }
+
+  claim if succeeds {
     every lane in @lanes { lane.parked_at is none and lane.booked_until <= @now }
   }
 
   for core in 0..@cores.size {
     invariant @is_settled() and @now == old @now and identical(@scenario, old @scenario)
+    invariant report_request.calls.size + waiting_in(@lanes) == waiting_in(old @lanes)
     invariant every done in 0..core { @cores[done].state is not :running }
 
     if @cores[core].state is :running { @end_run(core, observe) }
@@ -464,6 +501,7 @@ fn Kernel.shut_down<E>(edit self, observe: fn(Event) fails E) {
     invariant @refill_timers.times == old @refill_timers.times
     invariant @burst_timers.times == old @burst_timers.times
     invariant every core in @cores { core.state is not :running }
+    invariant report_request.calls.size + waiting_in(@lanes) == waiting_in(old @lanes)
     invariant every done in 0..group { @parked[done].is_empty() }
 
     prove if @parked[group].size > 0 { @spots[@parked[group][0]] == :parked(group) }
@@ -475,8 +513,27 @@ fn Kernel.shut_down<E>(edit self, observe: fn(Event) fails E) {
 
 fn report_unfinished<E>(edit lanes: List<Lane>, now: Micros, observe: fn(Event) fails E) {
   proved require every lane in lanes { lane.parked_at is none and lane.booked_until <= now }
+  claim if succeeds { report_request.calls.size == waiting_in(old lanes) }
 
-  for edit lane in lanes {
-    while not lane.is_empty() { observe(:request(lane.take_first(now))) }
+  for id in 0..lanes.size {
+    invariant lanes.size == old lanes.size
+    invariant every later in id..lanes.size { identical(lanes[later], (old lanes)[later]) }
+    invariant report_request.calls.size == waiting_in((old lanes)[..id])
+
+    empty_lane(edit lanes[id], now, observe)
   }
 }
+
+fn empty_lane<E>(edit lane: Lane, now: Micros, observe: fn(Event) fails E) {
+  proved require lane.parked_at is none and lane.booked_until <= now
+  claim if succeeds { report_request.calls.size == (old lane).waiting() }
+
+  while not lane.is_empty() {
+    invariant report_request.calls.size + lane.waiting() == (old lane).waiting()
+
+    report_request(lane.take_first(now), observe)
+  }
+}
+
+// Every request is reported through here, so that claims can count them.
+fn report_request<E>(request: Request, observe: fn(Event) fails E) { observe(:request(request)) }

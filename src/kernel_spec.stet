@@ -73,6 +73,43 @@ spec fn Kernel.is_first_in_line(self, id: Size) -> Bool {
   }
 }
 
+spec fn waiting_in(lanes: [Lane]) -> Int { lanes.sum(lane => lane.waiting()) }
+
+// How many requests a burst sends before `end`, if it next arrives at `at`.
+spec fn sent_by(burst: Burst, at: Int, end: Int) -> Int {
+  decreases max(end - at, 0)
+
+  if at >= end { return 0 }
+  interval = burst.repeat else return burst.requests
+  burst.requests + sent_by(burst, at + interval, end)
+}
+
+spec fn requests_sent(scenario: Scenario) -> Int {
+  scenario.bursts.sum(burst => sent_by(burst, burst.at, scenario.duration))
+}
+
+// The same, if `times` has each burst's next arrival.
+spec fn sent_from(scenario: Scenario, times: [Int]) -> Int {
+  range_list(0, scenario.bursts.size)
+    .sum(id => sent_by(scenario.bursts[id], times.get(id) else timers.unset, scenario.duration))
+}
+
+spec fn Kernel.yet_to_come(self) -> Int { sent_from(@scenario, @burst_timers.times) }
+
+proof fn one_burst_has_come(scenario: Scenario, times: [Int], id: Size) {
+  require times.size == scenario.bursts.size, id < times.size, times[id] < scenario.duration
+
+  spec burst = scenario.bursts[id]
+  spec next = if burst.repeat is some(interval) { times[id] + interval } else { timers.unset }
+  claim sent_from(scenario, times.with_item_at(id, next))
+    == sent_from(scenario, times) - burst.requests
+}
+
+proof fn nothing_comes_after_the_end(kernel: Kernel) {
+  require kernel.now == kernel.scenario.duration
+  claim kernel.yet_to_come() == 0
+}
+
 proof fn first_released_is_first_in_line(kernel: Kernel, line: [Released]) {
   require line.size > 0, kernel.are_waking(line)
   require every each in line { line[0].place <= each.place }

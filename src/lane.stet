@@ -50,6 +50,9 @@ pub type Lane {
   claim every method except [park] { @stalls == old @stalls }
   claim every method except [advance, take_first] { @progress == old @progress }
 
+  // Requests only come by `add`, and only leave by `take_first`.
+  claim every method except [add, take_first] { @waiting() == (old self).waiting() }
+
   // Each request's throttled time is the part of the stalls that it was there for, and no
   // microsecond counts twice.
   claim @stranded >= 0
@@ -79,6 +82,11 @@ spec fn Lane.accounts_for(self, batch: Batch, running: Int) -> Bool {
     and 0 <= batch.stranded_before <= @stranded
 }
 
+// How many requests it has.
+pub spec fn Lane.waiting(self) -> Int {
+  (@first?.count else 0) + @later.items().sum(batch => batch.count)
+}
+
 // Whether it's parked just if one of its stalls has yet to end.
 pub spec fn Lane.is_current_at(self, now: Int) -> Bool {
   if @parked_at is some(since) { return since <= now <= @booked_until }
@@ -92,6 +100,7 @@ pub fn Lane.is_empty(self) -> Bool { @first is none }
 pub fn Lane.add(edit self, count: Int, work: Span, now: Micros) {
   require count > 0
   proved require @is_current_at(now)
+  claim @waiting() == (old self).waiting() + count
   claim @is_current_at(now) and not @is_empty() and @booked_until == max(old @booked_until, now)
 
   throttled_before = @throttled + (now - (@parked_at else now))
@@ -144,6 +153,7 @@ pub fn Lane.unpark(edit self, now: Micros, stranded: Micros) -> Micros {
 pub fn Lane.take_first(edit self, now: Micros) -> Request {
   require @parked_at is none
   proved require not @is_empty() and @booked_until <= now
+  claim @waiting() == (old self).waiting() - 1
 
   // Its times always add up, so the check in Request's type can't fail.
   claim never panics

@@ -29,4 +29,4 @@ pub data Burst {
   repeat: Span?,
   first_core: Size,
   last_core: Size,
-}
+} where first_core <= last_core
