@@ -118,6 +118,7 @@ pub fn run<E>(scenario: Scenario, observe: fn(Event) fails E) -> Ledger {
   // As many requests are reported as the scenario sends, whether or not they finish.
   claim if succeeds { report_request.calls.size == requests_sent(scenario) }
   claim if succeeds { has_groups(result, scenario.groups) }
+  claim never uses Lane.advance except [Kernel.start_run]
 
   var kernel = Kernel(scenario)
   while kernel.now < scenario.duration {
@@ -407,8 +408,17 @@ fn Kernel.start_run<E>(edit self, core: Size, observe: fn(Event) fails E) {
   claim @is_settled() and waiting_in(@lanes) == waiting_in(old @lanes)
   claim if succeeds { @cores[core].state is not :choosing }
 
+  // A lane runs for just the time that its group was charged, on its own core.
+  claim Lane.advance.calls.size <= 1
+  claim before Lane.advance(lane, from, time) {
+    lane.core == core
+      and last Ledger.charge(_, lane.group, core, from, _) returned :run_for(paid)
+      and paid == time
+  }
+
   while @cores[core].ready.first() is some(id) {
     invariant @is_settled() and @cores.get(core)?.state == :choosing
+    invariant Lane.advance.calls.size == 0
 
     group = @lanes[id].group
     turn_left = @scenario.turn - @cores[core].turn_used
