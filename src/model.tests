@@ -6,23 +6,29 @@ import ./samples
 import ./scenario { Scenario }
 
 data Task { work: Int, request: Request }
-data Books { pool: Int, slices: List<Int>, granted: Int, used: Int, expired: Int, trips: Int }
+pub data Books { pool: Int, slices: List<Int>, granted: Int, used: Int, expired: Int, trips: Int }
 data Parked { group: Size, core: Size, by: Size }
+pub data DryPeriod { group: Size, used: Int, stranded: Int }
 
-type Model {
+pub type Model {
   scenario: Scenario,
-  books: Map<Size, Books> = Map(),
+  pub books: Map<Size, Books> = Map(),
   tasks: List<Task> = [],
-  ended: List<Request> = [],
+  pub ended: List<Request> = [],
   ready: List<List<Size>>,
   turn_used: List<Int>,
   paid: List<Int>,
   parked: List<Parked> = [],
   line: List<(Size, Size)> = [],  // each group and core that was parked and hasn't run since
   dealt: List<Int>,
+
+  // What only the report shows.
+  pub dry_periods: List<DryPeriod> = [],
+  pub charges: Map<Size, Int> = Map(),
+  pub throttled_by: Set<(Size, Size)> = Set(),  // each group, and a level that has parked it
 }
 
-fn run_model(scenario: Scenario) -> Model {
+pub fn run_model(scenario: Scenario) -> Model {
   var model = Model {
     scenario,
     ready: List.filled(scenario.cores, List<Size>()),
@@ -33,6 +39,7 @@ fn run_model(scenario: Scenario) -> Model {
 
   for now in 0..scenario.duration {
     model.strand(now)
+    model.note_dry_periods(now)
     model.refill(now)
     model.arrive(now)
     for core in 0..scenario.cores {
@@ -47,6 +54,7 @@ fn run_model(scenario: Scenario) -> Model {
   }
 
   model.strand(scenario.duration)
+  model.note_dry_periods(scenario.duration)
   for core in 0..scenario.cores { model.settle(core, scenario.duration) }
   model.ended.append(model.tasks.map(task => task.request))
   model
@@ -65,6 +73,18 @@ fn Model.strand(edit self, now: Int) {
     unused = @books.get(each.by)?.slices.sum() else panic("it has a quota")
     for edit task in @tasks {
       if task.is_on(each.group, each.core) { task.request.stranded += unused }
+    }
+  }
+}
+
+fn Model.note_dry_periods(edit self, now: Int) {
+  for group, books in @books {
+    is_whole = @is_due(group, now)
+    if (is_whole or now == @scenario.duration) and @parked.any(each => each.by == group) {
+      quota = @scenario.groups[group].limit?.quota else panic("it has a quota")
+      unused = books.pool + books.slices.sum()
+      stranded = if is_whole { unused } else { 0 }
+      @dry_periods.push(DryPeriod { group, used: quota - unused, stranded })
     }
   }
 }
@@ -123,6 +143,7 @@ fn Model.borrow_or_park(edit self, group: Size, core: Size) -> Bool {
     if @books.get(level) is some(books) and books.slices[core] == 0 and books.pool == 0 {
       @parked.push(Parked { group, core, by: level })
       @line.push_unique((group, core))
+      @throttled_by.add((group, level))
       return false
     }
   }
@@ -177,6 +198,7 @@ fn Model.tick(edit self, core: Size, now: Int) {
 // Pays ahead for each microsecond until the task, its turn, a slice, a period or the run ends.
 fn Model.pay(edit self, group: Size, core: Size, now: Int, work_left: Int) {
   levels = samples.lineage(@scenario, group).filter(level => @books.has(level))
+  for level in levels { @charges.increment(level) }
   for ahead in 0..work_left {
     if @turn_used[core] + ahead == @scenario.turn or now + ahead == @scenario.duration { return }
     if levels.any(level => @books.get(level)?.slices.get(core) == 0) { return }
