@@ -33,3 +33,8 @@ test "a busy core isn't blamed on a quota" {
 test "large counts are all written alike" {
   expect explained("group a slow=0s\nburst a requests=2000 work=1us").contains("2,000 of 2,000")
 }
+
+test "average use is against the length of the run, so half a period can show over 100%" {
+  scenario = parser.parse("cores 1\nduration 50ms\ngroup a quota=20ms\nburst a work=20ms")
+  expect average_use(scenario, summary.summarize(scenario).ledger.account(0)) == "200%"
+}

@@ -12,3 +12,43 @@ test "any scenario can be reported, with a section for each service that was slo
     expect text.contains("WHY {group.name} WAS SLOW") == was_slow
   }
 }
+
+// This takes the longest sample to 960,000s, near the longest run that's allowed.
+const stretch = 8_000_000_000
+
+fn stretched(take scenario: Scenario) -> Scenario {
+  scenario.duration *= stretch
+  scenario.slice *= stretch
+  scenario.turn *= stretch
+  for edit group in scenario.groups {
+    group.slow *= stretch
+    if edit group.limit is some(limit) {
+      limit.quota *= stretch
+      limit.period *= stretch
+    }
+  }
+
+  for edit burst in scenario.bursts {
+    burst.work *= stretch
+    burst.at *= stretch
+    if edit burst.repeat is some(interval) { interval *= stretch }
+  }
+
+  scenario
+}
+
+fn words_besides_times(scenario: Scenario) -> Text {
+  text = report(scenario, has_what_if: false)
+  text.words().filter(word => not is_time(word)).join(" ")
+}
+
+const punctuation = ascii_set(".,:")
+
+fn is_time(word: Str) -> Bool {
+  word[0].is_digit() and word.trim_chars(punctuation).ends_with("s")
+}
+
+test "counts, shares and pictures are the same if microseconds become hours" (seed: Int) {
+  scenario = samples.sample(seed, 0)
+  expect words_besides_times(stretched(scenario)) == words_besides_times(scenario)
+}

@@ -1,9 +1,9 @@
 // The rules in NOTES.md, checked from outside: against what ran where and when, and not against
 // the kernel's own books.
-import ./events { Event, Run, Stall }
+import ./events { Event, Request, Run, Stall }
 import ./kernel
 import ./samples
-import ./scenario { Scenario }
+import ./scenario { Burst, Group, Scenario }
 
 fn runs_in(events: [Event]) -> List<Run> {
   events.filter_map(event => if event is :ran(run) { run } else { none })
@@ -188,4 +188,33 @@ test "every request is reported once, and all that ran belongs to one" (seed: In
   requests = events.filter_map(event => if event is :request(request) { request } else { none })
   expect requests.size == sent
   expect requests.sum(each => each.running) == runs_in(events).sum(run => run.until - run.from)
+}
+
+fn requests_in(scenario: Scenario) -> List<Request> {
+  samples.events_of(scenario).filter_map(event => {
+    if event is :request(request) { request } else { none }
+  })
+}
+
+test "groups fare just the same beside unrelated ones on other cores" (seed: Int) {
+  alone = samples.sample(seed, 0)
+  others = samples.sample(seed, 1)
+  var both = Scenario { ..alone, cores: alone.cores + others.cores }
+  for group in others.groups {
+    both.groups.push(Group {
+      ..group,
+      parent: group.parent.map(id => Size(id + alone.groups.size)),
+    })
+  }
+
+  for burst in others.bursts {
+    both.bursts.insert(0, Burst {
+      ..burst,
+      group: burst.group + alone.groups.size,
+      first_core: burst.first_core + alone.cores,
+      last_core: burst.last_core + alone.cores,
+    })
+  }
+
+  expect requests_in(both).filter(request => request.core < alone.cores) == requests_in(alone)
 }

@@ -69,6 +69,17 @@ fn QuotaUse.add(edit self, period: Period) {
 }
 
 fn Service.add(edit self, request: Request, slow_after: Micros) {
+  // A slow request's whole time is shared out, and a quick one's isn't counted.
+  spec took = request.ended - request.arrived
+  claim if took > slow_after {
+    @slow.count == old @slow.count + 1
+      and @slow.running == old @slow.running + request.running
+      and @slow.throttled == old @slow.throttled + request.throttled
+      and @slow.queued == old @slow.queued + took - request.running - request.throttled
+  } else {
+    @slow == old @slow
+  }
+
   latency = request.latency()
   @latencies.push(latency)
   @unfinished += Int(not request.is_finished)

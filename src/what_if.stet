@@ -20,6 +20,14 @@ pub fn comparison(scenario: Scenario, given: Summary) -> Text {
 }
 
 fn alternatives(scenario: Scenario) -> List<(Text, Scenario)> {
+  // The last has no quotas, and any before it has a fifth of the slice. Nothing else differs.
+  claim result.size == if scenario.slice > 1 { 2 } else { 1 }
+  claim result.last() is some((_, changed)) and lacks_only_quotas(changed, scenario)
+  claim if result is [(_, changed), _] {
+    changed == Scenario { ..scenario, slice: changed.slice }
+      and 5 * (changed.slice - 1) < scenario.slice <= 5 * changed.slice
+  }
+
   var changes = List<(Text, Scenario)>()
   slice = scenario.slice.ceil_div(slice_divisor)
   if slice < scenario.slice {
@@ -29,6 +37,12 @@ fn alternatives(scenario: Scenario) -> List<(Text, Scenario)> {
   groups = scenario.groups.map(group => Group { ..group, limit: none })
   changes.push(("no quotas", Scenario { ..scenario, groups }))
   changes
+}
+
+spec fn lacks_only_quotas(changed: Scenario, given: Scenario) -> Bool {
+  changed == Scenario { ..given, groups: changed.groups }
+    and changed.groups.size == given.groups.size
+    and every id, group in given.groups { changed.groups[id] == Group { ..group, limit: none } }
 }
 
 // The same requests arrive in every run, so these line up with each run's results.
