@@ -1,3 +1,4 @@
+import ./events { Event }
 import ./parser
 import ./samples
 import ./summary
@@ -42,5 +43,66 @@ test "a close-up adds up to what the kernel said of its request" (seed: Int) {
     expect closeup.throttled_by.values().sum() == closeup.request.throttled
     expect closeup.rows.sum(row => Int(row.stranded)) == closeup.request.stranded
     expect closeup.rows[closeup.request.core].stranded == 0
+  }
+}
+
+test "cores that are left out of a picture are each counted, even if they look alike" {
+  bursts = List.filled_by(12, core => "burst a work={(core + 1) * 10}ms cores={core}").join("\n")
+  rest = "burst a requests=7 work=130ms cores=12-18\nburst a work=200ms cores=19"
+  scenario = parser.parse("cores 20\nduration 1s\ngroup a\n{bursts}\n{rest}")
+  expect closeups_of(scenario)[0].picture().contains("and 7 more cores")
+}
+
+test "a close-up is of the slowest request, and blames only quotas that held it up" (seed: Int) {
+  scenario = samples.sample(seed, 0)
+  events = samples.events_of(scenario)
+  for closeup in closeups_of(scenario) {
+    expect closeup.throttled_by.values().all(time => time > 0)
+    for event in events {
+      if event is :request(other) and other.group == closeup.request.group {
+        expect other.latency() <= closeup.request.latency()
+      }
+    }
+  }
+}
+
+// Asks of each column in turn whether any of the service's runs or stalls overlaps it.
+fn plain_bar(events: [Event], request: Request, core: Size) -> Text {
+  var ran = List.filled(48, false), throttled = List.filled(48, false)
+  for event in events {
+    (group, on, from, until) = match event {
+      :ran(run) => (run.group, run.core, run.from, run.until)
+      :stalled(stall) => (stall.group, stall.core, stall.from, stall.until)
+      else => continue
+    }
+
+    if group != request.group or on != core { continue }
+    for column in 0..48 {
+      left = 48 * request.arrived + column * request.latency()
+      if 48 * from < left + request.latency() and left < 48 * until {
+        if event is :ran(_) { ran[column] = true } else { throttled[column] = true }
+      }
+    }
+  }
+
+  List.filled_by(48, column => symbol(ran[column], throttled[column])).join("")
+}
+
+test "a picture shows what the service did on each core, and marks just the request's" (seed: Int) {
+  scenario = samples.sample(seed, 0)
+  events = samples.events_of(scenario)
+  for closeup in closeups_of(scenario) {
+    var bars = List.filled(scenario.cores, ".".repeat(48)), marked = List<Int>()
+    for line in closeup.picture().lines() {
+      ["core" | "cores", range, bar, ..] = line.words().list() else continue
+      ends = range.split('-').map(number => number.to_int() else panic("it's a core's number"))
+      for core in ends[0]..=ends[ends.size - 1] {
+        bars[core] = bar
+        if line.ends_with("<- the request") { marked.push(core) }
+      }
+    }
+
+    expect marked == [closeup.request.core]
+    expect bars == List.filled_by(scenario.cores, core => plain_bar(events, closeup.request, core))
   }
 }
