@@ -46,3 +46,6 @@
   order, and then cores choose what to run, lowest first.
 - Nothing arrives or is refilled at the moment that the run ends, but a request can finish then.
 - A period that the end of the run cuts short strands nothing.
+- Average use compares a group's use with its limit spread evenly over the length of the run. A last
+  period that's cut short still has its whole quota, so the average can be over 100%.
+- A share is rounded to a whole percentage, but is only shown as 0% or 100% when that's exact.

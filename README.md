@@ -71,29 +71,59 @@ when many of them back up (the busy machine in test/large.sh, run for 270s). It 
 each request that has ended, and `--csv` keeps none.
 
 ## What's proved
-These hold for the accounting, in src/account.stet and src/ledger.stet:
+The proofs cover every scenario, but don't show that a run ends, or that it can't panic.
 
+**The accounting** (src/account.stet and src/ledger.stet):
 - Time granted always equals time used, time still held and time expired.
 - A group is never charged more than its quota between two refills.
 - A task is given time only if its group and every ancestor with a quota have that much left in
   their current period, and each of them is charged exactly that much.
 - A task is refused only if its own group or an ancestor is dry. Charging or refilling a group
   changes no unrelated group's account.
-- A core takes from a pool only when its slice is empty, and takes a whole slice or all that's left.
-  So a period has at most quota ÷ slice trips, rounded up.
+- A refill starts the group's next period with its whole quota in the pool, and all that was left
+  expires.
+- At every level of a charge, a core takes from the pool only when its slice is empty, and takes a
+  whole slice or all that's left. So a period has at most quota ÷ slice trips, rounded up.
 
-And in src/lane.stet, a group's place in line on a core stays the same until running time is added
-to its work there.
+**The scheduler** (src/kernel.stet, src/lane.stet and src/timers.stet):
+- It uses the scenario's tree and limits, and no refill is early or late.
+- A task runs for just the time that its group was charged on that core.
+- Whenever time passes, a group that has requests on a core is either in that core's queue or
+  parked, and is listed once.
+- A group is parked only by its own quota or an ancestor's, and only while that has no time for the
+  core. No time passes while a core that has a queue isn't running. So throttling one group never
+  stops an unrelated one, which waits only for its turn.
+- A parked group stays parked until exactly the next refill of the quota that ran dry, or the end of
+  the run.
+- A group that's parked takes a place behind all the others, unless it has one. It keeps that place
+  until it runs on that core, and then gives it up.
+- At a refill, those that wake fetch their slices and join the back of their cores' queues in the
+  order of their places, before any request arrives or any core chooses.
+- As many requests are reported as the scenario sends, finished or not.
+- A request's throttled time is exactly how long its group was parked on its core while it was
+  there. Its running and throttled times never add up to more than it took, and the rest is what's
+  called queued.
+
+**Two steps of the report** (src/summary.stet and src/what_if.stet):
+- Counting a slow request shares out all of its time, and a quick one adds nothing to the shares.
+- Each scenario that `--what-if` tries differs in one thing: a fifth of the slice, rounded up, or no
+  quotas.
 
 ## What's only tested
-- That the scheduler runs just what was charged, refills on time, keeps a group parked until its
-  refill, and never leaves a core idle while an unthrottled request waits for it. On random
-  scenarios, it's compared with a plain version that goes a microsecond at a time, and its rules are
-  checked against what ran where and when.
-- That places are given out in order, and that groups wake in the order of their places. Also that
-  no group starves on a core, where all quotas share a period with room for every turn twice over.
-  With shorter periods one still can, as NOTES.md shows.
-- Reading scenarios, the breakdown of each request's time, and everything that's printed.
+On random scenarios, the kernel is compared with a plain version that goes a microsecond at a time,
+and its rules are checked against what ran where and when. That's all that covers these:
+
+- That each request is dealt to the right group and core, and is served there in order. The proof
+  counts requests, and doesn't tell them apart.
+- That groups take fair turns on a core, and that a run is as long as it could be.
+- That no time is charged without being run, that a stall is put down to the innermost dry quota,
+  and how much time is stranded.
+- That no group starves on a core, where all quotas share a period with room for every turn twice
+  over. With shorter periods one still can, as NOTES.md shows.
+
+Everything that's printed is only tested too. On random scenarios, the tables, the average use, the
+shares of slow time, `--what-if` and `--csv` are worked out again from the plain version, and the
+picture from the kernel's events. Reading scenarios and the exit codes are tested by examples.
 
 Indexes and arithmetic that aren't proved safe are checked at run time, as is that no charge is made
-while a refill is overdue.
+while a refill is overdue, and that a parked group doesn't run.
