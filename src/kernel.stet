@@ -265,7 +265,6 @@ fn Kernel.wake_released(edit self) {
   for at in 0..@released.size {
     invariant @released == line and @are_waking(line[at..])
 
-    proof first_released_is_first_in_line(self, line[at..])
     @wake(@released[at].lane)
   }
 
@@ -526,8 +525,6 @@ fn report_unfinished<E>(edit lanes: List<Lane>, now: Micros, observe: fn(Event) 
   claim if succeeds { report_request.calls.size == waiting_in(old lanes) }
 
   for id in 0..lanes.size {
-    invariant lanes.size == old lanes.size
-    invariant every later in id..lanes.size { identical(lanes[later], (old lanes)[later]) }
     invariant report_request.calls.size == waiting_in((old lanes)[..id])
 
     empty_lane(edit lanes[id], now, observe)

@@ -110,29 +110,9 @@ proof fn nothing_comes_after_the_end(kernel: Kernel) {
   claim kernel.yet_to_come() == 0
 }
 
-proof fn first_released_is_first_in_line(kernel: Kernel, line: [Released]) {
-  require line.size > 0, kernel.are_waking(line)
-  require every each in line { line[0].place <= each.place }
-  claim kernel.is_first_in_line(line[0].lane)
-}
-
 proof fn reversing_keeps_lanes(queue: [Size], spots: [Spot], spot: Spot) {
   require lists(queue, spots, spot)
   claim lists(queue.reversed(), spots, spot)
-
-  prove every id: Size { queue.reversed().count_of(id) == queue.count_of(id) } by {
-    reversing_keeps_count(queue, id)
-  }
-}
-
-proof fn reversing_keeps_count(queue: [Size], id: Size) {
-  claim queue.reversed().count_of(id) == queue.count_of(id)
-
-  if queue.size > 0 {
-    reversing_keeps_count(queue[1..], id)
-    prove queue == [queue[0]] + queue[1..]
-    prove queue.reversed() == queue[1..].reversed() + [queue[0]]
-  }
 }
 
 proof fn last_can_leave(queue: [Size], spots: [Spot], group: Size) {
@@ -142,12 +122,6 @@ proof fn last_can_leave(queue: [Size], spots: [Spot], group: Size) {
   claim id < spots.size
     and spots[id] == :parked(group)
     and lists(queue[..queue.size - 1], spots.with_item_at(id, :waking), :parked(group))
-
-  prove every other: Size {
-    queue.count_of(other) == queue[..queue.size - 1].count_of(other) + Int(other == id)
-  } by {
-    count_of_last(queue, other)
-  }
 }
 
 proof fn first_can_leave(queue: [Size], spots: [Spot], core: Size) {
@@ -155,9 +129,6 @@ proof fn first_can_leave(queue: [Size], spots: [Spot], core: Size) {
   claim queue[0] < spots.size
     and spots[queue[0]] == :ready(core)
     and lists(queue[1..], spots.with_item_at(queue[0], :waking), :ready(core))
-
-  prove queue == [queue[0]] + queue[1..]
-  prove queue[1..].count_of(queue[0]) == 0
 }
 
 proof fn nobody_is_left_parked(kernel: Kernel) {

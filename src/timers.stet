@@ -51,15 +51,12 @@ pub fn Timers.set(edit self, id: Size, at: Int) {
 
   var node = @first_leaf + id, earliest = (i128(at) << 64) + id
   @nodes[node] = earliest
-  spec leaves = @nodes
   while node > 1 {
     invariant 1 <= node < @nodes.size and @nodes[node] == earliest
-    invariant every leaf in @first_leaf..@nodes.size { @nodes[leaf] == leaves[leaf] }
     invariant every other in 1..@first_leaf {
       other == node / 2 or holds_earlier_child(@nodes, other)
     }
 
-    prove (node ^ 1) == if node % 2 == 0 { node + 1 } else { node - 1 }
     earliest = min(earliest, @nodes[node ^ 1])
     node >>= 1
     @nodes[node] = earliest
@@ -123,10 +120,7 @@ proof fn root_is_least(timers: Timers, node: Int) {
   decreases node
   claim timers.nodes[1] <= timers.nodes[node]
 
-  if node > 1 {
-    root_is_least(timers, node / 2)
-    prove holds_earlier_child(timers.nodes, node / 2)
-  }
+  if node > 1 { root_is_least(timers, node / 2) }
 }
 
 proof fn comes_from_a_leaf(timers: Timers, node: Int) {
@@ -137,7 +131,6 @@ proof fn comes_from_a_leaf(timers: Timers, node: Int) {
   }
 
   if node < timers.first_leaf {
-    prove holds_earlier_child(timers.nodes, node)
     comes_from_a_leaf(timers, 2 * node)
     comes_from_a_leaf(timers, 2 * node + 1)
   }
