@@ -106,3 +106,32 @@ test "a picture shows what the service did on each core, and marks just the requ
     expect bars == List.filled_by(scenario.cores, core => plain_bar(events, closeup.request, core))
   }
 }
+
+test "the request's core has its own line, though its neighbors look the same" {
+  scenario = parser.parse("""
+    cores 3
+    duration 80ms
+    group a
+    burst a work=40ms every=40ms cores=0
+    burst a work=80ms cores=1
+    burst a work=40ms every=40ms cores=2
+    """)
+
+  lines = closeups_of(scenario)[0].picture().lines().map(line => "{line.cut('#').0.trim()}")
+  expect lines[1..4].join(", ") == "core 0, core 1, core 2"
+}
+
+test "a stall that ends as a request arrives isn't blamed for it" {
+  scenario = parser.parse("""
+    cores 1
+    duration 1s
+    group a quota=60ms
+    group hog
+    burst a work=61ms
+    burst a work=55ms at=100ms
+    burst hog work=1s at=100ms
+    """)
+
+  expect closeups_of(scenario)[0].story(scenario)
+    == "The slowest reached core 0 at 100ms and took 110ms: 55ms running and 55ms queued."
+}
