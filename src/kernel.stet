@@ -46,6 +46,8 @@ type Kernel {
   core_timers: Timers,
 }
   claim @spots.size == @lanes.size and @parked.size == @ledger.accounts.size
+  claim @cores.size == @scenario.cores and @core_timers.count == @cores.size
+  claim @now <= @scenario.duration
 
   // A lane that has requests is in one spot, and an empty one is in none.
   claim every id, lane in @lanes {
@@ -70,9 +72,6 @@ type Kernel {
   claim every id, lane in @lanes {
     if @spots[id] is :parked(group) { is_held_by(@ledger, lane.group, lane.core, group) }
   }
-  claim @core_timers.count == @cores.size
-    and @cores.size == @scenario.cores
-    and @now <= @scenario.duration
   claim every number, core in @cores {
     timer = @core_timers.times[number]
     match core.state {
@@ -329,7 +328,14 @@ inline fn Kernel.wake(edit self, id: Size) {
   // Nobody is served ahead of a lane that wakes at this moment and has been in line longer.
   proved require @is_refilled() and @is_first_in_line(id)
 
-  // It's parked again, or else joins the back of its core's queue. No other lane moves.
+  // It asks for its slices, and is parked if it's refused. Otherwise it joins the back of its
+  // core's queue. No other lane moves.
+  claim any Ledger.charge(_, asker, on, _, _) returned answer {
+    asker == @lanes[id].group
+      and on == @lanes[id].core
+      and (answer is :dry(_)) == (@spots[id] is :parked(_))
+  }
+
   claim @spots == (old @spots).with_item_at(id, @spots[id]) and @spots[id] is :ready(_) | :parked(_)
   claim every other, lane in @lanes { other == id or lane.place == (old @lanes)[other].place }
   claim every number, each in @cores {

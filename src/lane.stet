@@ -87,7 +87,7 @@ pub spec fn Lane.waiting(self) -> Int {
   (@first?.count else 0) + @later.items().sum(batch => batch.count)
 }
 
-// Whether it's parked just if one of its stalls has yet to end.
+// Whether `now` is within the stall that it's in, or after all its stalls if it isn't parked.
 pub spec fn Lane.is_current_at(self, now: Int) -> Bool {
   if @parked_at is some(since) { return since <= now <= @booked_until }
   every stall in @stalls { stall.until <= now }
@@ -101,6 +101,9 @@ pub fn Lane.add(edit self, count: Int, work: Span, now: Micros) {
   require count > 0
   proved require @is_current_at(now)
   claim @waiting() == (old self).waiting() + count
+  claim (@later.items().last() else @first) is some(last)
+    and last.arrived == now
+    and last.work == work
   claim @is_current_at(now) and not @is_empty() and @booked_until == max(old @booked_until, now)
 
   throttled_before = @throttled + (now - (@parked_at else now))
