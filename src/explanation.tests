@@ -38,3 +38,10 @@ test "average use is against the length of the run, so half a period can show ov
   scenario = parser.parse("cores 1\nduration 50ms\ngroup a quota=20ms\nburst a work=20ms")
   expect average_use(scenario, summary.summarize(scenario).ledger.account(0)) == "200%"
 }
+
+test "a dry period that the run cuts short says where the rest of its quota was" {
+  expect explained("group a quota=10ms period=300ms\nburst a requests=3 work=1ms").ends_with(
+    "ran dry in 1 of 1 period. When it did, it used 20% of the period's 10ms, and none was "
+      + "stranded. The other 80% was still in other cores' slices when the run ended."
+  )
+}
