@@ -1,4 +1,5 @@
 import ./parser
+import ./samples
 
 // The explanation for the last group, on one line.
 fn explained(text: Str) -> Text {
@@ -44,4 +45,32 @@ test "a dry period that the run cuts short says where the rest of its quota was"
     "ran dry in 1 of 1 period. When it did, it used 20% of the period's 10ms, and none was "
       + "stranded. The other 80% was still in other cores' slices when the run ended."
   )
+}
+
+const around_a_share = ascii_set("<>%,.")
+
+// The percentages that a sentence or two give, to the nearest whole one.
+fn shares_in(text: Str) -> List<Int> {
+  text.words().filter(word => word.contains("%")).map(word => {
+    number = word.trim_chars(around_a_share).to_int() else panic("it's a percentage")
+    number - Int(word.starts_with("<")) + Int(word.starts_with(">"))
+  })
+}
+
+// Rounding can move each share by half a point.
+fn add_up(shares: [Int]) -> Bool { 2 * (shares.sum() - 100).abs() <= shares.size }
+
+test "an explanation leaves out none of the slow time, or of a quota that ran dry" (seed: Int) {
+  for index in 0..4 {
+    scenario = samples.sample(seed, index)
+    totals = summary.summarize(scenario)
+    for service in totals.services {
+      if service.slow.count > 0 { expect add_up(shares_in(describe_slow(service.slow))) }
+      for level in service.throttled_by {
+        (_, some(when_dry)) = describe_quota(scenario, totals, level).cut_text("When it did")
+          else panic("it says what became of the quota")
+        expect add_up(shares_in(when_dry))
+      }
+    }
+  }
 }
