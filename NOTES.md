@@ -45,7 +45,8 @@
 - At any one moment, pools are refilled, then parked groups wake, then bursts arrive in the file's
   order, and then cores choose what to run, lowest first.
 - Nothing arrives or is refilled at the moment that the run ends, but a request can finish then.
-- A period that the end of the run cuts short strands nothing.
+- A period that the end of the run cuts short strands nothing. If it was dry, the explanation says
+  how much was still in slices, so that the shares of the quota add up.
 - Average use compares a group's use with its limit spread evenly over the length of the run. A last
   period that's cut short still has its whole quota, so the average can be over 100%.
 - A share is rounded to a whole percentage, but is only shown as 0% or 100% when that's exact.

@@ -45,10 +45,18 @@ fn describe_quota(scenario: Scenario, totals: Summary, id: Size) -> Text {
     "{percent(quota.stranded, dry_quota)} was stranded in slices that expired unused"
   }
 
+  // A dry period that the end of the run cut short has an empty pool, and slices yet to expire.
+  held = dry_quota - quota.dry_used - quota.stranded
+  rest = if held == 0 {
+    ""
+  } else {
+    " The other {percent(held, dry_quota)} was still in other cores' slices when the run ended."
+  }
+
   "{scenario.groups[id].name} used {average_use(scenario, account)} of its limit on average, "
     + "and ran dry in {quota.dry_periods.with_commas()} of {periods}. When it did, it used "
     + "{percent(quota.dry_used, dry_quota)} of the period's {time_text(account.limit.quota)}, "
-    + "and {stranded}."
+    + "and {stranded}.{rest}"
 }
 
 // The share of its limit that a group used over the whole run, as a dashboard would show it.

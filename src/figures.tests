@@ -116,9 +116,15 @@ fn quota_sentences(scenario: Scenario, plain: Model, id: Size) -> Text {
     time => "{share(time, dry.size * limit.quota)} was stranded in slices that expired unused"
   }
 
+  rest = match dry.sum(period => period.held) {
+    0 => ""
+    time => " The other {share(time, dry.size * limit.quota)} was still in other cores' slices "
+      + "when the run ended."
+  }
+
   "{scenario.groups[id].name} used {average_use(scenario, plain, id)} of its limit on average, and "
     + "ran dry in {dry.size} of {periods}. When it did, it used {used} of the period's "
-    + "{time_text(limit.quota)}, and {stranded}."
+    + "{time_text(limit.quota)}, and {stranded}.{rest}"
 }
 
 test "the shares of a service's slow time, and the quotas that are blamed" (seed: Int) {

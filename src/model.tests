@@ -8,7 +8,7 @@ import ./scenario { Scenario }
 data Task { work: Int, request: Request }
 pub data Books { pool: Int, slices: List<Int>, granted: Int, used: Int, expired: Int, trips: Int }
 data Parked { group: Size, core: Size, by: Size }
-pub data DryPeriod { group: Size, used: Int, stranded: Int }
+pub data DryPeriod { group: Size, used: Int, stranded: Int, held: Int }
 
 pub type Model {
   scenario: Scenario,
@@ -84,7 +84,8 @@ fn Model.note_dry_periods(edit self, now: Int) {
       quota = @scenario.groups[group].limit?.quota else panic("it has a quota")
       unused = books.pool + books.slices.sum()
       stranded = if is_whole { unused } else { 0 }
-      @dry_periods.push(DryPeriod { group, used: quota - unused, stranded })
+      held = if is_whole { 0 } else { books.slices.sum() }
+      @dry_periods.push(DryPeriod { group, used: quota - unused, stranded, held })
     }
   }
 }
