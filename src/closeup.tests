@@ -135,3 +135,8 @@ test "a stall that ends as a request arrives isn't blamed for it" {
   expect closeups_of(scenario)[0].story(scenario)
     == "The slowest reached core 0 at 100ms and took 110ms: 55ms running and 55ms queued."
 }
+
+test "a service on one core of many needs one row" {
+  scenario = parser.parse("cores 64\nduration 1s\ngroup a\nburst a work=60ms cores=9")
+  expect closeups_of(scenario)[0].rows.size == 1
+}
