@@ -140,3 +140,9 @@ test "a service on one core of many needs one row" {
   scenario = parser.parse("cores 64\nduration 1s\ngroup a\nburst a work=60ms cores=9")
   expect closeups_of(scenario)[0].rows.size == 1
 }
+
+test "a close-up keeps no row that has nothing to show" (seed: Int) {
+  for closeup in closeups_of(samples.sample(seed, 0)) {
+    for core, row in closeup.rows { expect row != Row {} or core == closeup.request.core }
+  }
+}

@@ -1,5 +1,6 @@
 import ./events { Request }
 import ./parser
+import ./samples
 
 fn requests_of(text: Str) -> List<Request> {
   var requests = List<Request>()
@@ -85,4 +86,17 @@ test "a service on each core needs a lane each, and not one for every core" {
   services =
     List.filled_by(64, core => "group g{core}\nburst g{core} work=1ms every=100ms cores={core}")
   expect Kernel(parser.parse("cores 64\nduration 1s\n{services.join("\n")}")).lanes.size == 64
+}
+
+test "there's a lane for just each group and core that's dealt a request" (seed: Int) {
+  for index in 0..4 {
+    scenario = samples.sample(seed, index)
+    var dealt = Set<(Size, Size)>()
+    _ = run(scenario, event => {
+      if event is :request(request) { _ = dealt.add((request.group, request.core)) }
+    })
+
+    expect Kernel(scenario).lanes.map(lane => (lane.group, lane.core)).sorted()
+      == dealt.keys().sorted()
+  }
 }
