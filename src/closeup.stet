@@ -10,7 +10,7 @@ const max_other_rows = 12
 
 pub type Closeup {
   request: Request,
-  rows: List<Row>,  // one for each core
+  rows: Map<Size, Row> = Map(),  // only for the cores that have something to show
   throttled_by: Map<Size, Int> = Map(),
 }
 
@@ -19,10 +19,7 @@ data Row { ran: u64 = 0, throttled: u64 = 0, stranded: i128 = 0 }
 // `slowest` has an entry for each group. Those requests are only known once a run has ended, so
 // this runs the scenario again, which needs far less memory than keeping its events.
 pub fn watch(scenario: Scenario, slowest: [Request?]) -> List<Closeup?> {
-  var closeups = slowest.map(entry => {
-    entry.map(request => Closeup { request, rows: List.filled(scenario.cores, Row {}) })
-  })
-
+  var closeups = slowest.map(entry => entry.map(request => Closeup { request }))
   if closeups.all(entry => entry is none) { return closeups }
 
   // The services whose watched request waited for the period that's now ending.
@@ -34,7 +31,7 @@ pub fn watch(scenario: Scenario, slowest: [Request?]) -> List<Closeup?> {
     }
     :stranded(slice) => for group in waiting {
       edit closeup = closeups[group] else panic("only a watched service waits")
-      closeup.rows[slice.core].stranded += slice.time
+      closeup.rows.get_or_insert(slice.core, Row {}).stranded += slice.time
     }
     :period(_) => waiting.clear()
     :request(_) => {}
@@ -43,11 +40,15 @@ pub fn watch(scenario: Scenario, slowest: [Request?]) -> List<Closeup?> {
   closeups
 }
 
-fn Closeup.add_run(edit self, run: Run) { @rows[run.core].ran |= @columns_of(run.from, run.until) }
+fn Closeup.add_run(edit self, run: Run) {
+  touched = @columns_of(run.from, run.until)
+  if touched != 0 { @rows.get_or_insert(run.core, Row {}).ran |= touched }
+}
 
 // Returns whether the stall held up the watched request.
 fn Closeup.add_stall(edit self, stall: Stall) -> Bool {
-  @rows[stall.core].throttled |= @columns_of(stall.from, stall.until)
+  touched = @columns_of(stall.from, stall.until)
+  if touched != 0 { @rows.get_or_insert(stall.core, Row {}).throttled |= touched }
   overlap = min(stall.until, @request.ended) - max(stall.from, @request.arrived)
   if stall.core != @request.core or overlap <= 0 { return false }
   @throttled_by.get_or_insert(stall.by, 0) += overlap
@@ -90,24 +91,30 @@ fn Closeup.story(self, scenario: Scenario) -> Text {
 fn Closeup.picture(self) -> Text {
   from = time_text(@request.arrived)
   var text = picture_line("", from + time_text(@request.ended).pad_start(columns - from.size), "")
-  var first = 0, other_rows = 0, hidden_cores = 0
-  for core, row in @rows {
+  var alike = 0, other_rows = 0, hidden_cores = 0
+  var cores = @rows.keys()
+  _ = cores.push_unique(@request.core)
+  for core in cores.sorted() {
+    row = @rows.get(core) else Row {}
     is_watched = core == @request.core
-    if not is_watched and core + 1 != @request.core and @rows.get(core + 1) == row { continue }
+    if not is_watched and core + 1 != @request.core and @rows.get(core + 1) == row {
+      alike += 1
+      continue
+    }
 
-    label = if first == core { "core {core}" } else { "cores {first}-{core}" }
+    label = if alike == 0 { "core {core}" } else { "cores {core - alike}-{core}" }
     if is_watched {
       text += picture_line(label, row.bar(), "<- the request")
-    } else if row != Row {} and other_rows < max_other_rows {
-      each = if first == core { "" } else { " each" }
+    } else if other_rows < max_other_rows {
+      each = if alike == 0 { "" } else { " each" }
       note = if row.stranded > 0 { "{time_text(row.stranded)} stranded{each}" } else { "" }
       text += picture_line(label, row.bar(), note)
       other_rows += 1
-    } else if row != Row {} {
-      hidden_cores += core - first + 1
+    } else {
+      hidden_cores += alike + 1
     }
 
-    first = core + 1
+    alike = 0
   }
 
   if hidden_cores > 0 {

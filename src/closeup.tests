@@ -41,8 +41,8 @@ test "a picture of many cores is cut short, but keeps the request's" {
 test "a close-up adds up to what the kernel said of its request" (seed: Int) {
   for closeup in closeups_of(samples.sample(seed, 0)) {
     expect closeup.throttled_by.values().sum() == closeup.request.throttled
-    expect closeup.rows.sum(row => Int(row.stranded)) == closeup.request.stranded
-    expect closeup.rows[closeup.request.core].stranded == 0
+    expect closeup.rows.values().sum(row => Int(row.stranded)) == closeup.request.stranded
+    expect (closeup.rows.get(closeup.request.core)?.stranded else 0) == 0
   }
 }
 

@@ -179,23 +179,40 @@ fn Kernel.new(scenario: Scenario) -> Kernel {
   }
 }
 
-// Only a group that gets requests has lanes. Each burst has a dealer.
+// A group has lanes only on the cores that it's dealt requests on. They're in the order of those
+// cores, so each burst's lanes are side by side, and its dealer only needs to know the first.
 fn lay_out_lanes(scenario: Scenario) -> (List<Lane>, List<Dealer>) {
   claim every lane in result.0 {
     lane.is_empty() and lane.place is none and lane.booked_until == 0
   }
 
-  var lanes = List<Lane>(), dealers = List<Dealer>(), first_lanes = Map<Size, Size>()
-  for burst in scenario.bursts {
-    first_lane = first_lanes.get_or_insert(burst.group, lanes.size)
-    if first_lane == lanes.size {
-      for core in 0..scenario.cores { lanes.push(Lane(burst.group, core)) }
-    }
+  bursts = scenario.bursts
+  ids = List.filled_by(bursts.size, id => id)
+  var lanes = List<Lane>(), dealers = List.filled(bursts.size, Dealer { first_lane: 0 })
+  for group, own in ids.group_by(id => bursts[id].group) {
+    var next_core: Size = 0
+    for id in own.sorted_by(each => bursts[each].first_core) {
+      burst = bursts[id]
 
-    dealers.push(Dealer { first_lane: first_lane + burst.first_core })
+      // Any lanes that it shares with another burst are the last that were made.
+      next_core = max(next_core, burst.first_core)
+      dealers[id].first_lane = lanes.size - (next_core - burst.first_core)
+      while next_core < burst.first_core + cores_reached(burst, scenario.duration) {
+        lanes.push(Lane(group, next_core))
+        next_core += 1
+      }
+    }
   }
 
   (lanes, dealers)
+}
+
+// How many of a burst's cores, counting from its first, are dealt a request before the run ends.
+fn cores_reached(burst: Burst, duration: Span) -> Int {
+  if burst.at >= duration { return 0 }
+  arrivals = (duration - burst.at).ceil_div(burst.repeat else duration)
+  width = burst.last_core - burst.first_core + 1
+  min(arrivals * min(burst.requests, width), width)
 }
 
 // No lane wakes until every pool that's due has been refilled, since it may need several of them.

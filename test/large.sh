@@ -43,6 +43,17 @@ END
 expect_line "free 16384 8193 16384 1000000s 1000000s 1000000s"
 expect_line "capped 1000000s 1000000s 0ms 0ms"
 
+# The most cores, with a slow service on each.
+awk 'BEGIN {
+  print "cores 8192"
+  print "duration 1s"
+  for (core = 0; core < 8192; core++) {
+    print "group g" core " quota=20ms"
+    print "burst g" core " work=25ms every=500ms cores=" core
+  }
+}' | "$PROGRAM" - > report
+expect_line "g8191 2 0 2 105ms 105ms 105ms"
+
 # The largest quota in the shortest period, whose totals don't fit in 64 bits.
 "$PROGRAM" - > report <<END
 cores 2
