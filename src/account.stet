@@ -9,6 +9,10 @@ pub type Account {
   pub readonly pool: Micros,
   pub readonly slices: List<Micros>,
 
+  // The range of cores that have borrowed in this period, so that its end needn't visit the rest.
+  pub readonly borrowers_start: Size,
+  pub readonly borrowers_end: Size = 0,
+
   // When this period ends, and what has happened in it.
   pub readonly refill_at: Int,
   pub readonly period_used: Micros = 0,
@@ -25,6 +29,9 @@ pub type Account {
   // A period's quota is all that the group can use in it.
   claim @period_used + @pool + @slices.sum() == @limit.quota
 
+  claim @borrowers_end <= @slices.size
+  claim every core, time in @slices { time == 0 or @borrowers_start <= core < @borrowers_end }
+
   // Every trip took a whole slice, except perhaps the one that emptied the pool.
   claim if @pool > 0 { @period_trips * @slice_size == @limit.quota - @pool }
   claim @period_trips * @slice_size < @limit.quota + @slice_size
@@ -39,6 +46,7 @@ pub fn Account.new(limit: Limit, slice_size: Span, cores: CoreCount) -> Account 
     slice_size,
     pool: limit.quota,
     slices: List.filled(cores, Micros(0)),
+    borrowers_start: cores,
     refill_at: limit.period,
     granted: limit.quota,
   }
@@ -86,6 +94,8 @@ pub fn Account.spend(edit self, core: Size, amount: Micros) {
     @pool -= loan
     @slices[core] = loan
     @period_trips += 1
+    @borrowers_start = min(@borrowers_start, core)
+    @borrowers_end = max(@borrowers_end, core + 1)
   }
 
   @slices[core] -= amount
@@ -101,7 +111,9 @@ pub fn Account.refill(edit self) {
   claim @refill_at == old @refill_at + @limit.period and @slice_size == old @slice_size
 
   unused = @held()
-  if @lent() > 0 { @slices.fill(0) }
+  for core in @borrowers_start..@borrowers_end { @slices[core] = 0 }
+  @borrowers_start = @slices.size
+  @borrowers_end = 0
   @expired += unused
   @granted += @limit.quota
   @pool = @limit.quota

@@ -260,7 +260,8 @@ fn Kernel.end_period<E>(edit self, group: Size, observe: fn(Event) fails E) {
   }
 
   if stranded > 0 {
-    for core, time in account.slices {
+    for core in account.borrowers_start..account.borrowers_end {
+      time = account.slices[core]
       if time > 0 {
         observe(:stranded(Stranding { group, core, at: @now, time }))
       }
