@@ -118,6 +118,7 @@ pub fn run<E>(scenario: Scenario, observe: fn(Event) fails E) -> Ledger {
   claim if succeeds { report_request.calls.size == requests_sent(scenario) }
   claim if succeeds { has_groups(result, scenario.groups) }
   claim never uses Lane.advance except [Kernel.start_run]
+  claim never uses Lane.take_first except [Kernel.end_run, report_unfinished]
 
   var kernel = Kernel(scenario)
   while kernel.now < scenario.duration {
@@ -329,6 +330,7 @@ fn Kernel.deal(edit self, id: Size) {
 fn Kernel.admit(edit self, id: Size, count: Int, work: Span) {
   proved require @is_settled() and @is_refilled()
   claim @is_settled() and waiting_in(@lanes) == waiting_in(old @lanes) + count
+  claim before Lane.add(_, _, needed, arrived) { needed == work and arrived == old @now }
 
   was_empty = @lanes[id].is_empty()
   @lanes[id].add(count, work, @now)
@@ -476,6 +478,9 @@ inline fn Kernel.end_run<E>(edit self, core_id: Size, observe: fn(Event) fails E
   claim if succeeds {
     report_request.calls.size + waiting_in(@lanes) == waiting_in(old @lanes)
   }
+
+  // While the run lasts, a request only leaves its core once it has had all its time.
+  claim before report_request(request, _) { request.is_finished }
 
   edit core = @cores[core_id]
   id = core.ready[0]
