@@ -4,7 +4,8 @@
 - **Should a group that's waiting for its core keep a claim on the next refill?** Today it doesn't,
   since places order only the groups that wake. So a group can still starve on a core whose queue
   takes longer than the group's period: its slice expires before its turn, and other cores take the
-  new quota first. Here `a` never runs on core 0:
+  new quota first. At the default turn and period, 40 busy groups on one core are enough. A cure
+  would change who is served at a refill. Here `a` never runs on core 0:
 
       cores 2
       duration 10s
@@ -14,6 +15,19 @@
       burst hog work=10s cores=0
       burst a work=10s cores=1
       burst a work=1ms at=1ms cores=0
+
+- **Should average use be measured against the time that was granted?** Today a last period that's
+  cut short counts only in part, so a group that keeps to `quota=20ms` for 150ms shows 133%, which
+  reads as a broken limit. Against what was granted it would show 100%, but a short run would look
+  idler than it was.
+- **Should unfinished requests be left out of p50 and p99?** Today they count with their time so far,
+  which can flatter a service. One request of 5ms, and 99 that are parked 1ms before the end, show a
+  p99 of 1ms and none slow. Only the `unfinished` column warns of it, and `--what-if` lacks that.
+- **Should a group's bursts share one turn of the cores?** Today each line starts at its own first
+  core. So three lines of one request each all queue on core 0, while the other cores are idle.
+- **Should an explanation name only the quotas that held up a slow request?** Today it describes
+  every quota that ever parked the service, even if the slow time was 0% throttled. That can
+  distract, but a stall can also slow later requests through the queue that it leaves.
 
 ## Rules that must always hold
 1. A task runs only while its group and every ancestor have time left, so no group uses more than
@@ -29,6 +43,7 @@
 
 ## Other rules that a user would notice
 - A group is throttled a core at a time. Other cores finish the slices that they hold.
+- Each `burst` line deals from its own first core, and carries on from where it was when it repeats.
 - Requests stay on the core that they're dealt to.
 - A task pays as it starts to run, up to the end of its work, its turn, a slice or a period. That
   time is spoken for, so a group that wakes on the same core meanwhile can't count on it.

@@ -68,7 +68,8 @@ Linux would hand back all but 1ms. NOTES.md has the finer rules.
 
 A report on 13 million requests to 100 services on 256 cores takes about 10 seconds and 390 MB,
 when many of them back up (the busy machine in test/large.sh, run for 270s). It keeps 8 bytes for
-each request that has ended, and `--csv` keeps none.
+each request that has ended, and `--csv` keeps none. Each quota takes 8 bytes for every core, so a
+service on each of 8192 cores needs about 540 MB, or twice that if any is slow.
 
 ## What's proved
 The proofs cover every scenario, but don't show that a run ends, or that it can't panic.
@@ -99,7 +100,8 @@ The proofs cover every scenario, but don't show that a run ends, or that it can'
   until it runs on that core, and then gives it up.
 - At a refill, those that wake fetch their slices and join the back of their cores' queues in the
   order of their places, before any request arrives or any core chooses.
-- As many requests are reported as the scenario sends, finished or not.
+- As many requests are reported as the scenario sends. None leaves its core unfinished until the run
+  ends.
 - A request's throttled time is exactly how long its group was parked on its core while it was
   there. Its running and throttled times never add up to more than it took, and the rest is what's
   called queued.
@@ -113,13 +115,14 @@ The proofs cover every scenario, but don't show that a run ends, or that it can'
 On random scenarios, the kernel is compared with a plain version that goes a microsecond at a time,
 and its rules are checked against what ran where and when. That's all that covers these:
 
-- That each request is dealt to the right group and core, and is served there in order. The proof
-  counts requests, and doesn't tell them apart.
+- That each request is dealt to the right group and core at the right time, is served there in
+  order, and reaches the report. The proof counts requests as the scheduler hands them over, and
+  doesn't tell them apart.
 - That groups take fair turns on a core, and that a run is as long as it could be.
 - That no time is charged without being run, that a stall is put down to the innermost dry quota,
   and how much time is stranded.
 - That no group starves on a core, where all quotas share a period with room for every turn twice
-  over. With shorter periods one still can, as NOTES.md shows.
+  over. One still can on a core whose queue takes longer than its period, as NOTES.md shows.
 
 Everything that's printed is only tested too. On random scenarios, the tables, the average use, the
 shares of slow time, `--what-if` and `--csv` are worked out again from the plain version, and the
