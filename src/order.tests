@@ -1,4 +1,4 @@
-// The order in which parked groups are served, on scenarios whose whole answer is known.
+// The order in which refills serve the groups in line, on scenarios whose whole answer is known.
 import ./parser
 import ./request_list
 import ./summary
@@ -154,5 +154,120 @@ test "a group whose slice is spent by a sibling before its turn keeps its place"
     pod/a,0,0,305000,8000,290000,7000,0,true
     pod/b,0,10000,495000,8000,480000,7000,0,true
     pod/a,1,0,600000,9000,590000,1000,0,false
+    """
+}
+
+test "a request runs on a core whose queue takes longer than its period" {
+  hogs = List.filled_by(40, id => "group h{id}\nburst h{id} work=60s cores=0").join("\n")
+  requests = listed("""
+    cores 2
+    duration 300ms
+    group a quota=20ms
+    {hogs}
+    burst a work=60s cores=1
+    burst a work=1ms at=50ms cores=0
+    """)
+
+  hog_lines = List.filled_by(40, id => {
+    running = if id < 19 { 9000 } else if id == 19 { 8000 } else { 6000 }
+    "h{id},0,0,300000,{running},0,{300_000 - running},0,false"
+  })
+
+  expect requests == """
+    a,0,50000,170000,1000,50000,119000,0,true
+    {hog_lines.join("\n")}
+    a,1,0,300000,50000,250000,0,9000,false
+    """
+}
+
+test "a group keeps its claim on each refill while one long turn holds its core" {
+  requests = listed("""
+    cores 2
+    duration 100ms
+    turn 10ms
+    group a quota=1ms period=4ms
+    group hog
+    burst hog work=10s cores=0
+    burst a work=10s cores=1
+    burst a work=1ms at=1ms cores=0
+    """)
+
+  expect requests == """
+    a,0,1000,10000,1000,3000,6000,0,true
+    hog,0,0,100000,99000,0,1000,0,false
+    a,1,0,100000,23000,77000,0,1000,false
+    """
+}
+
+test "siblings in a core's queue fetch from their parent's refill in the order of their places" {
+  requests = listed("""
+    cores 3
+    duration 100ms
+    turn 20ms
+    group pod quota=5ms period=10ms
+    group pod/a
+    group pod/b
+    group hog
+    burst hog work=100ms cores=0
+    burst pod/a work=100ms at=6ms cores=1
+    burst pod/b work=100ms cores=0
+    burst pod/a work=100ms at=1ms cores=0
+    """)
+
+  expect requests == """
+    hog,0,0,100000,85000,0,15000,0,false
+    pod/a,0,1000,99000,5000,30000,64000,0,false
+    pod/a,1,6000,94000,15000,79000,0,20000,false
+    pod/b,0,0,100000,10000,30000,60000,0,false
+    """
+}
+
+test "a queued group fetches at its own refills and its parent's, whose period is longer" {
+  requests = listed("""
+    cores 2
+    duration 100ms
+    turn 15ms
+    group pod quota=10ms period=20ms
+    group pod/a quota=5ms period=10ms
+    group pod/b
+    group hog
+    burst hog work=100ms cores=0
+    burst pod/a work=2ms cores=0
+    burst pod/a work=100ms cores=1
+    burst pod/b work=100ms at=1ms cores=0
+    burst pod/a work=8ms at=6ms cores=0
+    """)
+
+  expect requests == """
+    pod/a,0,0,47000,2000,5000,40000,0,true
+    pod/a,0,6000,64000,8000,15000,41000,0,true
+    hog,0,0,100000,70000,0,30000,0,false
+    pod/a,1,0,100000,20000,80000,0,10000,false
+    pod/b,0,1000,99000,20000,30000,49000,0,false
+    """
+}
+
+test "queued groups fetch at their parent's refills, behind a stranger with another period" {
+  requests = listed("""
+    cores 3
+    duration 100ms
+    turn 15ms
+    group pod quota=10ms period=10ms
+    group pod/a
+    group pod/b
+    group hog quota=25ms period=25ms
+    burst hog work=100ms cores=0
+    burst pod/a work=100ms cores=0
+    burst pod/a work=100ms at=6ms cores=2
+    burst pod/b work=100ms at=6ms cores=1
+    burst pod/b work=8ms at=1ms cores=0
+    """)
+
+  expect requests == """
+    pod/b,0,1000,92000,8000,20000,64000,0,true
+    hog,0,0,100000,80000,0,20000,0,false
+    pod/a,0,0,100000,12000,25000,63000,0,false
+    pod/a,2,6000,94000,29000,65000,0,20000,false
+    pod/b,1,6000,94000,25000,69000,0,26000,false
     """
 }
