@@ -105,7 +105,12 @@ fn Model.refill(edit self, now: Int) {
   due = @parked.filter(each => @is_due(each.by, now)).map(each => (each.group, each.core))
   @parked = @parked.filter(each => not @is_due(each.by, now))
   for (group, core) in copy @line {
-    if due.has((group, core)) and @borrow_or_park(group, core) { @ready[core].push(group) }
+    if due.has((group, core)) {
+      if @borrow_or_park(group, core) { @ready[core].push(group) }
+    } else if @ready[core].has(group) {
+      is_refilled = samples.lineage(@scenario, group).any(level => @is_due(level, now))
+      if is_refilled and @dry_level(group, core) is none { @borrow(group, core) }
+    }
   }
 }
 
@@ -139,25 +144,31 @@ fn Model.arrive(edit self, now: Int) {
 }
 
 fn Model.borrow_or_park(edit self, group: Size, core: Size) -> Bool {
-  levels = samples.lineage(@scenario, group)
-  for level in levels {
-    if @books.get(level) is some(books) and books.slices[core] == 0 and books.pool == 0 {
-      @parked.push(Parked { group, core, by: level })
-      @line.push_unique((group, core))
-      @throttled_by.add((group, level))
-      return false
-    }
+  if @dry_level(group, core) is some(level) {
+    @parked.push(Parked { group, core, by: level })
+    @line.push_unique((group, core))
+    @throttled_by.add((group, level))
+    return false
   }
 
-  for level in levels {
+  @borrow(group, core)
+  true
+}
+
+fn Model.dry_level(self, group: Size, core: Size) -> Size? {
+  samples.lineage(@scenario, group).first_where(level => {
+    @books.get(level) is some(books) and books.slices[core] == 0 and books.pool == 0
+  })
+}
+
+fn Model.borrow(edit self, group: Size, core: Size) {
+  for level in samples.lineage(@scenario, group) {
     edit books = @books.get(level) else continue
     if books.slices[core] > 0 { continue }
     books.slices[core] = min(@scenario.slice, books.pool)
     books.pool -= books.slices[core]
     books.trips += 1
   }
-
-  true
 }
 
 // Acts on what the core did in the last microsecond.
@@ -218,8 +229,7 @@ fn by_lane(requests: [Request]) -> List<Request> {
 }
 
 test "the kernel agrees with the plain version on every request and account" (seed: Int) {
-  for index in 0..4 {
-    scenario = samples.sample(seed, index)
+  for scenario in samples.several(seed) {
     model = run_model(scenario)
     var requests = List<Request>(), trips = List.filled(scenario.groups.size, 0)
     ledger = kernel.run(scenario, event => {

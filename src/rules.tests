@@ -99,6 +99,51 @@ fn turn_after(events: [Event], stall: Stall) -> Int? {
   none
 }
 
+fn is_refilled_at(scenario: Scenario, group: Size, now: Int) -> Bool {
+  scenario.groups[group].limit is some(limit) and now % limit.period == 0
+}
+
+// Those that woke before this moment, are still waiting for their turn, and are under a quota
+// that's refilled now.
+fn queued_at(scenario: Scenario, events: [Event], now: Int) -> List<Wait> {
+  waits_in(events).filter(wait => {
+    levels = samples.lineage(scenario, wait.stall.group)
+    wait.stall.until < now
+      and levels.any(level => is_refilled_at(scenario, level, now))
+      and now <= (turn_after(events, wait.stall) else scenario.duration)
+  })
+}
+
+// If all of a queued group's pools were refilled, and it finds one dry when its turn comes, then
+// either its slice was spent on its own core, or those ahead of it in line emptied a pool.
+test "a queued group only misses a refill that went to those who were in line longer" (seed: Int) {
+  for scenario in samples.several(seed) {
+    events = samples.events_of(scenario)
+    waits = waits_in(events)
+    for refused in waits {
+      Stall { group, core, by, from, .. } = refused.stall
+      limit = scenario.groups[by].limit else panic("a group with no quota ran dry")
+      refill = from - from % limit.period
+      quotas = samples.quotas_over(scenario, group)
+      if refused.since >= refill
+          or quotas.any(level => not is_refilled_at(scenario, level, refill)) {
+        continue
+      }
+
+      on_core = runs_in(events).filter(run => run.core == core)
+      if use_of(scenario, on_core, by, refill, from + 1) > 0 { continue }
+
+      line = waits.filter(wait => wait.stall.until == refill) + queued_at(scenario, events, refill)
+      ahead = line.filter(wait => wait.since <= refused.since and wait.stall.core != core)
+      expect quotas.any(level => {
+        takers = ahead.filter(wait => samples.lineage(scenario, wait.stall.group).has(level))
+        slices = Set.of(takers.map(wait => wait.stall.core)).size
+        scenario.groups[level].limit is some(own) and slices * scenario.slice >= own.quota
+      })
+    }
+  }
+}
+
 test "nobody is served ahead of a group that wakes then and has been in line longer" (seed: Int) {
   for index in 0..4 {
     scenario = samples.sample(seed, index)
@@ -153,6 +198,52 @@ test "no group starves on a core, however busy the others are" (seed: Int) {
 
   waits = waits_in(samples.events_of(scenario))
   expect (waits.map(wait => wait.stall.until - wait.since).max() else 0) <= longest_wait
+}
+
+// Every group is busy for good on each core that the sample deals it, unless another group under
+// one of its quotas got there first.
+fn without_shared_slices(take scenario: Scenario) -> Scenario {
+  var bursts = List<Burst>()
+  for burst in scenario.bursts {
+    quotas = samples.quotas_over(scenario, burst.group)
+    for core in burst.first_core..=burst.last_core {
+      is_taken = bursts.any(other => {
+        levels = samples.lineage(scenario, other.group)
+        other.first_core == core
+          and (other.group == burst.group or quotas.any(quota => levels.has(quota)))
+      })
+
+      if not is_taken { bursts.push(samples.endless(burst.group, core, burst.at)) }
+    }
+  }
+
+  scenario.bursts = bursts
+  scenario
+}
+
+// Whoever is first in line has its slices by the next refill, and runs within one round of its
+// core's queue. So nobody may go without running for longer than that takes for everyone.
+test "no group that has its slices to itself starves, however long its core's queue" (seed: Int) {
+  var scenario = without_shared_slices(samples.crowded(seed, 0))
+  period = 1 + seed.floor_mod(20)
+  for edit group in scenario.groups {
+    if edit group.limit is some(limit) { limit.period = period }
+  }
+
+  round = scenario.groups.size * scenario.turn
+  limited = scenario.bursts.count(each => not samples.quotas_over(scenario, each.group).is_empty())
+  longest_wait = round + limited * (period + round)
+  scenario.duration = 40 + 2 * longest_wait
+  runs = runs_in(samples.events_of(scenario))
+  for burst in scenario.bursts {
+    var since = burst.at
+    for run in runs.filter(run => run.group == burst.group and run.core == burst.first_core) {
+      expect run.from - since <= longest_wait
+      since = run.until
+    }
+
+    expect scenario.duration - since <= longest_wait
+  }
 }
 
 test "a request waits only while its own group is parked or its core is in use" (seed: Int) {

@@ -3,7 +3,7 @@ import random
 import ./events { Event }
 import ./kernel
 import ./scenario { Burst, Group, Scenario }
-import ./units { Limit }
+import ./units { Limit, Micros, max_micros }
 
 pub fn sample(seed: Int, index: Int) -> Scenario {
   var rng = random.stream(seed, index)
@@ -39,6 +39,37 @@ pub fn sample(seed: Int, index: Int) -> Scenario {
   scenario
 }
 
+// The same, with groups that have no quota and each keep a core busy, so that its queue may take
+// several periods.
+pub fn crowded(seed: Int, index: Int) -> Scenario {
+  var scenario = sample(seed, index), rng = random.stream(seed, ~index)
+  for _ in 0..rng.between(1, 8) {
+    group = scenario.groups.size
+    scenario.groups.push(Group { name: "hog{group}", parent: none, limit: none, slow: 0 })
+    scenario.bursts.push(endless(group, core: rng.below(scenario.cores), at: 0))
+  }
+
+  scenario
+}
+
+// One request that outlasts any run.
+pub fn endless(group: Size, core: Size, at: Micros) -> Burst {
+  Burst {
+    group,
+    requests: 1,
+    work: max_micros,
+    at,
+    repeat: none,
+    first_core: core,
+    last_core: core,
+  }
+}
+
+// A few samples of each kind.
+pub fn several(seed: Int) -> List<Scenario> {
+  List.filled_by(4, index => sample(seed, index)) + List.filled_by(4, index => crowded(seed, index))
+}
+
 pub fn events_of(scenario: Scenario) -> List<Event> {
   var events = List<Event>()
   _ = kernel.run(scenario, event => events.push(event))
@@ -50,4 +81,9 @@ pub fn lineage(scenario: Scenario, group: Size) -> List<Size> {
   var levels: List<Size> = [group]
   while scenario.groups[levels[levels.size - 1]].parent is some(parent) { levels.push(parent) }
   levels
+}
+
+// Those of them that have a quota.
+pub fn quotas_over(scenario: Scenario, group: Size) -> List<Size> {
+  lineage(scenario, group).filter(level => scenario.groups[level].limit is not none)
 }
