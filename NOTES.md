@@ -1,21 +1,6 @@
 # Notes
 
 ## Open questions
-- **Should a group that's waiting for its core keep a claim on the next refill?** Today it doesn't,
-  since places order only the groups that wake. So a group can still starve on a core whose queue
-  takes longer than the group's period: its slice expires before its turn, and other cores take the
-  new quota first. At the default turn and period, 40 busy groups on one core are enough. A cure
-  would change who is served at a refill. Here `a` never runs on core 0:
-
-      cores 2
-      duration 10s
-      turn 10ms
-      group a quota=1ms period=4ms
-      group hog
-      burst hog work=10s cores=0
-      burst a work=10s cores=1
-      burst a work=1ms at=1ms cores=0
-
 - **Should average use be measured against the time that was granted?** Today a last period that's
   cut short counts only in part, so a group that keeps to `quota=20ms` for 150ms shows 133%, which
   reads as a broken limit. Against what was granted it would show 100%, but a short run would look
@@ -39,7 +24,10 @@
    slice or all that's left.
 6. Every request is reported once, even if it never finished, and each microsecond that it took is
    put down to running, being throttled or waiting for a core.
-7. At a refill, nobody is served ahead of a group that wakes then and has been in line longer.
+7. At a refill, nobody is served ahead of a group that has been in line longer and is waking or
+   queued under a quota that's refilled then.
+8. Where all quotas share a period, and no two groups under one quota have requests on the same
+   core, no group starves on a core, however long that core's queue is.
 
 ## Other rules that a user would notice
 - A group is throttled a core at a time. Other cores finish the slices that they hold.
@@ -52,12 +40,19 @@
   moment line up in the order they were parked.
 - It keeps that place until it has run on that core. Being parked again, by the same quota or
   another, doesn't move it, even if it woke in between.
-- All that wake at one moment fetch slices and join their cores' queues in the order of their
-  places, whichever quotas they waited for. One that gets nothing is parked again.
+- A group that holds a place while it's in a core's queue fetches its slices again, in the same way,
+  whenever its own quota or an ancestor's is refilled. No other refill makes it fetch, and a queued
+  group that holds no place fetches nothing.
+- Those groups and all that wake at that moment make one line, and fetch in the order of their
+  places, whichever quotas they waited for.
+- One that wakes then joins the back of its core's queue, or is parked again if it gets nothing.
+- One that's queued keeps its position and its place, whatever it gets. Getting nothing doesn't park
+  it or make the period dry, and its wait still counts as queued. Its fetches are pool trips, and
+  its slices expire and are stranded like any others.
 - If several levels are dry, the stall is put down to the innermost, until that one's refill.
 - A group's stall on a core starts when it wakes or its turn comes, and finds no time. Until then
   its requests count as queued.
-- At any one moment, pools are refilled, then parked groups wake, then bursts arrive in the file's
+- At any one moment, pools are refilled, then the line is served, then bursts arrive in the file's
   order, and then cores choose what to run, lowest first.
 - Nothing arrives or is refilled at the moment that the run ends, but a request can finish then.
 - A period that the end of the run cuts short strands nothing. If it was dry, the explanation says

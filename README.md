@@ -55,9 +55,10 @@ microseconds, up to 1000000s.
 ## Reading the report
 Each period, a group's pool is refilled to its quota, and what was left expires. To run a task, a
 core needs a slice from the task's group and from each ancestor that has a quota. If it has none and
-the pool is dry, the group is parked on that core until the refill. Those that wake together are
-served in the order they were first parked since they last ran. An idle core keeps its slice, where
-Linux would hand back all but 1ms. NOTES.md has the finer rules.
+the pool is dry, the group is parked on that core until the refill. It takes a place in line, which
+it keeps until it has run there. Each refill serves the groups under it in that order, both those
+that wake and those that are still waiting for their core. An idle core keeps its slice, where Linux
+would hand back all but 1ms. NOTES.md has the finer rules.
 
 - **Throttled** time is spent parked, and **queued** time behind other requests.
 - A **dry period** is one in which the group's empty pool parked something.
@@ -121,8 +122,8 @@ and its rules are checked against what ran where and when. That's all that cover
 - That groups take fair turns on a core, and that a run is as long as it could be.
 - That no time is charged without being run, that a stall is put down to the innermost dry quota,
   and how much time is stranded.
-- That no group starves on a core, where all quotas share a period with room for every turn twice
-  over. One still can on a core whose queue takes longer than its period, as NOTES.md shows.
+- That no group starves on a core where all quotas share a period, if either no two groups under one
+  quota have requests on the same core, or the period has room for every turn twice over.
 
 Everything that's printed is only tested too. On random scenarios, the tables, the average use, the
 shares of slow time, `--what-if` and `--csv` are worked out again from the plain version, and the

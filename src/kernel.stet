@@ -1,6 +1,6 @@
 // The simulated kernel. It jumps from one moment at which something happens to the next. At each,
-// pools are refilled, then parked lanes wake, then requests arrive, and then each core in order
-// chooses what to run.
+// pools are refilled, then the lanes in line for them are served, then requests arrive, and then
+// each core in order chooses what to run.
 import ./account { Account }
 import ./events { Event, Period, Request, Run, Stall, Stranding }
 import ./lane { Lane }
@@ -23,8 +23,9 @@ type CoreState = idle | choosing | running
 // Where a burst's lanes begin, and which of its cores is dealt the next request.
 type Dealer { first_lane: Size, next: Size = 0 }
 
-// A lane that's about to wake. Its place is copied here so that sorting doesn't visit the lanes.
-data Released { lane: Size, place: Int }
+// A lane that a refill is about to serve, either as it wakes or where it stands in its core's
+// queue. Its place is copied here so that sorting doesn't visit the lanes.
+data Released { lane: Size, place: Int, is_queued: Bool }
 
 // Where a lane is: in a core's queue, or waiting for a group's refill. It's only `waking` on its
 // way to one of those, and never while time passes or a core chooses what to run.
@@ -39,6 +40,10 @@ type Kernel {
   spots: ProofOnly<List<Spot>>,  // one for each lane
   dealers: List<Dealer>,
   parked: List<List<Size>>,  // the lanes that wait for each group's refill
+
+  // A lane that holds a place in a core's queue is listed under the first of its quotas to be
+  // refilled. It stays listed until then, even if it runs or is parked meanwhile.
+  queued: List<List<Size>>,
   released: List<Released> = [],
   back_of_line: Int = 0,  // later than every lane's place
   refill_timers: Timers,
@@ -127,7 +132,7 @@ pub fn run<E>(scenario: Scenario, observe: fn(Event) fails E) -> Ledger {
       == requests_sent(scenario)
 
     kernel.refill_pools(observe)
-    kernel.wake_released()
+    kernel.serve_released()
     kernel.deal_bursts()
     kernel.run_cores(observe)
   }
@@ -174,6 +179,7 @@ fn Kernel.new(scenario: Scenario) -> Kernel {
     lanes,
     dealers,
     parked: List.filled(scenario.groups.size, List<Size>()),
+    queued: List.filled(scenario.groups.size, List<Size>()),
     refill_timers,
     burst_timers,
     core_timers: Timers(scenario.cores),
@@ -216,7 +222,8 @@ fn cores_reached(burst: Burst, duration: Span) -> Int {
   min(arrivals * min(burst.requests, width), width)
 }
 
-// No lane wakes until every pool that's due has been refilled, since it may need several of them.
+// No lane is served until every pool that's due has been refilled, since it may need several of
+// them.
 fn Kernel.refill_pools<E>(edit self, observe: fn(Event) fails E) {
   proved require @are_waking(@released)
   claim @are_waking(@released)
@@ -226,9 +233,20 @@ fn Kernel.refill_pools<E>(edit self, observe: fn(Event) fails E) {
   while @refill_timers.due(@now) is some(group) {
     invariant @are_waking(@released)
 
+    @release_queued(group)
     @end_period(group, observe)
     @ledger.refill(group)
     @refill_timers.set(group, @ledger.account(group).refill_at)
+  }
+}
+
+// This comes before any of these lanes can be unparked, so none is released twice.
+fn Kernel.release_queued(edit self, group: Size) {
+  while @queued[group].pop() is some(id) {
+    lane = @lanes[id]
+    if lane.parked_at is none and lane.place is some(place) {
+      @released.push(Released { lane: id, place, is_queued: true })
+    }
   }
 }
 
@@ -256,7 +274,8 @@ fn Kernel.end_period<E>(edit self, group: Size, observe: fn(Event) fails E) {
     @spots = proof_only(@spots.with_item_at(id, :waking))
     edit lane = @lanes[id]
     from = lane.unpark(@now, stranded)
-    @released.push(Released { lane: id, place: lane.place else panic("a parked lane has a place") })
+    place = lane.place else panic("a parked lane has a place")
+    @released.push(Released { lane: id, place, is_queued: false })
     observe(:stalled(Stall { group: lane.group, core: lane.core, by: group, from, until: @now }))
   }
 
@@ -273,8 +292,8 @@ fn Kernel.end_period<E>(edit self, group: Size, observe: fn(Event) fails E) {
   observe(:period(Period { group, used, stranded, trips: account.period_trips, ran_dry }))
 }
 
-// Lanes wake in the order of their places, whichever pools they waited for.
-fn Kernel.wake_released(edit self) {
+// Lanes are served in the order of their places, whichever pools they waited for.
+fn Kernel.serve_released(edit self) {
   proved require @are_waking(@released) and @is_refilled()
   claim @is_settled() and waiting_in(@lanes) == waiting_in(old @lanes)
 
@@ -283,10 +302,19 @@ fn Kernel.wake_released(edit self) {
   for at in 0..@released.size {
     invariant @released == line and @are_waking(line[at..])
 
-    @wake(@released[at].lane)
+    id = @released[at].lane
+    if @released[at].is_queued { @fetch_in_queue(id) } else { @wake(id) }
   }
 
   @released.clear()
+}
+
+// Its slices may have expired while it waited for its core. If it's refused new ones, it's only
+// parked once its turn comes and finds no time.
+fn Kernel.fetch_in_queue(edit self, id: Size) {
+  group = @lanes[id].group
+  _ = @ledger.charge(group, @lanes[id].core, @now, 0)
+  @queued[@ledger.first_refilled(group)].push(id)
 }
 
 fn Kernel.deal_bursts(edit self) {
@@ -373,6 +401,7 @@ inline fn Kernel.wake(edit self, id: Size) {
 
   @cores[core].ready.push_back(id)
   @spots = proof_only(@spots.with_item_at(id, :ready(core)))
+  if @lanes[id].place is not none { @queued[@ledger.first_refilled(@lanes[id].group)].push(id) }
   if @cores[core].state is :idle {
     @cores[core].state = :choosing
     @core_timers.set(core, @now)

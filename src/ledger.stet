@@ -199,6 +199,22 @@ pub fn Ledger.account(self, group: Size) -> read Account {
   @accounts[group] else panic("the group has no quota")
 }
 
+// Of a group and its ancestors, the one whose pool is refilled next. The outermost wins a tie,
+// since pools that are due together are refilled in the order of their numbers.
+pub fn Ledger.first_refilled(self, group: Size) -> Size {
+  var first: Size? = none, soonest = Int.max_value(), next: Size? = group
+  while next is some(level) {
+    if @accounts[level] is some(account) and account.refill_at <= soonest {
+      first = level
+      soonest = account.refill_at
+    }
+
+    next = @parents[level]
+  }
+
+  first else panic("no quota limits the group")
+}
+
 pub fn Ledger.refill(edit self, group: Size) {
   require group < @accounts.size
   claim was_refilled((old @accounts)[group], @accounts[group])

@@ -145,21 +145,22 @@ test "a queued group only misses a refill that went to those who were in line lo
 }
 
 test "nobody is served ahead of a group that wakes then and has been in line longer" (seed: Int) {
-  for index in 0..4 {
-    scenario = samples.sample(seed, index)
+  for scenario in samples.several(seed) {
     events = samples.events_of(scenario)
     stalls = stalls_in(events)
     waits = waits_in(events).filter(wait => wait.stall.until < scenario.duration)
     for now, woken in waits.group_by(wait => wait.stall.until) {
       served = woken.filter(wait => refusal_after(stalls, wait.stall) is none)
 
-      // A fresh pool that ran out went to cores on which someone had waited at least as long.
+      // A fresh pool that ran out went to cores on which someone had waited at least as long,
+      // whether it woke now or was already in that core's queue.
+      line = served + queued_at(scenario, events, now)
       for wait in woken {
         refusal = refusal_after(stalls, wait.stall) else continue
         limit = scenario.groups[refusal.by].limit else panic("a group with no quota ran dry")
         if now % limit.period != 0 { continue }
-        takers = served.filter(each => samples.lineage(scenario, each.stall.group).has(refusal.by))
-        for taker in takers {
+        takers = line.filter(each => samples.lineage(scenario, each.stall.group).has(refusal.by))
+        for taker in takers.filter(each => each.stall.until == now) {
           expect takers.any(
             each => each.stall.core == taker.stall.core and each.since <= wait.since
           )
