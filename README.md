@@ -99,8 +99,11 @@ The proofs cover every scenario, but don't show that a run ends, or that it can'
   the run.
 - A group that's parked takes a place behind all the others, unless it has one. It keeps that place
   until it runs on that core, and then gives it up.
-- At a refill, those that wake fetch their slices and join the back of their cores' queues in the
-  order of their places, before any request arrives or any core chooses.
+- A group that's in a core's queue fetches at a refill just when it holds a place, and the refill is
+  of its own quota or an ancestor's. Whatever it gets, it keeps its position and its place.
+- Those groups and the ones that wake fetch their slices in the order of their places, after all of
+  that moment's refills, and before any request arrives or any core chooses. One that wakes then
+  joins the back of its core's queue, unless it's refused.
 - As many requests are reported as the scenario sends. None leaves its core unfinished until the run
   ends.
 - A request's throttled time is exactly how long its group was parked on its core while it was

@@ -31,6 +31,10 @@ data Released { lane: Size, place: Int, is_queued: Bool }
 // way to one of those, and never while time passes or a core chooses what to run.
 type Spot = empty | ready(Size) | parked(Size) | waking
 
+// Whether a lane is listed for a fetch at a group's refill. It's only `released` between that
+// refill and its fetch.
+type Listing = unlisted | listed(Size) | released
+
 type Kernel {
   scenario: read Scenario,
   now: Micros = 0,
@@ -44,6 +48,7 @@ type Kernel {
   // A lane that holds a place in a core's queue is listed under the first of its quotas to be
   // refilled. It stays listed until then, even if it runs or is parked meanwhile.
   queued: List<List<Size>>,
+  listings: ProofOnly<List<Listing>>,  // one for each lane
   released: List<Released> = [],
   back_of_line: Int = 0,  // later than every lane's place
   refill_timers: Timers,
@@ -51,13 +56,14 @@ type Kernel {
   core_timers: Timers,
 }
   claim @spots.size == @lanes.size and @parked.size == @ledger.accounts.size
+  claim @listings.size == @lanes.size and @queued.size == @ledger.accounts.size
   claim @cores.size == @scenario.cores and @core_timers.count == @cores.size
   claim @now <= @scenario.duration
 
   // A lane that has requests is in one spot, and an empty one is in none.
   claim every id, lane in @lanes {
     match @spots[id] {
-      :empty => lane.is_empty() and lane.parked_at is none
+      :empty => lane.is_empty() and lane.parked_at is none and lane.place is none
       :ready(core) => is_awake(lane) and core == lane.core and core < @cores.size
       :parked(group) => not lane.is_empty() and lane.parked_at is not none and group < @parked.size
       :waking => is_awake(lane)
@@ -67,6 +73,7 @@ type Kernel {
   // Each queue has just the lanes that are in that spot, once each.
   claim every number, core in @cores { lists(core.ready.items(), @spots, :ready(number)) }
   claim every group, waiting in @parked { lists(waiting, @spots, :parked(group)) }
+  claim every group, waiting in @queued { lists(waiting, @listings, :listed(group)) }
 
   // The ledger has the scenario's tree and limits.
   claim @ledger.cores == @scenario.cores and @ledger.slice_size == @scenario.slice
@@ -100,7 +107,7 @@ type Kernel {
     lane.is_current_at(@now) and match @spots[id] {
       :parked(group) => lane.booked_until == @stall_end(group)
       :ready(core) if @cores[core].state is :running and @cores[core].ready.items().first() == id =>
-        lane.booked_until == @core_timers.times[core]
+        lane.booked_until == @core_timers.times[core] and lane.place is none
       else => lane.booked_until <= @now
     }
   }
@@ -110,6 +117,15 @@ type Kernel {
     if lane.place is some(place) { place < @back_of_line }
   }
   claim have_own_places(@lanes)
+
+  // A lane that holds a place in a core's queue keeps its claim on the next of its refills.
+  claim every id, lane in @lanes {
+    match @listings[id] {
+      :unlisted => not @is_queued_in_line(id)
+      :listed(group) => is_refilled_first(@ledger.parents, @refill_timers.times, lane.group, group)
+      :released => @is_queued_in_line(id)
+    }
+  }
 
   // What each step leaves alone.
   claim every method { identical(@scenario, old @scenario) }
@@ -176,6 +192,7 @@ fn Kernel.new(scenario: Scenario) -> Kernel {
     ledger,
     cores: List.filled(scenario.cores, Core {}),
     spots: proof_only(lanes.map(_ => Spot.empty)),
+    listings: proof_only(lanes.map(_ => Listing.unlisted)),
     lanes,
     dealers,
     parked: List.filled(scenario.groups.size, List<Size>()),
@@ -225,13 +242,43 @@ fn cores_reached(burst: Burst, duration: Span) -> Int {
 // No lane is served until every pool that's due has been refilled, since it may need several of
 // them.
 fn Kernel.refill_pools<E>(edit self, observe: fn(Event) fails E) {
-  proved require @are_waking(@released)
-  claim @are_waking(@released)
-  claim if succeeds { @is_refilled() }
+  proved require @is_settled()
+  claim if succeeds {
+    @are_released(@released) and @wakers_are_unlisted() and @is_refilled()
+  }
+
   claim waiting_in(@lanes) == waiting_in(old @lanes)
 
+  // Of the lanes in the cores' queues, just those that hold a place under a refilled quota fetch.
+  claim if succeeds {
+    every id, lane in @lanes {
+      (@listings[id] is :released)
+        == ((old self).is_queued_in_line(id) and (old self).is_under_a_refill(lane.group))
+    }
+  }
+
   while @refill_timers.due(@now) is some(group) {
-    invariant @are_waking(@released)
+    invariant @are_released(@released) and @wakers_are_unlisted()
+    invariant @lanes.size == (old @lanes).size and @ledger.parents == old @ledger.parents
+    invariant @now == old @now
+    invariant every level, time in old @refill_timers.times {
+      time == @now or time == @refill_timers.times[level]
+    }
+
+    invariant every id, lane in @lanes {
+      lane.group == (old @lanes)[id].group
+        and @is_queued_in_line(id) == (old self).is_queued_in_line(id)
+        and if (old @listings)[id] is :listed(level) {
+          times = old @refill_timers.times
+          if @listings[id] == :listed(level) {
+            @refill_timers.times[level] == times[level]
+          } else {
+            times[level] == @now and @listings[id] is not :listed(_)
+          }
+        } else {
+          @listings[id] is :unlisted
+        }
+    }
 
     @release_queued(group)
     @end_period(group, observe)
@@ -242,19 +289,37 @@ fn Kernel.refill_pools<E>(edit self, observe: fn(Event) fails E) {
 
 // This comes before any of these lanes can be unparked, so none is released twice.
 fn Kernel.release_queued(edit self, group: Size) {
-  while @queued[group].pop() is some(id) {
+  proved require @are_released(@released) and @wakers_are_unlisted() and group < @queued.size
+  claim @are_released(@released)
+  claim every id, had in old @listings {
+    if had == :listed(group) { @listings[id] is not :listed(_) } else { @listings[id] == had }
+  }
+
+  while @queued[group].last() is some(id) {
+    invariant @are_released(@released) and @wakers_are_unlisted()
+    invariant every other, had in old @listings {
+      @listings[other] == had or (had == :listed(group) and @listings[other] is not :listed(_))
+    }
+
+    proof last_can_leave(@queued[group], @listings, :listed(group), :unlisted)
+    proof last_can_leave(@queued[group], @listings, :listed(group), :released)
+    _ = @queued[group].pop()
     lane = @lanes[id]
     if lane.parked_at is none and lane.place is some(place) {
       @released.push(Released { lane: id, place, is_queued: true })
+      @listings = proof_only(@listings.with_item_at(id, :released))
+    } else {
+      @listings = proof_only(@listings.with_item_at(id, :unlisted))
     }
   }
 }
 
 fn Kernel.end_period<E>(edit self, group: Size, observe: fn(Event) fails E) {
-  proved require @are_waking(@released)
+  proved require @are_released(@released)
   proved require @now == @stall_end(group)
-  claim @are_waking(@released)
+  claim @are_released(@released)
   claim if succeeds { @parked == (old @parked).with_item_at(group, []) }
+  claim @only_unparked(old self, group)
   claim waiting_in(@lanes) == waiting_in(old @lanes)
 
   account = @ledger.account(group)
@@ -267,9 +332,9 @@ fn Kernel.end_period<E>(edit self, group: Size, observe: fn(Event) fails E) {
   proof reversing_keeps_lanes(@parked[group], @spots, :parked(group))
   @parked[group].reverse()
   while @parked[group].last() is some(id) {
-    invariant @are_waking(@released)
+    invariant @are_released(@released) and @only_unparked(old self, group)
 
-    proof last_can_leave(@parked[group], @spots, group)
+    proof last_can_leave(@parked[group], @spots, :parked(group), :waking)
     _ = @parked[group].pop()
     @spots = proof_only(@spots.with_item_at(id, :waking))
     edit lane = @lanes[id]
@@ -294,13 +359,13 @@ fn Kernel.end_period<E>(edit self, group: Size, observe: fn(Event) fails E) {
 
 // Lanes are served in the order of their places, whichever pools they waited for.
 fn Kernel.serve_released(edit self) {
-  proved require @are_waking(@released) and @is_refilled()
+  proved require @are_released(@released) and @wakers_are_unlisted() and @is_refilled()
   claim @is_settled() and waiting_in(@lanes) == waiting_in(old @lanes)
 
   @released.sort_by_int(each => each.place)
   spec line = @released
   for at in 0..@released.size {
-    invariant @released == line and @are_waking(line[at..])
+    invariant @released == line and @are_released(line[at..]) and @wakers_are_unlisted()
 
     id = @released[at].lane
     if @released[at].is_queued { @fetch_in_queue(id) } else { @wake(id) }
@@ -312,9 +377,30 @@ fn Kernel.serve_released(edit self) {
 // Its slices may have expired while it waited for its core. If it's refused new ones, it's only
 // parked once its turn comes and finds no time.
 fn Kernel.fetch_in_queue(edit self, id: Size) {
-  group = @lanes[id].group
-  _ = @ledger.charge(group, @lanes[id].core, @now, 0)
-  @queued[@ledger.first_refilled(group)].push(id)
+  proved require @listings.get(id) == :released
+
+  // Nobody is served ahead of a lane that fetches or wakes now and has been in line longer.
+  proved require @is_refilled() and @is_first_in_line(id)
+
+  // It asks for its slices and no time. No lane moves or changes its place, and no pool parks one.
+  claim Ledger.charge.calls.size == 1
+  claim before Ledger.charge(_, asker, on, _, wanted) {
+    asker == (old @lanes)[id].group and on == (old @lanes)[id].core and wanted == 0
+  }
+
+  claim identical(self, Kernel {
+    ..old self,
+    ledger: @ledger,
+    queued: @queued,
+    listings: @listings,
+  })
+
+  claim @listings == (old @listings).with_item_at(id, @listings[id]) and @listings[id] is :listed(_)
+
+  _ = @ledger.charge(@lanes[id].group, @lanes[id].core, @now, 0)
+  group = @ledger.first_refilled(@lanes[id].group)
+  @queued[group].push(id)
+  @listings = proof_only(@listings.with_item_at(id, :listed(group)))
 }
 
 fn Kernel.deal_bursts(edit self) {
@@ -372,8 +458,9 @@ fn Kernel.admit(edit self, id: Size, count: Int, work: Span) {
 // core would reach the pool last after every refill, and could starve.
 inline fn Kernel.wake(edit self, id: Size) {
   proved require @spots.get(id) == :waking
+  proved require @lanes[id].place is none or @listings[id] is :unlisted
 
-  // Nobody is served ahead of a lane that wakes at this moment and has been in line longer.
+  // Nobody is served ahead of a lane that fetches or wakes now and has been in line longer.
   proved require @is_refilled() and @is_first_in_line(id)
 
   // It asks for its slices, and is parked if it's refused. Otherwise it joins the back of its
@@ -386,6 +473,8 @@ inline fn Kernel.wake(edit self, id: Size) {
 
   claim @spots == (old @spots).with_item_at(id, @spots[id]) and @spots[id] is :ready(_) | :parked(_)
   claim every other, lane in @lanes { other == id or lane.place == (old @lanes)[other].place }
+  claim @listings == (old @listings).with_item_at(id, @listings[id])
+  claim @listings[id] is not :released
   claim every number, each in @cores {
     had = (old @cores)[number].ready.items()
     each.ready.items() == if @spots[id] == :ready(number) { had + [id] } else { had }
@@ -401,7 +490,12 @@ inline fn Kernel.wake(edit self, id: Size) {
 
   @cores[core].ready.push_back(id)
   @spots = proof_only(@spots.with_item_at(id, :ready(core)))
-  if @lanes[id].place is not none { @queued[@ledger.first_refilled(@lanes[id].group)].push(id) }
+  if @lanes[id].place is not none {
+    group = @ledger.first_refilled(@lanes[id].group)
+    @queued[group].push(id)
+    @listings = proof_only(@listings.with_item_at(id, :listed(group)))
+  }
+
   if @cores[core].state is :idle {
     @cores[core].state = :choosing
     @core_timers.set(core, @now)
@@ -563,7 +657,7 @@ fn Kernel.shut_down<E>(edit self, observe: fn(Event) fails E) {
   }
 
   for group in 0..@parked.size {
-    invariant @are_waking(@released)
+    invariant @are_released(@released)
     invariant @now == old @now and identical(@scenario, old @scenario)
     invariant @refill_timers.times == old @refill_timers.times
     invariant @burst_timers.times == old @burst_timers.times

@@ -3,7 +3,7 @@ part of kernel
 
 spec fn is_awake(lane: Lane) -> Bool { not lane.is_empty() and lane.parked_at is none }
 
-spec fn lists(queue: [Size], spots: [Spot], spot: Spot) -> Bool {
+spec fn lists<T: Exact + Equal>(queue: [Size], spots: [T], spot: T) -> Bool {
   (every id in queue { id < spots.size and spots[id] == spot }) and every id: Size {
     queue.count_of(id) == Int(id < spots.size and spots[id] == spot)
   }
@@ -34,19 +34,67 @@ spec fn Kernel.stall_end(self, group: Size) -> Int {
   min(@refill_timers.times.get(group) else timers.unset, @scenario.duration)
 }
 
-// Whether every lane that has requests is either ready or parked.
-spec fn Kernel.is_settled(self) -> Bool {
-  @released.is_empty() and every spot in @spots { spot is not :waking }
+// Whether `level` is the group or an ancestor, and its refill timer goes off before the others'.
+spec fn is_refilled_first(parents: [Size?], times: [Int], group: Size, level: Size) -> Bool {
+  level < times.size and is_within(parents, group, level) and every other, time in times {
+    if is_within(parents, group, other) {
+      times[level] < time or (times[level] == time and level <= other)
+    }
+  }
 }
 
-// Whether these are just the lanes that are waking, once each.
-spec fn Kernel.are_waking(self, released: [Released]) -> Bool {
+// Whether the group's own quota or an ancestor's is due for a refill.
+spec fn Kernel.is_under_a_refill(self, group: Size) -> Bool {
+  any level, time in @refill_timers.times {
+    time == @now and is_within(@ledger.parents, group, level)
+  }
+}
+
+spec fn Kernel.is_queued_in_line(self, id: Int) -> Bool {
+  @spots.get(id) is some(:ready(_)) and @lanes.get(id)?.place is not none
+}
+
+// Whether a lane has yet to wake or to fetch at this moment.
+spec fn Kernel.is_unserved(self, id: Int) -> Bool {
+  @spots.get(id) == :waking or @listings.get(id) == :released
+}
+
+// Whether every lane that has requests is either ready or parked, and none is owed a fetch.
+spec fn Kernel.is_settled(self) -> Bool {
+  @released.is_empty()
+    and (every spot in @spots { spot is not :waking })
+    and every listing in @listings { listing is not :released }
+}
+
+// Whether these are just the lanes that have yet to be served, once each.
+spec fn Kernel.are_released(self, released: [Released]) -> Bool {
   (every each in released {
-    @spots.get(each.lane) == :waking and @lanes.get(each.lane)?.place == each.place
+    @lanes.get(each.lane)?.place == each.place
+      and if each.is_queued {
+        @listings.get(each.lane) == :released
+      } else {
+        @spots.get(each.lane) == :waking
+      }
   })
-    and every id, spot in @spots {
-      released.count(each => each.lane == id) == Int(spot is :waking)
+    and every id in 0..@lanes.size {
+      released.count(each => each.lane == id) == Int(@is_unserved(id))
     }
+}
+
+spec fn Kernel.wakers_are_unlisted(self) -> Bool {
+  every id, spot in @spots {
+    if spot is :waking { @listings.get(id) == :unlisted }
+  }
+}
+
+// Whether each lane has its group and place still, and none has moved but to wake from this group.
+spec fn Kernel.only_unparked(self, before: Kernel, group: Size) -> Bool {
+  @lanes.size == before.lanes.size and every id, lane in @lanes {
+    lane.group == before.lanes[id].group
+      and lane.place == before.lanes[id].place
+      and (@spots[id] == before.spots[id]
+        or (before.spots[id] == :parked(group) and @spots[id] is :waking))
+  }
 }
 
 // Whether every refill that's due by now has been made.
@@ -66,10 +114,10 @@ spec fn is_ahead(lane: Lane, other: Lane) -> Bool {
   lane.place is some(place) and other.place is some(later) and place < later
 }
 
-// Whether a lane is ahead of all the others that are waking.
+// Whether a lane is ahead of all the others that have yet to be served.
 spec fn Kernel.is_first_in_line(self, id: Size) -> Bool {
   id < @lanes.size and every other, lane in @lanes {
-    if other != id and @spots.get(other) == :waking { is_ahead(@lanes[id], lane) }
+    if other != id and @is_unserved(other) { is_ahead(@lanes[id], lane) }
   }
 }
 
@@ -115,13 +163,13 @@ proof fn reversing_keeps_lanes(queue: [Size], spots: [Spot], spot: Spot) {
   claim lists(queue.reversed(), spots, spot)
 }
 
-proof fn last_can_leave(queue: [Size], spots: [Spot], group: Size) {
-  require queue.size > 0, lists(queue, spots, :parked(group))
+proof fn last_can_leave<T: Exact + Equal>(queue: [Size], spots: [T], from: T, to: T) {
+  require queue.size > 0, lists(queue, spots, from), from != to
 
   spec id = queue[queue.size - 1]
   claim id < spots.size
-    and spots[id] == :parked(group)
-    and lists(queue[..queue.size - 1], spots.with_item_at(id, :waking), :parked(group))
+    and spots[id] == from
+    and lists(queue[..queue.size - 1], spots.with_item_at(id, to), from)
 }
 
 proof fn first_can_leave(queue: [Size], spots: [Spot], core: Size) {

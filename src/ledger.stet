@@ -202,8 +202,38 @@ pub fn Ledger.account(self, group: Size) -> read Account {
 // Of a group and its ancestors, the one whose pool is refilled next. The outermost wins a tie,
 // since pools that are due together are refilled in the order of their numbers.
 pub fn Ledger.first_refilled(self, group: Size) -> Size {
+  require group < @accounts.size
+  claim result < @accounts.size and is_within(@parents, group, result)
+  claim @accounts[result] is some(own) and every level, entry in @accounts {
+    if is_within(@parents, group, level) and entry is some(other) {
+      own.refill_at < other.refill_at or (own.refill_at == other.refill_at and result <= level)
+    }
+  }
+
   var first: Size? = none, soonest = Int.max_value(), next: Size? = group
   while next is some(level) {
+    invariant every each in 0..@accounts.size {
+      if is_ahead(@parents, next, each) { is_within(@parents, group, each) }
+    }
+
+    invariant if first is some(best) {
+      best < @accounts.size
+        and is_within(@parents, group, best)
+        and @accounts[best]?.refill_at == soonest
+    } else {
+      soonest == Int.max_value()
+    }
+
+    invariant every each, entry in @accounts {
+      if is_within(@parents, group, each)
+          and not is_ahead(@parents, next, each)
+          and entry is some(other) {
+        first is some(best)
+          and (next is none or (next is some(at) and at < each))
+          and (soonest < other.refill_at or (soonest == other.refill_at and best <= each))
+      }
+    }
+
     if @accounts[level] is some(account) and account.refill_at <= soonest {
       first = level
       soonest = account.refill_at
