@@ -72,6 +72,17 @@ when many of them back up (the busy machine in test/large.sh, run for 270s). It 
 each request that has ended, and `--csv` keeps none. Each quota takes 8 bytes for every core, so a
 service on each of 8192 cores needs about 540 MB, or twice that if any is slow.
 
+## When a group can still starve
+Where all quotas share a period, and no two groups under one quota have requests on the same core,
+no group starves on a core, however long that core's queue is. Otherwise one can, in two ways:
+
+- **Two groups under one quota share a core.** A slice belongs to the core, so a group that's ahead
+  in the queue can spend the one that the other fetched. If the queue can take longer than a period,
+  that can happen before every turn, and the other never runs.
+- **A group's quota and an ancestor's have different periods,** or two ancestors' do. It needs time
+  from all of them at once, and can find one dry whenever another is refilled. That can go on until
+  they're refilled at the same moment, which for 100ms and 101ms is once in 10.1s.
+
 ## What's proved
 The proofs cover every scenario, but don't show that a run ends, or that it can't panic.
 
@@ -125,8 +136,9 @@ and its rules are checked against what ran where and when. That's all that cover
 - That groups take fair turns on a core, and that a run is as long as it could be.
 - That no time is charged without being run, that a stall is put down to the innermost dry quota,
   and how much time is stranded.
-- That no group starves on a core where all quotas share a period, if either no two groups under one
-  quota have requests on the same core, or the period has room for every turn twice over.
+- That no group starves on a core if no two groups under one quota have requests on the same core,
+  and all quotas are often refilled together. Nor does one if all quotas share a period with room
+  for every turn twice over.
 
 Everything that's printed is only tested too. On random scenarios, the tables, the average use, the
 shares of slow time, `--what-if` and `--csv` are worked out again from the plain version, and the

@@ -271,3 +271,35 @@ test "queued groups fetch at their parent's refills, behind a stranger with anot
     pod/b,1,6000,94000,25000,69000,0,26000,false
     """
 }
+
+// The last two are the cases that README.md warns of.
+test "a group can still starve if a sibling spends its core's slice before each of its turns" {
+  requests = listed("""
+    cores 1
+    duration 60s
+    turn 10ms
+    group pod quota=5ms period=10ms
+    group pod/a
+    group pod/b
+    group hog
+    burst hog work=60s
+    burst pod/b work=60s
+    burst pod/a work=1ms
+    """)
+
+  expect requests.lines().has("pod/a,0,0,60000000,0,15000000,45000000,0,false")
+}
+
+test "a group can find each of two quotas dry in turn, until they're refilled together" {
+  scenario = parser.parse("""
+    cores 2
+    duration 11s
+    group pod quota=5ms period=101ms
+    group pod/a quota=5ms period=100ms
+    burst pod/a work=1us every=500us cores=1
+    burst pod/a work=1ms at=1ms cores=0
+    """)
+
+  slowest = summary.summarize(scenario).services[1].slowest else panic("a request is slow")
+  expect slowest.core == 0 and slowest.ended == 10_101_000 and slowest.is_finished
+}

@@ -222,18 +222,21 @@ fn without_shared_slices(take scenario: Scenario) -> Scenario {
   scenario
 }
 
-// Whoever is first in line has its slices by the next refill, and runs within one round of its
-// core's queue. So nobody may go without running for longer than that takes for everyone.
+// Whoever is first in line has its slices once all its quotas are refilled together, and runs
+// within one round of its core's queue. So nobody may go without running for longer than that takes
+// for everyone.
 test "no group that has its slices to itself starves, however long its core's queue" (seed: Int) {
   var scenario = without_shared_slices(samples.crowded(seed, 0))
-  period = 1 + seed.floor_mod(20)
+  has_one_period = each(true, false)
+  cycle = 1 + seed.floor_mod(20)
   for edit group in scenario.groups {
-    if edit group.limit is some(limit) { limit.period = period }
+    edit limit = group.limit else continue
+    limit.period = if has_one_period { cycle } else { cycle / cycle.gcd(limit.period) }
   }
 
   round = scenario.groups.size * scenario.turn
   limited = scenario.bursts.count(each => not samples.quotas_over(scenario, each.group).is_empty())
-  longest_wait = round + limited * (period + round)
+  longest_wait = round + limited * (cycle + round)
   scenario.duration = 40 + 2 * longest_wait
   runs = runs_in(samples.events_of(scenario))
   for burst in scenario.bursts {
