@@ -35,9 +35,9 @@ test "large counts are all written alike" {
   expect explained("group a slow=0s\nburst a requests=2000 work=1us").contains("2,000 of 2,000")
 }
 
-test "average use is against the length of the run, so half a period can show over 100%" {
-  scenario = parser.parse("cores 1\nduration 50ms\ngroup a quota=20ms\nburst a work=20ms")
-  expect average_use(scenario, summary.summarize(scenario).ledger.account(0)) == "200%"
+test "a group that keeps to its quota uses 100% of it, though the run ends within a period" {
+  expect explained("group a quota=20ms period=150ms\nburst a work=1s")
+    .contains("a used 100% of its limit on average")
 }
 
 test "a dry period that the run cuts short says where the rest of its quota was" {

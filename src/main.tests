@@ -66,3 +66,33 @@ test "a scenario with nothing in it says so" with scenarios {
     }
   })
 }
+
+test "average use counts the whole quota of a period that's cut short" with scenarios {
+  input = """
+    cores 8
+    duration 50ms
+    group a quota=100ms
+    burst a requests=8 work=10ms
+    """
+
+  stdout = """
+    8 cores for 50ms, with slices of 5ms
+
+    QUOTAS
+      group            limit  average use  dry periods  stranded  charges  pool trips
+      a      100ms per 100ms          80%       0 of 1       0ms       40          16
+
+    REQUESTS
+      group  requests  unfinished  slow   p50   p99   max
+      a             8           0     0  10ms  10ms  10ms
+
+    ACCOUNTS
+      group  granted  = used  + held  + expired
+      a        100ms    80ms    20ms        0ms
+
+    """
+
+  with_tool(() => {
+    expect run_command("-", input: input) == CommandResult { stdout }
+  })
+}
