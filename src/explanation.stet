@@ -61,5 +61,8 @@ fn describe_quota(scenario: Scenario, totals: Summary, id: Size) -> Text {
 
 // The share of its limit that a group used over the whole run, as a dashboard would show it.
 pub fn average_use(scenario: Scenario, account: Account) -> Text {
+  // It's never over 100%, which would read as a broken limit.
+  claim before percent(part, whole) { part <= whole }
+
   percent(account.used * account.limit.period, i128(account.limit.quota) * scenario.duration)
 }

@@ -1,4 +1,5 @@
 import ./parser
+import ./report
 import ./samples
 
 // The explanation for the last group, on one line.
@@ -55,6 +56,12 @@ fn shares_in(text: Str) -> List<Int> {
     number = word.trim_chars(around_a_share).to_int() else panic("it's a percentage")
     number - Int(word.starts_with("<")) + Int(word.starts_with(">"))
   })
+}
+
+test "no share anywhere in a report is over 100%" (seed: Int) {
+  for scenario in samples.several(seed) {
+    expect shares_in(report.report(scenario, has_what_if: true)).all(share => share <= 100)
+  }
 }
 
 // Rounding can move each share by half a point.

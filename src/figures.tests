@@ -27,7 +27,6 @@ fn share(part: Int, whole: Int) -> Text {
   match nearest {
     0 if part > 0 => "<1%"
     100 if part < whole => ">99%"
-    100 if part > whole => ">100%"
     else => "{nearest}%"
   }
 }
@@ -49,11 +48,12 @@ fn slow_requests(scenario: Scenario, plain: Model, id: Size) -> List<Request> {
   requests_of(plain, id).filter(request => took(request) > scenario.groups[id].slow)
 }
 
-// What a group and its descendants ran, against what its limit allows in the length of the run.
+// What a group and its descendants ran, against a whole quota for each period that began.
 fn average_use(scenario: Scenario, plain: Model, id: Size) -> Text {
   limit = scenario.groups[id].limit else panic("it has a quota")
   within = plain.ended.filter(request => samples.lineage(scenario, request.group).has(id))
-  share(within.sum(request => request.running) * limit.period, limit.quota * scenario.duration)
+  granted = limit.quota * scenario.duration.ceil_div(limit.period)
+  share(within.sum(request => request.running), granted)
 }
 
 test "the tables of quotas, requests and accounts" (seed: Int) {
