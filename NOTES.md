@@ -1,10 +1,6 @@
 # Notes
 
 ## Open questions
-- **Should average use be measured against the time that was granted?** Today a last period that's
-  cut short counts only in part, so a group that keeps to `quota=20ms` for 150ms shows 133%, which
-  reads as a broken limit. Against what was granted it would show 100%, but a short run would look
-  idler than it was.
 - **Should unfinished requests be left out of p50 and p99?** Today they count with their time so far,
   which can flatter a service. One request of 5ms, and 99 that are parked 1ms before the end, show a
   p99 of 1ms and none slow. Only the `unfinished` column warns of it, and `--what-if` lacks that.
@@ -28,6 +24,7 @@
    queued under a quota that's refilled then.
 8. Where all quotas share a period, and no two groups under one quota have requests on the same
    core, no group starves on a core, however long that core's queue is.
+9. Average use is never over 100%.
 
 ## Other rules that a user would notice
 - A group is throttled a core at a time. Other cores finish the slices that they hold.
@@ -57,6 +54,4 @@
 - Nothing arrives or is refilled at the moment that the run ends, but a request can finish then.
 - A period that the end of the run cuts short strands nothing. If it was dry, the explanation says
   how much was still in slices, so that the shares of the quota add up.
-- Average use compares a group's use with its limit spread evenly over the length of the run. A last
-  period that's cut short still has its whole quota, so the average can be over 100%.
 - A share is rounded to a whole percentage, but is only shown as 0% or 100% when that's exact.

@@ -60,6 +60,8 @@ it keeps until it has run there. Each refill serves the groups under it in that 
 that wake and those that are still waiting for their core. An idle core keeps its slice, where Linux
 would hand back all but 1ms. NOTES.md has the finer rules.
 
+- **Average use** is the time used divided by the time granted, as ACCOUNTS gives them. A last period
+  that's cut short counts with its whole quota, so a short run can look idler than it was.
 - **Throttled** time is spent parked, and **queued** time behind other requests.
 - A **dry period** is one in which the group's empty pool parked something.
 - **Stranded** time sat in other cores' slices to the end of a dry period. A request's figure is for
@@ -121,7 +123,8 @@ The proofs cover every scenario, but don't show that a run ends, or that it can'
   there. Its running and throttled times never add up to more than it took, and the rest is what's
   called queued.
 
-**Two steps of the report** (src/summary.stet and src/what_if.stet):
+**Three steps of the report** (src/explanation.stet, src/summary.stet and src/what_if.stet):
+- The share that's rounded to give average use is never over 100%.
 - Counting a slow request shares out all of its time, and a quick one adds nothing to the shares.
 - Each scenario that `--what-if` tries differs in one thing: a fifth of the slice, rounded up, or no
   quotas.

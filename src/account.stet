@@ -25,6 +25,7 @@ pub type Account {
 }
   // No time is ever made up or lost.
   claim @granted == @used + @pool + @slices.sum() + @expired
+  claim @expired >= 0
 
   // A period's quota is all that the group can use in it.
   claim @period_used + @pool + @slices.sum() == @limit.quota

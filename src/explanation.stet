@@ -53,16 +53,17 @@ fn describe_quota(scenario: Scenario, totals: Summary, id: Size) -> Text {
     " The other {percent(held, dry_quota)} was still in other cores' slices when the run ended."
   }
 
-  "{scenario.groups[id].name} used {average_use(scenario, account)} of its limit on average, "
+  "{scenario.groups[id].name} used {average_use(account)} of its limit on average, "
     + "and ran dry in {quota.dry_periods.with_commas()} of {periods}. When it did, it used "
     + "{percent(quota.dry_used, dry_quota)} of the period's {time_text(account.limit.quota)}, "
     + "and {stranded}.{rest}"
 }
 
-// The share of its limit that a group used over the whole run, as a dashboard would show it.
-pub fn average_use(scenario: Scenario, account: Account) -> Text {
+// The share of its limit that a group used over the whole run. A last period that's cut short
+// counts with its whole quota, since the group was free to use it all.
+pub fn average_use(account: Account) -> Text {
   // It's never over 100%, which would read as a broken limit.
   claim before percent(part, whole) { part <= whole }
 
-  percent(account.used * account.limit.period, i128(account.limit.quota) * scenario.duration)
+  percent(account.used, account.granted)
 }

@@ -37,7 +37,7 @@ fn quota_table(scenario: Scenario, totals: Summary) -> Text {
     rows.push([
       group.name,
       "{time_text(limit.quota)} per {time_text(limit.period)}",
-      explanation.average_use(scenario, totals.ledger.account(id)),
+      explanation.average_use(totals.ledger.account(id)),
       "{quota.dry_periods} of {quota.periods}",
       time_text(quota.stranded),
       "{quota.charges}",

@@ -6,13 +6,11 @@ const paragraph_width = 78.0
 
 // Rounds to a whole percentage, but only says 0% or 100% when that's exact.
 pub fn percent(part: i128, whole: i128) -> Text {
-  require part >= 0, whole > 0
+  require 0 <= part <= whole, whole > 0
 
   rounded = (200 * part + whole) / (2 * whole)
   if rounded == 0 and part > 0 { return "<1%" }
-  if rounded == 100 and part != whole {
-    return if part < whole { ">99%" } else { ">100%" }
-  }
+  if rounded == 100 and part < whole { return ">99%" }
 
   "{rounded}%"
 }

@@ -1,9 +1,7 @@
 test percent {
-  0, 5       => "0%"
-  1, 1000    => "<1%"
-  1, 8       => "13%"
-  999, 1000  => ">99%"
-  5, 5       => "100%"
-  1001, 1000 => ">100%"
-  3, 2       => "150%"
+  0, 5      => "0%"
+  1, 1000   => "<1%"
+  1, 8      => "13%"
+  999, 1000 => ">99%"
+  5, 5      => "100%"
 }
