@@ -24,6 +24,10 @@ test "smaller slices cure stranding, at the cost of trips, but don't cure a smal
       """
 }
 
+test "a count of unfinished requests is in plain digits" {
+  expect compared("group a\nburst a requests=2000 work=1s").contains("(2000, 2000 unfinished)")
+}
+
 test "the smallest slice can't be made smaller" {
   expect compared("slice 1us").lines()[2] == "  group       as given  no quotas"
 }
