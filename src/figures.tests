@@ -166,7 +166,12 @@ test "each column of --what-if is the same requests with just one thing changed"
   for id, group in given.groups {
     if requests_of(runs[0], id).is_empty() { continue }
     cells = runs.map(plain => {
-      "{time_within(requests_of(plain, id), 99)} ({slow_requests(given, plain, id).size})"
+      requests = requests_of(plain, id)
+      figures = "{time_within(requests, 99)} ({slow_requests(given, plain, id).size}"
+      match requests.count(request => not request.is_finished) {
+        0 => "{figures})"
+        count => "{figures}, {count} unfinished)"
+      }
     })
 
     lines.push("{group.name} {cells.join(" ")}")
