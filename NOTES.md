@@ -1,9 +1,6 @@
 # Notes
 
 ## Open questions
-- **Should unfinished requests be left out of p50 and p99?** Today they count with their time so far,
-  which can flatter a service. One request of 5ms, and 99 that are parked 1ms before the end, show a
-  p99 of 1ms and none slow. Only the `unfinished` column warns of it, and `--what-if` lacks that.
 - **Should a group's bursts share one turn of the cores?** Today each line starts at its own first
   core. So three lines of one request each all queue on core 0, while the other cores are idle.
 - **Should an explanation name only the quotas that held up a slow request?** Today it describes

@@ -67,7 +67,9 @@ would hand back all but 1ms. NOTES.md has the finer rules.
 - **Stranded** time sat in other cores' slices to the end of a dry period. A request's figure is for
   the refills that it waited for, so requests that waited together show the same time.
 - A **charge** is one stretch of running, paid from a core's slice. A **pool trip** fetches a slice.
-- A request that's **unfinished** when the run ends counts with the time that it had taken by then.
+- A request that's **unfinished** when the run ends counts in p50, p99, max and slow with the time
+  that it had taken by then, which can flatter them. So a `--what-if` cell also says how many that
+  run left unfinished, if any, as in `5ms (0, 6 unfinished)`.
 
 A report on 13 million requests to 100 services on 256 cores takes about 10 seconds and 390 MB,
 when many of them back up (the busy machine in test/large.sh, run for 270s). It keeps 8 bytes for

@@ -60,7 +60,8 @@ fn results(totals: Summary) -> List<Text> {
   var cells = List<Text>()
   for service in totals.services {
     if service.latencies.is_empty() { continue }
-    cells.push("{time_text(service.percentile(99))} ({service.slow.count})")
+    unfinished = if service.unfinished == 0 { "" } else { ", {service.unfinished} unfinished" }
+    cells.push("{time_text(service.percentile(99))} ({service.slow.count}{unfinished})")
   }
 
   cells.push("{totals.quotas.sum(quota => quota.trips)}")
