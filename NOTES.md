@@ -1,11 +1,7 @@
 # Notes
 
 ## Open questions
-- **Should a group's bursts share one turn of the cores?** Today each line starts at its own first
-  core. So three lines of one request each all queue on core 0, while the other cores are idle.
-- **Should an explanation name only the quotas that held up a slow request?** Today it describes
-  every quota that ever parked the service, even if the slow time was 0% throttled. That can
-  distract, but a stall can also slow later requests through the queue that it leaves.
+None.
 
 ## Rules that must always hold
 1. A task runs only while its group and every ancestor have time left, so no group uses more than
@@ -51,4 +47,6 @@
 - Nothing arrives or is refilled at the moment that the run ends, but a request can finish then.
 - A period that the end of the run cuts short strands nothing. If it was dry, the explanation says
   how much was still in slices, so that the shares of the quota add up.
+- An explanation describes every quota that ever parked the service, even if no slow request was
+  throttled.
 - A share is rounded to a whole percentage, but is only shown as 0% or 100% when that's exact.

@@ -52,6 +52,9 @@ A scenario is a file, or standard input if it's named `-`. `#` starts a comment.
 Defaults are in parentheses. A time is written as `250us`, `2.5ms` or `1s`, and is a whole number of
 microseconds, up to 1000000s.
 
+Each `burst` line deals from its own first core. So several lines of one request each all land on the
+same core, unless `cores` says otherwise.
+
 ## Reading the report
 Each period, a group's pool is refilled to its quota, and what was left expires. To run a task, a
 core needs a slice from the task's group and from each ancestor that has a quota. If it has none and
