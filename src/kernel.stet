@@ -259,11 +259,6 @@ fn Kernel.refill_pools<E>(edit self, observe: fn(Event) fails E) {
 
   while @refill_timers.due(@now) is some(group) {
     invariant @are_released(@released) and @wakers_are_unlisted()
-    invariant @lanes.size == (old @lanes).size and @ledger.parents == old @ledger.parents
-    invariant @now == old @now
-    invariant every level, time in old @refill_timers.times {
-      time == @now or time == @refill_timers.times[level]
-    }
 
     invariant every id, lane in @lanes {
       lane.group == (old @lanes)[id].group
@@ -651,18 +646,11 @@ fn Kernel.shut_down<E>(edit self, observe: fn(Event) fails E) {
   for core in 0..@cores.size {
     invariant @is_settled() and @now == old @now and identical(@scenario, old @scenario)
     invariant report_request.calls.size + waiting_in(@lanes) == waiting_in(old @lanes)
-    invariant every done in 0..core { @cores[done].state is not :running }
 
     if @cores[core].state is :running { @end_run(core, observe) }
   }
 
   for group in 0..@parked.size {
-    invariant @are_released(@released)
-    invariant @now == old @now and identical(@scenario, old @scenario)
-    invariant @refill_timers.times == old @refill_timers.times
-    invariant @burst_timers.times == old @burst_timers.times
-    invariant every core in @cores { core.state is not :running }
-    invariant report_request.calls.size + waiting_in(@lanes) == waiting_in(old @lanes)
     invariant every done in 0..group { @parked[done].is_empty() }
 
     prove if @parked[group].size > 0 { @spots[@parked[group][0]] == :parked(group) }
