@@ -52,8 +52,8 @@ A scenario is a file, or standard input if it's named `-`. `#` starts a comment.
 Defaults are in parentheses. A time is written as `250us`, `2.5ms` or `1s`, and is a whole number of
 microseconds, up to 1000000s.
 
-Each `burst` line deals from its own first core. So several lines of one request each all land on the
-same core, unless `cores` says otherwise.
+Each `burst` line deals from its own first core. So several lines of one request each all land on
+the same core, unless `cores` says otherwise.
 
 ## Reading the report
 Each period, a group's pool is refilled to its quota, and what was left expires. To run a task, a
@@ -63,8 +63,8 @@ it keeps until it has run there. Each refill serves the groups under it in that 
 that wake and those that are still waiting for their core. An idle core keeps its slice, where Linux
 would hand back all but 1ms. NOTES.md has the finer rules.
 
-- **Average use** is the time used divided by the time granted, as ACCOUNTS gives them. A last period
-  that's cut short counts with its whole quota, so a short run can look idler than it was.
+- **Average use** is the time used divided by the time granted, as ACCOUNTS gives them. A last
+  period that's cut short counts with its whole quota, so a short run can look idler than it was.
 - **Throttled** time is spent parked, and **queued** time behind other requests.
 - A **dry period** is one in which the group's empty pool parked something.
 - **Stranded** time sat in other cores' slices to the end of a dry period. A request's figure is for
@@ -153,4 +153,5 @@ shares of slow time, `--what-if` and `--csv` are worked out again from the plain
 picture from the kernel's events. Reading scenarios and the exit codes are tested by examples.
 
 Indexes and arithmetic that aren't proved safe are checked at run time, as is that no charge is made
-while a refill is overdue, and that a parked group doesn't run.
+while a refill is overdue, that a parked group doesn't run, and that no share is printed as over
+100%.
