@@ -6,11 +6,13 @@ None.
 ## Rules that must always hold
 1. A task runs only while its group and every ancestor have time left, so no group uses more than
    its quota in a period.
-2. Time granted always equals time used, time still held and time expired, exactly.
+2. Time granted always equals time used, time still held and time expired, exactly. Time that's
+   handed back is still held, and isn't granted again.
 3. Throttling one group never stops an unrelated group that has quota available.
-4. A throttled group stays parked until the next refill of the group that ran dry.
-5. Trips to the shared pool are rare: a core goes only when its slice is empty, and takes a whole
-   slice or all that's left.
+4. A throttled group stays parked until the next refill of the group that ran dry, or with `keep`,
+   until a hand-back gives that quota time for its core.
+5. Trips to the shared pool are rare: a core fetches only when its slice is empty, and takes a whole
+   slice or all that's left. Its only other trips are to hand time back, with `keep`.
 6. Every request is reported once, even if it never finished, and each microsecond that it took is
    put down to running, being throttled or waiting for a core.
 7. At a refill, nobody is served ahead of a group that has been in line longer and is waking or
@@ -18,6 +20,9 @@ None.
 8. Where all quotas share a period, and no two groups under one quota have requests on the same
    core, no group starves on a core, however long that core's queue is.
 9. Average use is never over 100%.
+10. With `keep`, whenever time passes, no core holds more than `keep` of a quota that no group in
+    its queue can spend.
+11. Whenever time passes, no group is parked by a quota that has time for its core.
 
 ## Other rules that a user would notice
 - A group is throttled a core at a time. Other cores finish the slices that they hold.
@@ -39,14 +44,29 @@ None.
 - One that's queued keeps its position and its place, whatever it gets. Getting nothing doesn't park
   it or make the period dry, and its wait still counts as queued. Its fetches are pool trips, and
   its slices expire and are stranded like any others.
-- If several levels are dry, the stall is put down to the innermost, until that one's refill.
+- If several levels are dry, the stall is put down to the innermost, until that one wakes it.
 - A group's stall on a core starts when it wakes or its turn comes, and finds no time. Until then
   its requests count as queued.
 - At any one moment, pools are refilled, then the line is served, then bursts arrive in the file's
-  order, and then cores choose what to run, lowest first.
-- Nothing arrives or is refilled at the moment that the run ends, but a request can finish then.
+  order, and then cores end their runs and choose what to run, lowest first. So at a refill, slices
+  expire before they can be handed back.
+- With `keep`, a core hands time back when a group leaves its queue, because its last request there
+  has ended or it's parked at its turn. For that group's quota and each ancestor's, unless a group
+  still in the queue has that quota or is under it, all of the slice above `keep` returns to the
+  pool. Each pool that gets time counts one trip.
+- At once, all groups parked by the quotas that got time make one line, in the order of their
+  places. When one is reached, it wakes as at a refill if the quota that parked it has time in the
+  pool or in that core's slice. Otherwise it stays parked. Queued groups fetch nothing then.
+- Then the core that handed back finishes choosing. Next goes the lowest core with a run to end or a
+  choice to make at that moment, even one that was idle.
+- A stall that ends early adds nothing to a request's stranded time. It may take no time at all, and
+  its quota still counts as having parked the service.
+- A period is dry only if it ends with a group still parked by that quota, and only such a period
+  strands time.
+- Nothing arrives, is refilled or is handed back at the moment that the run ends, but a request can
+  finish then.
 - A period that the end of the run cuts short strands nothing. If it was dry, the explanation says
   how much was still in slices, so that the shares of the quota add up.
 - An explanation describes every quota that ever parked the service, even if no slow request was
-  throttled.
+  throttled. Of one that had no dry period, it says that a core handed time back each time.
 - A share is rounded to a whole percentage, but is only shown as 0% or 100% when that's exact.
