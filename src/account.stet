@@ -1,5 +1,5 @@
 // One group's processor time: a pool that all cores share, and the slice that each core has
-// borrowed from it. A core charges its own slice, and goes to the pool only when that's empty.
+// borrowed from it. A core charges its own slice, and fetches from the pool only when that's empty.
 import ./units { CoreCount, Limit, Micros, Span }
 
 pub type Account {
@@ -22,10 +22,11 @@ pub type Account {
   pub readonly granted: i128,
   pub readonly used: i128 = 0,
   pub readonly expired: i128 = 0,
+  pub readonly handed_back: i128 = 0,  // This went from slices to the pool, so it stayed held.
 }
   // No time is ever made up or lost.
   claim @granted == @used + @pool + @slices.sum() + @expired
-  claim @expired >= 0
+  claim @expired >= 0 and @handed_back >= 0
 
   // A period's quota is all that the group can use in it.
   claim @period_used + @pool + @slices.sum() == @limit.quota
@@ -33,9 +34,10 @@ pub type Account {
   claim @borrowers_end <= @slices.size
   claim every core, time in @slices { time == 0 or @borrowers_start <= core < @borrowers_end }
 
-  // Every trip took a whole slice, except perhaps the one that emptied the pool.
-  claim if @pool > 0 { @period_trips * @slice_size == @limit.quota - @pool }
-  claim @period_trips * @slice_size < @limit.quota + @slice_size
+  // Unless time has been handed back, every trip took a whole slice, except perhaps the one that
+  // emptied the pool.
+  claim if @handed_back == 0 and @pool > 0 { @period_trips * @slice_size == @limit.quota - @pool }
+  claim if @handed_back == 0 { @period_trips * @slice_size < @limit.quota + @slice_size }
 
 pub fn Account.new(limit: Limit, slice_size: Span, cores: CoreCount) -> Account {
   claim result.limit == limit and result.slice_size == slice_size and result.slices.size == cores
@@ -102,6 +104,32 @@ pub fn Account.spend(edit self, core: Size, amount: Micros) {
   @slices[core] -= amount
   @period_used += amount
   @used += amount
+}
+
+// Returns all of a core's slice above `keep` to the pool.
+pub fn Account.hand_back(edit self, core: Size, keep: Micros) {
+  require core < @slices.size
+
+  spec excess = max((old @slices)[core] - keep, 0)
+  claim @slices == (old @slices).with_item_at(core, min((old @slices)[core], keep))
+  claim @pool == old @pool + excess and @handed_back == old @handed_back + excess
+  claim @period_trips == old @period_trips + Int(excess > 0)
+
+  // Nothing is granted, used or lost.
+  claim identical(self, Account {
+    ..old self,
+    slices: @slices,
+    pool: @pool,
+    handed_back: @handed_back,
+    period_trips: @period_trips,
+  })
+
+  spare = @slices[core] - keep
+  if spare <= 0 { return }
+  @slices[core] = keep
+  @pool += spare
+  @handed_back += spare
+  @period_trips += 1
 }
 
 // Starts the next period. Whatever is left, in the pool or on a core, expires.
