@@ -1,5 +1,6 @@
 // The accounts of a tree of groups. All processor time is handed out here, by `Ledger.charge`.
 import ./account { Account }
+import ./spenders { Spenders, can_be_spent }
 import ./units { CoreCount, Limit, Micros, Span }
 
 // Groups are numbered in the order they were added. One without a quota has no account.
@@ -152,7 +153,7 @@ spec fn can_give(entry: Account?, core: Int, now: Int, time: Int) -> Bool {
 }
 
 // Whether a walk up the tree that has got to `next` has yet to visit `level`.
-spec fn is_ahead(parents: [Size?], next: Size?, level: Int) -> Bool {
+pub spec fn is_ahead(parents: [Size?], next: Size?, level: Int) -> Bool {
   next is some(at) and is_within(parents, at, level)
 }
 
@@ -192,6 +193,62 @@ fn Ledger.allowance(self, group: Size, core: Size, now: Micros, wanted: Micros) 
   }
 
   :run_for(time)
+}
+
+// Has a core hand back all but `keep` of its slice from a group's quota and from each ancestor's,
+// except those that a group in its queue could still spend.
+pub fn Ledger.hand_back(edit self, group: Size, core: Size, keep: Micros, spenders: Spenders) {
+  require group < @accounts.size, core < @cores
+  claim @parents == old @parents
+  claim every level in 0..@accounts.size {
+    if is_within(@parents, group, level) and not can_be_spent(spenders, level, core) {
+      was_handed_back((old @accounts)[level], @accounts[level], core, keep)
+    } else {
+      @accounts[level] == (old @accounts)[level]
+    }
+  }
+
+  var next: Size? = group
+  while next is some(level) {
+    invariant every each in 0..@accounts.size {
+      if is_ahead(@parents, next, each) { is_within(@parents, group, each) }
+    }
+
+    invariant every each in 0..@accounts.size {
+      is_done = is_within(@parents, group, each) and not is_ahead(@parents, next, each)
+      if is_done and not can_be_spent(spenders, each, core) {
+        was_handed_back((old @accounts)[each], @accounts[each], core, keep)
+      } else {
+        @accounts[each] == (old @accounts)[each]
+      }
+    }
+
+    if edit @accounts[level] is some(account) and not spenders.has(level, core) {
+      account.hand_back(core, keep)
+    }
+
+    next = @parents[level]
+  }
+}
+
+// Whatever the core's slice held above `keep` is in the pool, and that took one trip. Nothing was
+// granted, used or lost.
+spec fn was_handed_back(before: Account?, after: Account?, core: Int, keep: Int) -> Bool {
+  had = before else return after is none
+  has = after else return false
+  slice = had.slices.get(core) else return false
+  excess = max(slice - keep, 0)
+  has.slices.get(core) == slice - excess
+    and has.pool == had.pool + excess
+    and has.handed_back == had.handed_back + excess
+    and has.period_trips == had.period_trips + Int(excess > 0)
+    and has.granted == had.granted
+    and has.used == had.used
+    and has.expired == had.expired
+    and has.period_used == had.period_used
+    and has.limit == had.limit
+    and has.refill_at == had.refill_at
+    and every other, held in had.slices { other == core or has.slices.get(other) == held }
 }
 
 // The account of a group that has a quota.

@@ -1,3 +1,5 @@
+import ./spenders { Seat }
+
 const shop = 0
 const team = 1
 const api = 2
@@ -44,4 +46,17 @@ test "a dry ancestor stops a group that has time, until its refill, and nothing 
 
   for group in [shop, api, api] { ledger.refill(group) }
   expect ledger.charge(api, 2, 100, 1) == :run_for(1)
+}
+
+test "a core hands back each level's slice, unless a group in its queue could spend it" {
+  var ledger = small_tree(), spenders = Spenders(ledger.parents, 2)
+  for group in [api, search, other] { expect ledger.charge(group, 0, 0, 1) == :run_for(1) }
+  spenders.join(0, Seat { group: search, core: 0 })
+  spenders.join(1, Seat { group: api, core: 1 })
+  ledger.hand_back(api, 0, 1, spenders)
+  expect [shop, api, search, other].map(group => ledger.account(group).slices[0]) == [3, 1, 4, 4]
+
+  spenders.leave(0, Seat { group: search, core: 0 })
+  ledger.hand_back(search, 0, 1, spenders)
+  expect [shop, api, search, other].map(group => ledger.account(group).slices[0]) == [1, 1, 1, 4]
 }
