@@ -8,6 +8,7 @@ import ./ledger { Ledger, is_dry, is_within }
 import ./scenario { Burst, Group, Scenario }
 import ./timers { Timers }
 import ./units { Micros, Span }
+import ./waitlist { Waiter, Waitlist }
 
 part kernel_spec
 
@@ -43,7 +44,7 @@ type Kernel {
   lanes: List<Lane>,
   spots: ProofOnly<List<Spot>>,  // one for each lane
   dealers: List<Dealer>,
-  parked: List<List<Size>>,  // the lanes that wait for each group's refill
+  parked: List<Waitlist>,  // the lanes that wait for each group's refill
 
   // A lane that holds a place in a core's queue is listed under the first of its quotas to be
   // refilled. It stays listed until then, even if it runs or is parked meanwhile.
@@ -72,7 +73,7 @@ type Kernel {
 
   // Each queue has just the lanes that are in that spot, once each.
   claim every number, core in @cores { lists(core.ready.items(), @spots, :ready(number)) }
-  claim every group, waiting in @parked { lists(waiting, @spots, :parked(group)) }
+  claim every group, waiting in @parked { holds(waiting, @lanes, @spots, group) }
   claim every group, waiting in @queued { lists(waiting, @listings, :listed(group)) }
 
   // The ledger has the scenario's tree and limits.
@@ -195,7 +196,7 @@ fn Kernel.new(scenario: Scenario) -> Kernel {
     listings: proof_only(lanes.map(_ => Listing.unlisted)),
     lanes,
     dealers,
-    parked: List.filled(scenario.groups.size, List<Size>()),
+    parked: List.filled(scenario.groups.size, Waitlist()),
     queued: List.filled(scenario.groups.size, List<Size>()),
     refill_timers,
     burst_timers,
@@ -313,7 +314,10 @@ fn Kernel.end_period<E>(edit self, group: Size, observe: fn(Event) fails E) {
   proved require @are_released(@released)
   proved require @now == @stall_end(group)
   claim @are_released(@released)
-  claim if succeeds { @parked == (old @parked).with_item_at(group, []) }
+  claim if succeeds {
+    every spot in @spots { spot != :parked(group) }
+  }
+
   claim @only_unparked(old self, group)
   claim waiting_in(@lanes) == waiting_in(old @lanes)
 
@@ -324,18 +328,14 @@ fn Kernel.end_period<E>(edit self, group: Size, observe: fn(Event) fails E) {
   stranded: Micros = if ran_dry and @now == account.refill_at { account.lent() } else { 0 }
 
   // Each lane leaves the list as it's released, so that the list is still right if `observe` fails.
-  proof reversing_keeps_lanes(@parked[group], @spots, :parked(group))
-  @parked[group].reverse()
-  while @parked[group].last() is some(id) {
+  while @parked[group].pop() is some(waiter) {
     invariant @are_released(@released) and @only_unparked(old self, group)
 
-    proof last_can_leave(@parked[group], @spots, :parked(group), :waking)
-    _ = @parked[group].pop()
+    id = waiter.lane
     @spots = proof_only(@spots.with_item_at(id, :waking))
     edit lane = @lanes[id]
     from = lane.unpark(@now, stranded)
-    place = lane.place else panic("a parked lane has a place")
-    @released.push(Released { lane: id, place, is_queued: false })
+    @released.push(Released { lane: id, place: waiter.place, is_queued: false })
     observe(:stalled(Stall { group: lane.group, core: lane.core, by: group, from, until: @now }))
   }
 
@@ -515,7 +515,8 @@ fn Kernel.park(edit self, id: Size, dry_group: Size) {
 
   @lanes[id].park(@now, proof_only(@stall_end(dry_group)), @back_of_line)
   @back_of_line += 1
-  @parked[dry_group].push(id)
+  place = @lanes[id].place else panic("a parked lane has a place")
+  @parked[dry_group].add(Waiter { place, core: @lanes[id].core, lane: id })
   @spots = proof_only(@spots.with_item_at(id, :parked(dry_group)))
 }
 
@@ -651,13 +652,12 @@ fn Kernel.shut_down<E>(edit self, observe: fn(Event) fails E) {
   }
 
   for group in 0..@parked.size {
-    invariant every done in 0..group { @parked[done].is_empty() }
+    invariant every spot in @spots {
+      if spot is :parked(by) { group <= by }
+    }
 
-    prove if @parked[group].size > 0 { @spots[@parked[group][0]] == :parked(group) }
     if @ledger.accounts[group] is not none { @end_period(group, observe) }
   }
-
-  proof nobody_is_left_parked(self)
 }
 
 fn report_unfinished<E>(edit lanes: List<Lane>, now: Micros, observe: fn(Event) fails E) {

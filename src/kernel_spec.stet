@@ -9,6 +9,23 @@ spec fn lists<T: Exact + Equal>(queue: [Size], spots: [T], spot: T) -> Bool {
   }
 }
 
+// Whether a waitlist has just the lanes that this group has parked, each with its place and core.
+spec fn holds(waiting: Waitlist, lanes: [Lane], spots: [Spot], group: Size) -> Bool {
+  (every each: Waiter {
+    if waiting.has(each) {
+      spots.get(each.lane) == :parked(group)
+        and lanes.get(each.lane) is some(lane)
+        and lane.place == each.place
+        and lane.core == each.core
+    }
+  })
+    and every id, lane in lanes {
+      if spots.get(id) == :parked(group) {
+        lane.place is some(place) and waiting.has(Waiter { place, core: lane.core, lane: id })
+      }
+    }
+}
+
 spec fn has_groups(ledger: Ledger, groups: [Group]) -> Bool {
   ledger.accounts.size == groups.size and every id, group in groups {
     ledger.parents[id] == group.parent and ledger.accounts[id]?.limit == group.limit
@@ -158,11 +175,6 @@ proof fn nothing_comes_after_the_end(kernel: Kernel) {
   claim kernel.yet_to_come() == 0
 }
 
-proof fn reversing_keeps_lanes(queue: [Size], spots: [Spot], spot: Spot) {
-  require lists(queue, spots, spot)
-  claim lists(queue.reversed(), spots, spot)
-}
-
 proof fn last_can_leave<T: Exact + Equal>(queue: [Size], spots: [T], from: T, to: T) {
   require queue.size > 0, lists(queue, spots, from), from != to
 
@@ -177,13 +189,4 @@ proof fn first_can_leave(queue: [Size], spots: [Spot], core: Size) {
   claim queue[0] < spots.size
     and spots[queue[0]] == :ready(core)
     and lists(queue[1..], spots.with_item_at(queue[0], :waking), :ready(core))
-}
-
-proof fn nobody_is_left_parked(kernel: Kernel) {
-  require every waiting in kernel.parked { waiting.is_empty() }
-  claim every lane in kernel.lanes { lane.parked_at is none }
-
-  prove every id, spot in kernel.spots {
-    if spot is :parked(group) { kernel.parked[group].count_of(Size(id)) == 1 }
-  }
 }
