@@ -12,6 +12,7 @@ pub fn sample(seed: Int, index: Int) -> Scenario {
     duration: rng.between(1, 120),
     slice: rng.between(1, 7),
     turn: rng.between(1, 6),
+    keep: none,
     groups: [],
     bursts: [],
   }

@@ -4,8 +4,9 @@ import ./units { CoreCount, Limit, Micros, Span }
 pub data Scenario {
   cores: CoreCount,
   duration: Span,
-  slice: Span,  // how much a core borrows from a pool at once
-  turn: Span,   // how long a group keeps a core that others are waiting for
+  slice: Span,    // how much a core borrows from a pool at once
+  turn: Span,     // how long a group keeps a core that others are waiting for
+  keep: Micros?,  // how much of a slice an idle core keeps, or none if it keeps it all
   groups: List<Group>,
   bursts: List<Burst>,
 }
