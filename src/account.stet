@@ -12,6 +12,7 @@ pub type Account {
   // The range of cores that have borrowed in this period, so that its end needn't visit the rest.
   pub readonly borrowers_start: Size,
   pub readonly borrowers_end: Size = 0,
+  pub readonly last_borrower: Size = 0,
 
   // When this period ends, and what has happened in it.
   pub readonly refill_at: Int,
@@ -31,6 +32,7 @@ pub type Account {
   // A period's quota is all that the group can use in it.
   claim @period_used + @pool + @slices.sum() == @limit.quota
 
+  claim every time in @slices { time <= @slice_size }
   claim @borrowers_end <= @slices.size
   claim every core, time in @slices { time == 0 or @borrowers_start <= core < @borrowers_end }
 
@@ -97,6 +99,7 @@ pub fn Account.spend(edit self, core: Size, amount: Micros) {
     @pool -= loan
     @slices[core] = loan
     @period_trips += 1
+    @last_borrower = core
     @borrowers_start = min(@borrowers_start, core)
     @borrowers_end = max(@borrowers_end, core + 1)
   }

@@ -2,13 +2,21 @@
 import ./units { Micros }
 
 // When a period ends, its stalls come first, then its strandings, and then the period itself.
+// A stall that ends early comes by itself.
 pub type Event = ran(Run) | stalled(Stall) | stranded(Stranding) | period(Period) | request(Request)
 
 // A task of the group had the core.
 pub data Run { group: Size, core: Size, from: Micros, until: Micros }
 
 // The group was parked on a core, because `by`, which is itself or an ancestor, was dry.
-pub data Stall { group: Size, core: Size, by: Size, from: Micros, until: Micros }
+pub data Stall {
+  group: Size,
+  core: Size,
+  by: Size,
+  from: Micros,
+  until: Micros,
+  ended_early: Bool = false,  // A core handed time back, so it didn't wait for the refill.
+}
 
 // A core's slice went unused to the end of a period in which its group ran dry elsewhere.
 pub data Stranding { group: Size, core: Size, at: Micros, time: Micros }

@@ -1,11 +1,12 @@
 // The simulated kernel. It jumps from one moment at which something happens to the next. At each,
 // pools are refilled, then the lanes in line for them are served, then requests arrive, and then
-// each core in order chooses what to run.
+// each core in order chooses what to run. A core that hands time back wakes others as it does so.
 import ./account { Account }
 import ./events { Event, Period, Request, Run, Stall, Stranding }
 import ./lane { Lane }
 import ./ledger { Ledger, is_dry, is_within }
 import ./scenario { Burst, Group, Scenario }
+import ./spenders { Seat, Spenders, can_be_spent }
 import ./timers { Timers }
 import ./units { Micros, Span }
 import ./waitlist { Waiter, Waitlist }
@@ -36,6 +37,10 @@ type Spot = empty | ready(Size) | parked(Size) | waking
 // refill and its fetch.
 type Listing = unlisted | listed(Size) | released
 
+// How far a hand-back has got. It's `owed` once a group has left a core's queue, and `offered`
+// while the lanes that were parked by that group's quota or an ancestor's are woken.
+type HandBack = done | owed(Seat) | offered(Size)
+
 type Kernel {
   scenario: read Scenario,
   now: Micros = 0,
@@ -49,9 +54,11 @@ type Kernel {
   // A lane that holds a place in a core's queue is listed under the first of its quotas to be
   // refilled. It stays listed until then, even if it runs or is parked meanwhile.
   queued: List<List<Size>>,
-  listings: ProofOnly<List<Listing>>,  // one for each lane
+  listings: List<Listing>,  // one for each lane
   released: List<Released> = [],
   back_of_line: Int = 0,  // later than every lane's place
+  spenders: Spenders,     // Nobody is counted unless there's a `keep`.
+  handing: ProofOnly<HandBack> = proof_only(:done),
   refill_timers: Timers,
   burst_timers: Timers,
   core_timers: Timers,
@@ -83,7 +90,10 @@ type Kernel {
   // Throttling stops no unrelated group. A lane is parked only by its own group or an ancestor, and
   // only while that has no time for its core. Any other lane's core is at work.
   claim every id, lane in @lanes {
-    if @spots[id] is :parked(group) { is_held_by(@ledger, lane.group, lane.core, group) }
+    if @spots[id] is :parked(group) {
+      is_held_by(@ledger, lane.group, lane.core, group)
+        or (@handing is :offered(leaver) and is_offered_to(@ledger, lane, leaver, group))
+    }
   }
   claim every number, core in @cores {
     timer = @core_timers.times[number]
@@ -92,6 +102,31 @@ type Kernel {
       :choosing => timer == @now
       :running => not core.ready.is_empty() and @now <= timer <= @scenario.duration
     }
+  }
+
+  // Until the run ends, no core holds more than `keep` of a quota that no group in its queue can
+  // spend, once it has handed back. Without `keep`, nothing is ever handed back.
+  claim @spenders.parents == @ledger.parents and @spenders.seats.size == @lanes.size
+  claim every id, lane in @lanes {
+    is_counted = @scenario.keep is not none and @spots[id] is :ready(_)
+    @spenders.seats[id]
+      == if is_counted { some(Seat { group: lane.group, core: lane.core }) } else { none }
+  }
+  claim if @scenario.keep is some(keep) and @now < @scenario.duration {
+    every level, entry in @ledger.accounts {
+      if entry is some(account) {
+        every core, time in account.slices {
+          time <= keep
+            or can_be_spent(@spenders, level, core)
+            or (@handing is :owed(seat)
+              and seat.core == core
+              and is_within(@ledger.parents, seat.group, level))
+        }
+      }
+    }
+  }
+  claim if @scenario.keep is none {
+    every entry in @ledger.accounts { (entry?.handed_back else 0) == 0 }
   }
 
   // No refill is early or late, and time never passes a burst that's due.
@@ -103,7 +138,8 @@ type Kernel {
   claim every time in @burst_timers.times { @now <= time }
 
   // A lane stays parked until the next refill of the group that ran dry, since that's the only time
-  // at which `Lane.unpark` may be called. A lane's runs and stalls never overlap.
+  // at which `Lane.unpark` may be called, unless `wake_early` wakes it. A lane's runs and stalls
+  // never overlap.
   claim every id, lane in @lanes {
     lane.is_current_at(@now) and match @spots[id] {
       :parked(group) => lane.booked_until == @stall_end(group)
@@ -141,10 +177,13 @@ pub fn run<E>(scenario: Scenario, observe: fn(Event) fails E) -> Ledger {
   claim if succeeds { has_groups(result, scenario.groups) }
   claim never uses Lane.advance except [Kernel.start_run]
   claim never uses Lane.take_first except [Kernel.end_run, report_unfinished]
+  claim never uses Lane.unpark_early except [Kernel.wake_early]
+  claim never uses Ledger.hand_back except [Kernel.hand_back]
 
   var kernel = Kernel(scenario)
   while kernel.now < scenario.duration {
     invariant kernel.is_settled() and identical(kernel.scenario, scenario)
+    invariant kernel.handing is :done
     invariant report_request.calls.size + waiting_in(kernel.lanes) + kernel.yet_to_come()
       == requests_sent(scenario)
 
@@ -162,6 +201,7 @@ pub fn run<E>(scenario: Scenario, observe: fn(Event) fails E) -> Ledger {
 
 fn Kernel.new(scenario: Scenario) -> Kernel {
   claim result.is_settled() and identical(result.scenario, scenario) and result.now == 0
+  claim result.handing is :done
   claim waiting_in(result.lanes) == 0 and result.yet_to_come() == requests_sent(scenario)
 
   var ledger = Ledger(scenario.cores, scenario.slice), refill_timers = Timers(scenario.groups.size)
@@ -190,10 +230,11 @@ fn Kernel.new(scenario: Scenario) -> Kernel {
   (lanes, dealers) = lay_out_lanes(scenario)
   Kernel {
     scenario,
+    spenders: Spenders(ledger.parents, lanes.size),
     ledger,
     cores: List.filled(scenario.cores, Core {}),
     spots: proof_only(lanes.map(_ => Spot.empty)),
-    listings: proof_only(lanes.map(_ => Listing.unlisted)),
+    listings: List.filled(lanes.size, Listing.unlisted),
     lanes,
     dealers,
     parked: List.filled(scenario.groups.size, Waitlist()),
@@ -303,9 +344,9 @@ fn Kernel.release_queued(edit self, group: Size) {
     lane = @lanes[id]
     if lane.parked_at is none and lane.place is some(place) {
       @released.push(Released { lane: id, place, is_queued: true })
-      @listings = proof_only(@listings.with_item_at(id, :released))
+      @listings[id] = :released
     } else {
-      @listings = proof_only(@listings.with_item_at(id, :unlisted))
+      @listings[id] = :unlisted
     }
   }
 }
@@ -395,7 +436,7 @@ fn Kernel.fetch_in_queue(edit self, id: Size) {
   _ = @ledger.charge(@lanes[id].group, @lanes[id].core, @now, 0)
   group = @ledger.first_refilled(@lanes[id].group)
   @queued[group].push(id)
-  @listings = proof_only(@listings.with_item_at(id, :listed(group)))
+  @listings[id] = :listed(group)
 }
 
 fn Kernel.deal_bursts(edit self) {
@@ -453,7 +494,6 @@ fn Kernel.admit(edit self, id: Size, count: Int, work: Span) {
 // core would reach the pool last after every refill, and could starve.
 inline fn Kernel.wake(edit self, id: Size) {
   proved require @spots.get(id) == :waking
-  proved require @lanes[id].place is none or @listings[id] is :unlisted
 
   // Nobody is served ahead of a lane that fetches or wakes now and has been in line longer.
   proved require @is_refilled() and @is_first_in_line(id)
@@ -485,16 +525,23 @@ inline fn Kernel.wake(edit self, id: Size) {
 
   @cores[core].ready.push_back(id)
   @spots = proof_only(@spots.with_item_at(id, :ready(core)))
-  if @lanes[id].place is not none {
+  if @scenario.keep is not none { @spenders.join(id, @seat_of(id)) }
+
+  // One that wakes early may still be listed from before it was parked.
+  if @lanes[id].place is not none and @listings[id] is :unlisted {
     group = @ledger.first_refilled(@lanes[id].group)
     @queued[group].push(id)
-    @listings = proof_only(@listings.with_item_at(id, :listed(group)))
+    @listings[id] = :listed(group)
   }
 
   if @cores[core].state is :idle {
     @cores[core].state = :choosing
     @core_timers.set(core, @now)
   }
+}
+
+fn Kernel.seat_of(self, id: Size) -> Seat {
+  Seat { group: @lanes[id].group, core: @lanes[id].core }
 }
 
 fn Kernel.park(edit self, id: Size, dry_group: Size) {
@@ -522,8 +569,10 @@ fn Kernel.park(edit self, id: Size, dry_group: Size) {
 
 // Moves time on to the next refill or burst, or to the end of the run.
 fn Kernel.run_cores<E>(edit self, observe: fn(Event) fails E) {
-  proved require @is_settled()
+  // Time never passes in the middle of a hand-back.
+  proved require @is_settled() and @handing is :done
   claim @is_settled()
+  claim if succeeds { @handing is :done }
   claim if succeeds {
     report_request.calls.size + waiting_in(@lanes) == waiting_in(old @lanes)
   }
@@ -533,13 +582,16 @@ fn Kernel.run_cores<E>(edit self, observe: fn(Event) fails E) {
     invariant @is_settled() and identical(@scenario, old @scenario)
     invariant @refill_timers.times == old @refill_timers.times
     invariant @burst_timers.times == old @burst_timers.times
-    invariant @now <= until
+    invariant @now <= until and @handing is :done
     invariant report_request.calls.size + waiting_in(@lanes) == waiting_in(old @lanes)
 
     @now = @core_timers.next_time(until)
     if @now == until { return }
     core = @core_timers.due(@now) else panic("a timer is due")
-    if @cores[core].state is :running { @end_run(core, observe) }
+    if @cores[core].state is :running and @end_run(core, observe) is some(seat) {
+      @hand_back(seat, observe)
+    }
+
     @start_run(core, observe)
   }
 }
@@ -549,8 +601,9 @@ fn Kernel.run_cores<E>(edit self, observe: fn(Event) fails E) {
 fn Kernel.start_run<E>(edit self, core: Size, observe: fn(Event) fails E) {
   proved require @is_settled() and @is_refilled()
   proved require @cores.get(core)?.state == :choosing
+  proved require @handing is :done and @now < @scenario.duration
   claim @is_settled() and waiting_in(@lanes) == waiting_in(old @lanes)
-  claim if succeeds { @cores[core].state is not :choosing }
+  claim if succeeds { @cores[core].state is not :choosing and @handing is :done }
 
   // A lane runs for just the time that its group was charged, on its own core.
   claim Lane.advance.calls.size <= 1
@@ -562,7 +615,7 @@ fn Kernel.start_run<E>(edit self, core: Size, observe: fn(Event) fails E) {
 
   while @cores[core].ready.first() is some(id) {
     invariant @is_settled() and @cores.get(core)?.state == :choosing
-    invariant Lane.advance.calls.size == 0
+    invariant Lane.advance.calls.size == 0 and @handing is :done
 
     group = @lanes[id].group
     turn_left = @scenario.turn - @cores[core].turn_used
@@ -577,10 +630,8 @@ fn Kernel.start_run<E>(edit self, core: Size, observe: fn(Event) fails E) {
         return
       }
       :dry(dry_group) => {
-        proof first_can_leave(@cores[core].ready.items(), @spots, core)
-        @cores[core].end_turn()
-        @spots = proof_only(@spots.with_item_at(id, :waking))
-        @park(id, dry_group)
+        seat = @park_at_turn(core, dry_group)
+        @hand_back(seat, observe)
       }
     }
   }
@@ -589,13 +640,38 @@ fn Kernel.start_run<E>(edit self, core: Size, observe: fn(Event) fails E) {
   @core_timers.cancel(core)
 }
 
-inline fn Kernel.end_run<E>(edit self, core_id: Size, observe: fn(Event) fails E) {
-  proved require @is_settled()
+// Parks the first lane in a core's queue, and returns the seat that it left.
+fn Kernel.park_at_turn(edit self, core: Size, dry_group: Size) -> Seat {
+  proved require @is_settled() and @handing is :done and @cores.get(core)?.state == :choosing
+  proved require @cores[core].ready.items().first() is some(first)
+    and is_held_by(@ledger, @lanes[first].group, core, dry_group)
+  claim @is_settled() and waiting_in(@lanes) == waiting_in(old @lanes)
+  claim @handing == :owed(result) and @cores[core].state is :choosing
+
+  id = @cores[core].ready[0]
+  seat = @seat_of(id)
+  proof first_can_leave(@cores[core].ready.items(), @spots, core)
+  @cores[core].end_turn()
+  @spots = proof_only(@spots.with_item_at(id, :waking))
+  if @scenario.keep is not none { @spenders.leave(id, seat) }
+  @handing = proof_only(:owed(seat))
+  @park(id, dry_group)
+  seat
+}
+
+// If that was the group's last request on this core, it returns the seat that the group left.
+inline fn Kernel.end_run<E>(edit self, core_id: Size, observe: fn(Event) fails E) -> Seat? {
+  proved require @is_settled() and @handing is not :offered(_)
+  proved require @handing is :done or @now == @scenario.duration
   proved require @cores.get(core_id)?.state == :running and @core_timers.times[core_id] == @now
   claim @is_settled() and @cores[core_id].state is :choosing
   claim every other, each in @cores { other == core_id or each.state == (old @cores)[other].state }
   claim if succeeds {
     report_request.calls.size + waiting_in(@lanes) == waiting_in(old @lanes)
+  }
+
+  claim if succeeds {
+    @handing == if result is some(seat) { :owed(seat) } else { old @handing }
   }
 
   // While the run lasts, a request only leaves its core once it has had all its time.
@@ -607,18 +683,113 @@ inline fn Kernel.end_run<E>(edit self, core_id: Size, observe: fn(Event) fails E
   core.state = :choosing
   if lane.work_left() > 0 {
     core.rotate_after(@scenario.turn)
-    return
+    return none
   }
 
   request = lane.take_first(@now)
+  var left: Seat? = none
   if lane.is_empty() {
+    seat = Seat { group: lane.group, core: core_id }
     core.end_turn()
     @spots = proof_only(@spots.with_item_at(id, :empty))
+    if @scenario.keep is not none { @spenders.leave(id, seat) }
+    @handing = proof_only(:owed(seat))
+    left = seat
   } else {
     core.rotate_after(@scenario.turn)
   }
 
   report_request(request, observe)
+  left
+}
+
+// A group has left this seat, so its core hands back what it may, and wakes whoever can use that.
+fn Kernel.hand_back<E>(edit self, seat: Seat, observe: fn(Event) fails E) {
+  proved require @is_settled() and @is_refilled() and @handing == :owed(seat)
+  claim @is_settled() and if succeeds { @handing is :done }
+  claim waiting_in(@lanes) == waiting_in(old @lanes)
+  claim only_roused(@cores, old @cores)
+
+  // Nothing is handed back at the moment that the run ends.
+  proved require @now < @scenario.duration
+  claim before Ledger.hand_back(_, group, core, kept, _) {
+    group == seat.group and core == seat.core and kept == (old @scenario).keep
+  }
+
+  if @scenario.keep is some(keep) {
+    @ledger.hand_back(seat.group, seat.core, keep, @spenders)
+    @handing = proof_only(:offered(seat.group))
+    while next_to_wake(edit @parked, @ledger, seat.group) is some((level, waiter)) {
+      invariant @is_settled() and @handing == :offered(seat.group)
+      invariant waiting_in(@lanes) == waiting_in(old @lanes) and only_roused(@cores, old @cores)
+
+      @wake_early(level, waiter, observe)
+    }
+  }
+
+  @handing = proof_only(:done)
+}
+
+// Of the lanes parked by a group's quota or an ancestor's, the first in line for which that quota
+// now has time. A pool that had parked anyone was empty, and got back at most a slice. So the first
+// core to fetch takes it all, and after that it only has time for the other lanes on that core.
+fn next_to_wake(edit parked: [Waitlist], ledger: Ledger, group: Size) -> (Size, Waiter)? {
+  proved require parked.size == ledger.accounts.size
+  claim every level, waiting in parked {
+    every each: Waiter { waiting.has(each) == (old parked)[level].has(each) }
+  }
+
+  claim if result is some((level, waiter)) { can_wake(parked, ledger, group, level, waiter) }
+  claim every level in 0..parked.size {
+    every each: Waiter {
+      if can_wake(parked, ledger, group, level, each) {
+        result is some((_, waiter)) and waiter.place <= each.place
+      }
+    }
+  }
+
+  var first: (Size, Waiter)? = none, next: Size? = group
+  while next is some(level) {
+    next = ledger.parents[level]
+    account = ledger.accounts[level] else continue
+    edit waiting = parked[level]
+    if waiting.is_empty() { continue }
+    core = account.last_borrower
+    if account.pool == 0 and account.slices[core] == 0 { continue }
+    waiter = (if account.pool > 0 { waiting.first() } else { waiting.first_on(core) }) else continue
+    if first is some((_, ahead)) and ahead.place < waiter.place { continue }
+    first = (level, waiter)
+  }
+
+  first
+}
+
+fn Kernel.wake_early<E>(edit self, level: Size, waiter: Waiter, observe: fn(Event) fails E) {
+  proved require @is_settled() and @is_refilled() and @handing is :offered(_)
+  proved require level < @parked.size and @parked[level].has(waiter)
+
+  // The quota that parked it has time for its core, and no lane of which that's true is ahead of
+  // it.
+  proved require not is_dry(@ledger.accounts[level], waiter.core)
+  proved require every other, lane in @lanes {
+    if @spots[other] is :parked(group) and not is_dry(@ledger.accounts[group], lane.core) {
+      other == waiter.lane or is_ahead(@lanes[waiter.lane], lane)
+    }
+  }
+
+  // It wakes as it would at a refill. No other lane moves, and each keeps its place.
+  claim @is_settled() and waiting_in(@lanes) == waiting_in(old @lanes)
+  claim @spots == (old @spots).with_item_at(waiter.lane, @spots[waiter.lane])
+  claim every id, lane in @lanes { lane.place == (old @lanes)[id].place }
+  claim only_roused(@cores, old @cores)
+
+  id = waiter.lane
+  @parked[level].remove(waiter)
+  from = @lanes[id].unpark_early(@now)
+  @spots = proof_only(@spots.with_item_at(id, :waking))
+  @wake(id)
+  Seat { group, core } = @seat_of(id)
+  observe(:stalled(Stall { group, core, by: level, from, until: @now, ended_early: true }))
 }
 
 // Sends the first lane to the back of the queue, if it has had a whole turn.
@@ -635,7 +806,7 @@ fn Core.end_turn(edit self) {
 }
 
 fn Kernel.shut_down<E>(edit self, observe: fn(Event) fails E) {
-  proved require @is_settled() and @now == @scenario.duration
+  proved require @is_settled() and @now == @scenario.duration and @handing is :done
   claim if succeeds {
     report_request.calls.size + waiting_in(@lanes) == waiting_in(old @lanes)
   }
@@ -647,8 +818,9 @@ fn Kernel.shut_down<E>(edit self, observe: fn(Event) fails E) {
   for core in 0..@cores.size {
     invariant @is_settled() and @now == old @now and identical(@scenario, old @scenario)
     invariant report_request.calls.size + waiting_in(@lanes) == waiting_in(old @lanes)
+    invariant @handing is not :offered(_)
 
-    if @cores[core].state is :running { @end_run(core, observe) }
+    if @cores[core].state is :running { _ = @end_run(core, observe) }
   }
 
   for group in 0..@parked.size {

@@ -39,6 +39,45 @@ spec fn is_held_by(ledger: Ledger, group: Size, core: Size, level: Size) -> Bool
     and is_dry(ledger.accounts[level], core)
 }
 
+// Whether `level` is over both a parked lane and a group that has just left a queue, and what it
+// got back is either in its pool, for one fetch to take, or has been fetched by the lane's core.
+spec fn is_offered_to(ledger: Ledger, lane: Lane, leaver: Size, level: Size) -> Bool {
+  level < ledger.accounts.size
+    and is_within(ledger.parents, lane.group, level)
+    and is_within(ledger.parents, leaver, level)
+    and ledger.accounts[level] is some(account)
+    and if account.pool > 0 {
+      account.pool <= account.slice_size and account.slices.get(lane.core) == 0
+    } else {
+      account.last_borrower == lane.core
+    }
+}
+
+// Whether a waiter was parked by `level`, which is the group or an ancestor, and that has time in
+// its pool or in the slice that was last fetched from it, if that's on the waiter's core.
+spec fn can_wake(
+  parked: [Waitlist],
+  ledger: Ledger,
+  group: Size,
+  level: Size,
+  waiter: Waiter,
+) -> Bool {
+  level < parked.size
+    and parked[level].has(waiter)
+    and is_within(ledger.parents, group, level)
+    and ledger.accounts.get(level) is some(some(account))
+    and not is_dry(account, waiter.core)
+    and (account.pool > 0 or account.last_borrower == waiter.core)
+}
+
+// Whether each core is as busy as it was, except that an idle one may have a choice to make.
+spec fn only_roused(cores: [Core], before: [Core]) -> Bool {
+  cores.size == before.size and every number, core in cores {
+    core.state == before[number].state
+      or (before[number].state is :idle and core.state is :choosing)
+  }
+}
+
 // Whether a group's current period includes this moment, and its timer is set for that period's
 // end.
 spec fn is_on_time(entry: Account?, timer: Int, now: Int) -> Bool {

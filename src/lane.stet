@@ -45,9 +45,9 @@ pub type Lane {
   claim every method except [park, advance] { @place == old @place }
   claim if @parked_at is not none { @place is not none }
 
-  // Only `unpark` ends a stall, and only `advance` adds running time.
-  claim every method except [park, unpark] { @parked_at == old @parked_at }
-  claim every method except [park] { @stalls == old @stalls }
+  // Only unparking ends a stall, and only `advance` adds running time.
+  claim every method except [park, unpark, unpark_early] { @parked_at == old @parked_at }
+  claim every method except [park, unpark_early] { @stalls == old @stalls }
   claim every method except [advance, take_first] { @progress == old @progress }
 
   // Requests only come by `add`, and only leave by `take_first`.
@@ -89,8 +89,10 @@ pub spec fn Lane.waiting(self) -> Int {
 
 // Whether `now` is within the stall that it's in, or after all its stalls if it isn't parked.
 pub spec fn Lane.is_current_at(self, now: Int) -> Bool {
-  if @parked_at is some(since) { return since <= now <= @booked_until }
-  every stall in @stalls { stall.until <= now }
+  since = @parked_at else return every stall in @stalls { stall.until <= now }
+  since <= now <= @booked_until
+    and (@first?.arrived else now) <= now
+    and every batch in @later.items() { batch.arrived <= now }
 }
 
 pub fn Lane.new(group: Size, core: Size) -> Lane { Lane { group, core } }
@@ -130,7 +132,7 @@ pub fn Lane.advance(edit self, now: Micros, time: Span) {
 
 pub fn Lane.park(edit self, now: Micros, until: ProofOnly<Micros>, back_of_line: Int) {
   proved require @parked_at is none and @booked_until <= now <= until
-  claim @parked_at == now and @booked_until == until
+  claim @parked_at == now and @booked_until == until and @is_current_at(now)
   claim @stalls == old @stalls + [Stretch { from: now, until }]
   claim @place == if old @place is some(kept) { kept } else { back_of_line }
 
@@ -150,6 +152,19 @@ pub fn Lane.unpark(edit self, now: Micros, stranded: Micros) -> Micros {
   @throttled += now - since
   @stranded += stranded
   since
+}
+
+// Ends a stall before the refill that it was waiting for, so that it adds no stranded time.
+pub fn Lane.unpark_early(edit self, now: Micros) -> Micros {
+  proved require @parked_at is not none and @is_current_at(now)
+  claim result == old @parked_at and @parked_at is none and @booked_until == now
+  claim @stalls == (old @stalls)[..old @stalls.size - 1] + [Stretch { from: result, until: now }]
+  claim @stranded == old @stranded
+
+  from = @parked_at else panic("the lane isn't parked")
+  @stalls = proof_only(@stalls[..@stalls.size - 1] + [Stretch { from, until: now }])
+  @booked_until = proof_only(now)
+  @unpark(now, 0)
 }
 
 // Removes the first request, whether or not it has finished.

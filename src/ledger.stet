@@ -47,6 +47,9 @@ pub fn Ledger.add_group(edit self, parent: Size?, limit: Limit?) {
   claim @accounts[..old @accounts.size] == old @accounts
   claim @accounts[old @accounts.size]?.limit == limit
   claim @accounts[old @accounts.size]?.refill_at == limit?.period
+  claim if @accounts[old @accounts.size] is some(added) {
+    added.lent() == 0 and added.handed_back == 0
+  }
 
   @parents.push(parent)
   @accounts.push(limit.map(given => Account(given, @slice_size, @cores)))
@@ -141,6 +144,8 @@ spec fn borrowed_sparingly(before: Account?, after: Account?, core: Int, time: I
   loan = if slice > 0 { 0 } else { min(had.slice_size, had.pool) }
   has.pool == had.pool - loan
     and has.period_trips == had.period_trips + Int(slice == 0)
+    and has.handed_back == had.handed_back
+    and has.last_borrower == (if slice > 0 { had.last_borrower } else { core })
     and has.slices.get(core) == slice + loan - time
     and every other, held in had.slices { other == core or has.slices.get(other) == held }
 }
@@ -246,6 +251,7 @@ spec fn was_handed_back(before: Account?, after: Account?, core: Int, keep: Int)
     and has.used == had.used
     and has.expired == had.expired
     and has.period_used == had.period_used
+    and has.last_borrower == had.last_borrower
     and has.limit == had.limit
     and has.refill_at == had.refill_at
     and every other, held in had.slices { other == core or has.slices.get(other) == held }
@@ -327,6 +333,7 @@ spec fn was_refilled(before: Account?, after: Account?) -> Bool {
     and has.period_trips == 0
     and has.granted == had.granted + had.limit.quota
     and has.used == had.used
+    and has.handed_back == had.handed_back
     and has.expired == had.expired + had.pool + had.slices.sum()
     and every slice in has.slices { slice == 0 }
 }

@@ -4,9 +4,20 @@ import ./events { Request }
 import ./kernel
 import ./samples
 import ./scenario { Scenario }
+import ./units { Micros }
 
 data Task { work: Int, request: Request }
-pub data Books { pool: Int, slices: List<Int>, granted: Int, used: Int, expired: Int, trips: Int }
+
+pub data Books {
+  pool: Int,
+  slices: List<Int>,
+  granted: Int,
+  used: Int,
+  expired: Int,
+  trips: Int,
+  handed_back: Int = 0,
+}
+
 data Parked { group: Size, core: Size, by: Size }
 pub data DryPeriod { group: Size, used: Int, stranded: Int, held: Int }
 
@@ -42,10 +53,7 @@ pub fn run_model(scenario: Scenario) -> Model {
     model.note_dry_periods(now)
     model.refill(now)
     model.arrive(now)
-    for core in 0..scenario.cores {
-      model.settle(core, now)
-      model.tick(core, now)
-    }
+    model.run_cores(now)
 
     for edit task in model.tasks {
       task.request.ended = now + 1
@@ -171,6 +179,44 @@ fn Model.borrow(edit self, group: Size, core: Size) {
   }
 }
 
+// The lowest core that has anything to do goes next, even one that has already found nothing to
+// run.
+fn Model.run_cores(edit self, now: Int) {
+  cores = List.filled_by(@scenario.cores, core => core)
+  var is_settled = cores.map(_ => false), has_run = cores.map(_ => false)
+  while cores.find_where(core => not has_run[core] and not @ready[core].is_empty()) is some(core) {
+    if not is_settled[core] { @settle(core, now) }
+    is_settled[core] = true
+    has_run[core] = @tick(core, now)
+  }
+}
+
+// The group has just left this core's queue.
+fn Model.hand_back(edit self, group: Size, core: Size, now: Int) {
+  keep = @scenario.keep else return
+  if now == @scenario.duration { return }
+  var given = List<Size>()
+  for level in samples.quotas_over(@scenario, group) {
+    if @ready[core].any(other => samples.lineage(@scenario, other).has(level)) { continue }
+    edit books = @books.get(level) else panic("it has a quota")
+    if books.slices[core] <= keep { continue }
+    books.pool += books.slices[core] - keep
+    books.handed_back += books.slices[core] - keep
+    books.slices[core] = keep
+    books.trips += 1
+    given.push(level)
+  }
+
+  waiting = @parked.filter(each => given.has(each.by))
+  for (sleeper, on) in copy @line {
+    found = waiting.first_where(each => each.group == sleeper and each.core == on) else continue
+    books = @books.get(found.by) else panic("it has a quota")
+    if books.pool == 0 and books.slices[on] == 0 { continue }
+    @parked.retain(each => each != found)
+    if @borrow_or_park(sleeper, on) { @ready[on].push(sleeper) }
+  }
+}
+
 // Acts on what the core did in the last microsecond.
 fn Model.settle(edit self, core: Size, now: Int) {
   group = @ready[core].first() else return
@@ -183,10 +229,11 @@ fn Model.settle(edit self, core: Size, now: Int) {
   if has_more and @turn_used[core] < @scenario.turn { return }
   @ready[core].remove(0)
   @turn_used[core] = 0
-  if has_more { @ready[core].push(group) }
+  if has_more { @ready[core].push(group) } else { @hand_back(group, core, now) }
 }
 
-fn Model.tick(edit self, core: Size, now: Int) {
+// Returns whether the core found anything to run.
+fn Model.tick(edit self, core: Size, now: Int) -> Bool {
   while @ready[core].first() is some(group) {
     if @paid[core] > 0 or @borrow_or_park(group, core) {
       at = @tasks.find_where(task => task.is_on(group, core)) else panic("it has a task")
@@ -199,12 +246,15 @@ fn Model.tick(edit self, core: Size, now: Int) {
       @turn_used[core] += 1
       @tasks[at].request.ended = now + 1
       @tasks[at].request.running += 1
-      return
+      return true
     }
 
     @ready[core].remove(0)
     @turn_used[core] = 0
+    @hand_back(group, core, now)
   }
+
+  false
 }
 
 // Pays ahead for each microsecond until the task, its turn, a slice, a period or the run ends.
@@ -229,7 +279,9 @@ fn by_lane(requests: [Request]) -> List<Request> {
 }
 
 test "the kernel agrees with the plain version on every request and account" (seed: Int) {
-  for scenario in samples.several(seed) {
+  keep: Micros? = each(none, 0, 1, 3)
+  for sample in samples.several(seed) {
+    scenario = Scenario { ..sample, keep }
     model = run_model(scenario)
     var requests = List<Request>(), trips = List.filled(scenario.groups.size, 0)
     ledger = kernel.run(scenario, event => {
@@ -242,6 +294,7 @@ test "the kernel agrees with the plain version on every request and account" (se
       account = ledger.account(group)
       expect account.granted == books.granted and account.used == books.used
       expect account.expired == books.expired and account.pool == books.pool
+      expect account.handed_back == books.handed_back
       expect account.slices.map(slice => Int(slice)) == books.slices and trips[group] == books.trips
     }
   }

@@ -1,4 +1,5 @@
-// The order in which refills serve the groups in line, on scenarios whose whole answer is known.
+// The order in which refills and hand-backs serve the groups in line, on scenarios whose whole
+// answer is known.
 import ./parser
 import ./request_list
 import ./summary
@@ -269,6 +270,70 @@ test "queued groups fetch at their parent's refills, behind a stranger with anot
     pod/a,0,0,100000,12000,25000,63000,0,false
     pod/a,2,6000,94000,29000,65000,0,20000,false
     pod/b,1,6000,94000,25000,69000,0,26000,false
+    """
+}
+
+test "a group that's parked at its turn hands back its parent's slice" {
+  requests = listed("""
+    cores 2
+    duration 200ms
+    keep 1ms
+    group p quota=5ms
+    group p/a quota=2ms
+    group p/b
+    burst p/a work=3ms cores=0
+    burst p/b work=2ms cores=1
+    """)
+
+  expect requests == """
+    p/b,1,0,4000,2000,2000,0,0,true
+    p/a,0,0,101000,3000,98000,0,0,true
+    """
+}
+
+test "a slice stays on its core while a sibling in the queue can spend it" {
+  requests = listed("""
+    cores 2
+    duration 200ms
+    keep 1ms
+    slice 10ms
+    group p quota=10ms
+    group p/a quota=20ms
+    group p/b
+    burst p/a work=1ms cores=0
+    burst p/b work=2ms cores=0
+    burst p/a work=1ms cores=1
+    """)
+
+  expect requests == """
+    p/a,0,0,1000,1000,0,0,0,true
+    p/b,0,0,3000,2000,0,1000,0,true
+    p/a,1,0,4000,1000,3000,0,0,true
+    """
+}
+
+test "a hand-back wakes the first in line, and then only the groups that share its core" {
+  requests = listed("""
+    cores 4
+    duration 200ms
+    keep 0ms
+    slice 10ms
+    group p quota=10ms
+    group p/a
+    group p/b
+    burst p/a work=4ms cores=1
+    burst p/a work=1ms at=1ms cores=3
+    burst p/a work=2ms at=2ms cores=0
+    burst p/b work=1ms at=3ms cores=3
+    burst p/b work=5ms at=5ms cores=2
+    """)
+
+  expect requests == """
+    p/a,1,0,4000,4000,0,0,0,true
+    p/a,3,1000,4000,1000,3000,0,0,true
+    p/b,3,3000,3000,1000,1000,1000,0,true
+    p/a,0,2000,6000,2000,4000,0,0,true
+    p/b,2,5000,98000,5000,93000,0,0,true
     """
 }
 
