@@ -27,7 +27,7 @@ pub fn watch(scenario: Scenario, slowest: [Request?]) -> List<Closeup?> {
   _ = kernel.run(scenario, event => match event {
     :ran(run) => if edit closeups[run.group] is some(closeup) { closeup.add_run(run) }
     :stalled(stall) => if edit closeups[stall.group] is some(closeup) {
-      if closeup.add_stall(stall) { waiting.push(stall.group) }
+      if closeup.add_stall(stall) and not stall.ended_early { waiting.push(stall.group) }
     }
     :stranded(slice) => for group in waiting {
       edit closeup = closeups[group] else panic("only a watched service waits")

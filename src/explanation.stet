@@ -37,6 +37,11 @@ fn describe_slow(slow: SlowRequests) -> Text {
 fn describe_quota(scenario: Scenario, totals: Summary, id: Size) -> Text {
   account = totals.ledger.account(id)
   quota = totals.quotas[id]
+  usage = "{scenario.groups[id].name} used {average_use(account)} of its limit on average"
+  if quota.dry_periods == 0 {
+    return "{usage}. Each time that it ran out, a core handed time back before the refill."
+  }
+
   periods = quota.periods.with_noun("period", "periods")
   dry_quota = i128(account.limit.quota) * quota.dry_periods
   stranded = if quota.stranded == 0 {
@@ -53,8 +58,7 @@ fn describe_quota(scenario: Scenario, totals: Summary, id: Size) -> Text {
     " The other {percent(held, dry_quota)} was still in other cores' slices when the run ended."
   }
 
-  "{scenario.groups[id].name} used {average_use(account)} of its limit on average, "
-    + "and ran dry in {quota.dry_periods.with_commas()} of {periods}. When it did, it used "
+  "{usage}, and ran dry in {quota.dry_periods.with_commas()} of {periods}. When it did, it used "
     + "{percent(quota.dry_used, dry_quota)} of the period's {time_text(account.limit.quota)}, "
     + "and {stranded}.{rest}"
 }

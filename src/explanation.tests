@@ -74,6 +74,7 @@ test "an explanation leaves out none of the slow time, or of a quota that ran dr
     for service in totals.services {
       if service.slow.count > 0 { expect add_up(shares_in(describe_slow(service.slow))) }
       for level in service.throttled_by {
+        if scenario.keep is not none and totals.quotas[level].dry_periods == 0 { continue }
         (_, some(when_dry)) = describe_quota(scenario, totals, level).cut_text("When it did")
           else panic("it says what became of the quota")
         expect add_up(shares_in(when_dry))

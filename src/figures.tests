@@ -72,12 +72,13 @@ test "the tables of quotas, requests and accounts" (seed: Int) {
     limit = group.limit else continue
     books = plain.books.get(id) else panic("it has a quota")
     dry = plain.dry_periods.filter(period => period.group == id)
+    handed_back = if scenario.keep is none { "" } else { "{time_text(books.handed_back)} " }
     quotas.push(
       "{group.name} {time_text(limit.quota)} per {time_text(limit.period)} "
         + "{average_use(scenario, plain, id)} "
         + "{dry.size} of {scenario.duration.ceil_div(limit.period)} "
         + "{time_text(dry.sum(period => period.stranded))} "
-        + "{plain.charges.get(id) else 0} {books.trips}"
+        + "{handed_back}{plain.charges.get(id) else 0} {books.trips}"
     )
 
     totals = [books.granted, books.used, books.pool + books.slices.sum(), books.expired]
@@ -110,6 +111,11 @@ fn quota_sentences(scenario: Scenario, plain: Model, id: Size) -> Text {
   limit = scenario.groups[id].limit else panic("it has a quota")
   periods = scenario.duration.ceil_div(limit.period).with_noun("period", "periods")
   dry = plain.dry_periods.filter(period => period.group == id)
+  if dry.is_empty() {
+    return "{scenario.groups[id].name} used {average_use(scenario, plain, id)} of its limit on "
+      + "average. Each time that it ran out, a core handed time back before the refill."
+  }
+
   used = share(dry.sum(period => period.used), dry.size * limit.quota)
   stranded = match dry.sum(period => period.stranded) {
     0 => "none was stranded"

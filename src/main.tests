@@ -42,6 +42,8 @@ test "each kind of failure has its message and exit code" with scenarios {
       stderr: "explain-quota: a line such as `cores 8` is missing\n",
     }
 
+    expect run_command("-", input: "cores 2\nduration 1s\nkeep 1ms\nkeep 0ms\n")
+      == CommandResult { exit_code: 1, stderr: "explain-quota: line 4: `keep` is given twice\n" }
     expect run_command("x")
       == CommandResult { exit_code: 2, stderr: "explain-quota: \"x\": no such file or folder\n" }
     expect run_command("").exit_code == 2
@@ -178,5 +180,164 @@ test "an unfinished request that's slow counts as both, in every run" with scena
 
   with_tool(() => {
     expect run_command("--what-if -", input: input) == CommandResult { stdout }
+  })
+}
+
+test "a quota whose stalls all ended early has no dry period" with scenarios {
+  input = """
+    cores 10
+    duration 100ms
+    keep 1ms
+    group a quota=40ms slow=3ms
+    burst a requests=10 work=2ms at=10ms
+    """
+
+  stdout = """
+    10 cores for 100ms, with slices of 5ms, of which an idle core keeps up to 1ms
+
+    QUOTAS
+      group           limit  average use  dry periods  stranded  handed back  charges  pool trips
+      a      40ms per 100ms          50%       0 of 1       0ms         16ms       10          18
+
+    REQUESTS
+      group  requests  unfinished  slow  p50  p99  max
+      a            10           0     2  2ms  4ms  4ms
+
+    WHY a WAS SLOW
+      2 of 10 requests took more than 3ms. That time was 50% running, 50% throttled
+      and 0% queued for a core. Throttling held up 2, of which none waited for a
+      refill while slices were stranded on other cores.
+      a used 50% of its limit on average. Each time that it ran out, a core handed
+      time back before the refill.
+
+      The slowest reached core 8 at 10ms and took 4ms: 2ms running, 2ms throttled by
+      a and 0ms queued.
+
+                      10ms                                        14ms
+      cores 0-7       ########################........................
+      core 8          xxxxxxxxxxxxxxxxxxxxxxxx########################  <- the request
+      core 9          xxxxxxxxxxxxxxxxxxxxxxxx########################
+                      # running   x throttled   + both   . neither
+
+    WHAT IF (p99, and slow requests)
+      group       as given  1ms slices  no quotas
+      a            4ms (2)     2ms (0)    2ms (0)
+      pool trips        18          20          0
+
+    ACCOUNTS
+      group  granted  = used  + held  + expired
+      a         40ms    20ms    20ms        0ms
+
+    """
+
+  with_tool(() => {
+    expect run_command("--what-if -", input: input) == CommandResult { stdout }
+  })
+}
+
+test "a group that wakes early can be parked by another quota until its refill" with scenarios {
+  input = """
+    cores 3
+    duration 200ms
+    keep 1ms
+    group p quota=10ms
+    group p/a quota=5ms
+    group p/b
+    burst p/b work=5ms cores=2
+    burst p/a work=2ms cores=0
+    burst p/b work=2ms cores=0
+    burst p/a work=1ms cores=1
+    """
+
+  stdout = """
+    3 cores for 200ms, with slices of 5ms, of which an idle core keeps up to 1ms
+
+    QUOTAS
+      group           limit  average use  dry periods  stranded  handed back  charges  pool trips
+      p      10ms per 100ms          50%       1 of 2       1ms          3ms        5           4
+      p/a     5ms per 100ms          30%       0 of 2       0ms          5ms        2           4
+
+    REQUESTS
+      group  requests  unfinished  slow  p50    p99    max
+      p/a           2           0     1  2ms  101ms  101ms
+      p/b           2           0     0  4ms    5ms    5ms
+
+    WHY p/a WAS SLOW
+      1 of 2 requests took more than 50ms. That time was 1% running, 99% throttled
+      and 0% queued for a core. Throttling held up 1, of which 1 waited for a refill
+      while slices were stranded on other cores.
+      p used 50% of its limit on average, and ran dry in 1 of 2 periods. When it
+      did, it used 90% of the period's 10ms, and 10% was stranded in slices that
+      expired unused.
+      p/a used 30% of its limit on average. Each time that it ran out, a core handed
+      time back before the refill.
+
+      The slowest reached core 1 at 0ms and took 101ms: 1ms running, 2ms throttled
+      by p/a, 98ms throttled by p and 0ms queued. While it was parked, 1ms expired
+      unused on other cores.
+
+                      0ms                                        101ms
+      core 0          #...............................................  1ms stranded
+      core 1          xxxxxxxxxxxxxxxxxxxxxxxxxxxxxxxxxxxxxxxxxxxxxxx+  <- the request
+                      # running   x throttled   + both   . neither
+
+    ACCOUNTS
+      group  granted  = used  + held  + expired
+      p         20ms    10ms     9ms        1ms
+      p/a       10ms     3ms     4ms        3ms
+
+    """
+
+  with_tool(() => {
+    expect run_command("-", input: input) == CommandResult { stdout }
+  })
+}
+
+test "what idle cores keep can still be stranded" with scenarios {
+  input = """
+    cores 6
+    duration 200ms
+    keep 1ms
+    group a quota=10ms
+    burst a requests=6 work=2ms
+    """
+
+  stdout = """
+    6 cores for 200ms, with slices of 5ms, of which an idle core keeps up to 1ms
+
+    QUOTAS
+      group           limit  average use  dry periods  stranded  handed back  charges  pool trips
+      a      10ms per 100ms          60%       1 of 2       2ms          8ms        6          10
+
+    REQUESTS
+      group  requests  unfinished  slow  p50    p99    max
+      a             6           0     2  4ms  102ms  102ms
+
+    WHY a WAS SLOW
+      2 of 6 requests took more than 50ms. That time was 2% running, 98% throttled
+      and 0% queued for a core. Throttling held up 2, of which 2 waited for a refill
+      while slices were stranded on other cores.
+      a used 60% of its limit on average, and ran dry in 1 of 2 periods. When it
+      did, it used 80% of the period's 10ms, and 20% was stranded in slices that
+      expired unused.
+
+      The slowest reached core 4 at 0ms and took 102ms: 2ms running, 100ms throttled
+      by a and 0ms queued. While it was parked, 2ms expired unused on other cores.
+
+                      0ms                                        102ms
+      cores 0-1       #...............................................  1ms stranded each
+      cores 2-3       +#..............................................
+      core 4          xxxxxxxxxxxxxxxxxxxxxxxxxxxxxxxxxxxxxxxxxxxxxxx+  <- the request
+      core 5          xxxxxxxxxxxxxxxxxxxxxxxxxxxxxxxxxxxxxxxxxxxxxxx+
+                      # running   x throttled   + both   . neither
+
+    ACCOUNTS
+      group  granted  = used  + held  + expired
+      a         20ms    12ms     6ms        2ms
+
+    """
+
+  with_tool(() => {
+    expect run_command("-", input: input) == CommandResult { stdout }
   })
 }

@@ -10,13 +10,19 @@ import ./wording { titled_table }
 pub fn report(scenario: Scenario, has_what_if: Bool) -> Text {
   totals = summary.summarize(scenario)
   comparison = if has_what_if { what_if.comparison(scenario, totals) } else { "" }
-  cores = scenario.cores.with_noun("core", "cores")
-  "{cores} for {time_text(scenario.duration)}, with slices of {time_text(scenario.slice)}\n"
+  first_line(scenario)
     + quota_table(scenario, totals)
     + request_table(scenario, totals)
     + explanations(scenario, totals)
     + comparison
     + account_table(scenario, totals)
+}
+
+fn first_line(scenario: Scenario) -> Text {
+  cores = scenario.cores.with_noun("core", "cores")
+  line = "{cores} for {time_text(scenario.duration)}, with slices of {time_text(scenario.slice)}"
+  keep = scenario.keep else return "{line}\n"
+  "{line}, of which an idle core keeps up to {time_text(keep)}\n"
 }
 
 fn explanations(scenario: Scenario, totals: Summary) -> Text {
@@ -34,21 +40,22 @@ fn quota_table(scenario: Scenario, totals: Summary) -> Text {
   for id, group in scenario.groups {
     limit = group.limit else continue
     quota = totals.quotas[id]
-    rows.push([
+    account = totals.ledger.account(id)
+    var row: List<Text> = [
       group.name,
       "{time_text(limit.quota)} per {time_text(limit.period)}",
-      explanation.average_use(totals.ledger.account(id)),
+      explanation.average_use(account),
       "{quota.dry_periods} of {quota.periods}",
       time_text(quota.stranded),
-      "{quota.charges}",
-      "{quota.trips}",
-    ])
+    ]
+
+    if scenario.keep is not none { row.push(time_text(account.handed_back)) }
+    rows.push(row + ["{quota.charges}", "{quota.trips}"])
   }
 
-  headings: List<Text> = [
-    "group", "limit", "average use", "dry periods", "stranded", "charges", "pool trips",
-  ]
-  titled_table("QUOTAS", headings, rows)
+  var headings: List<Text> = ["group", "limit", "average use", "dry periods", "stranded"]
+  if scenario.keep is not none { headings.push("handed back") }
+  titled_table("QUOTAS", headings + ["charges", "pool trips"], rows)
 }
 
 fn request_table(scenario: Scenario, totals: Summary) -> Text {

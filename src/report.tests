@@ -20,6 +20,7 @@ fn stretched(take scenario: Scenario) -> Scenario {
   scenario.duration *= stretch
   scenario.slice *= stretch
   scenario.turn *= stretch
+  if edit scenario.keep is some(keep) { keep *= stretch }
   for edit group in scenario.groups {
     group.slow *= stretch
     if edit group.limit is some(limit) {

@@ -38,7 +38,21 @@ test "no group runs for more than its quota in a period, and its books say what 
   }
 }
 
-test "a stall is due to an ancestor whose quota all went, and lasts to its refill" (seed: Int) {
+// Whether a group under the quota that caused a stall finished a request or was parked on another
+// core, just as the stall ended.
+fn could_hand_back(scenario: Scenario, event: Event, stall: Stall) -> Bool {
+  (group, core, at) = match event {
+    :request(request) => (request.group, request.core, request.ended)
+    :stalled(other) => (other.group, other.core, other.from)
+    else => return false
+  }
+
+  at == stall.until and core != stall.core and samples.lineage(scenario, group).has(stall.by)
+}
+
+test "a stall lasts to a hand-back, or to the refill of an ancestor whose quota all went" (
+  seed: Int,
+) {
   scenario = samples.sample(seed, 0)
   events = samples.events_of(scenario)
   runs = runs_in(events)
@@ -47,6 +61,12 @@ test "a stall is due to an ancestor whose quota all went, and lasts to its refil
     limit = scenario.groups[stall.by].limit else panic("a group with no quota ran dry")
     start = stall.from - stall.from % limit.period
     end = start + limit.period
+    if stall.ended_early {
+      expect scenario.keep is not none and stall.until < min(end, scenario.duration)
+      expect events.any(event => could_hand_back(scenario, event, stall))
+      continue
+    }
+
     expect stall.until == min(end, scenario.duration)
     if end > scenario.duration { continue }
 
@@ -62,20 +82,24 @@ test "a stall is due to an ancestor whose quota all went, and lasts to its refil
   }
 }
 
-// A stall, and when its group was first parked on that core since it last ran there.
-data Wait { stall: Stall, since: Int }
+// A stall, and when its group was first parked on that core since it last ran there. `event` is
+// its position among the events.
+data Wait { stall: Stall, since: Int, event: Size }
 
 fn waits_in(events: [Event]) -> List<Wait> {
   var line = Map<(Size, Size), Int>(), waits = List<Wait>()
-  for event in events {
+  for at, event in events {
     if event is :ran(run) { _ = line.swap_remove((run.group, run.core)) }
     if event is :stalled(stall) {
-      waits.push(Wait { stall, since: line.get_or_insert((stall.group, stall.core), stall.from) })
+      since = line.get_or_insert((stall.group, stall.core), stall.from)
+      waits.push(Wait { stall, since, event: at })
     }
   }
 
   waits
 }
+
+fn at_refills(waits: [Wait]) -> List<Wait> { waits.filter(wait => not wait.stall.ended_early) }
 
 // The stall that follows this one at once, if the group woke and found no time.
 fn refusal_after(stalls: [Stall], stall: Stall) -> Stall? {
@@ -85,15 +109,15 @@ fn refusal_after(stalls: [Stall], stall: Stall) -> Stall? {
 }
 
 // When a group that woke from this stall reached the front of its core's queue, if it ever did.
-fn turn_after(events: [Event], stall: Stall) -> Int? {
-  for event in events {
+fn turn_after(events: [Event], wait: Wait) -> Int? {
+  for event in events[wait.event + 1..] {
     (group, core, from) = match event {
       :ran(run) => (run.group, run.core, run.from)
       :stalled(next) => (next.group, next.core, next.from)
       else => continue
     }
 
-    if group == stall.group and core == stall.core and from >= stall.until { return from }
+    if group == wait.stall.group and core == wait.stall.core { return from }
   }
 
   none
@@ -110,7 +134,7 @@ fn queued_at(scenario: Scenario, events: [Event], now: Int) -> List<Wait> {
     levels = samples.lineage(scenario, wait.stall.group)
     wait.stall.until < now
       and levels.any(level => is_refilled_at(scenario, level, now))
-      and now <= (turn_after(events, wait.stall) else scenario.duration)
+      and now <= (turn_after(events, wait) else scenario.duration)
   })
 }
 
@@ -133,7 +157,8 @@ test "a queued group only misses a refill that went to those who were in line lo
       on_core = runs_in(events).filter(run => run.core == core)
       if use_of(scenario, on_core, by, refill, from + 1) > 0 { continue }
 
-      line = waits.filter(wait => wait.stall.until == refill) + queued_at(scenario, events, refill)
+      woken = at_refills(waits).filter(wait => wait.stall.until == refill)
+      line = woken + queued_at(scenario, events, refill)
       ahead = line.filter(wait => wait.since <= refused.since and wait.stall.core != core)
       expect quotas.any(level => {
         takers = ahead.filter(wait => samples.lineage(scenario, wait.stall.group).has(level))
@@ -148,7 +173,7 @@ test "nobody is served ahead of a group that wakes then and has been in line lon
   for scenario in samples.several(seed) {
     events = samples.events_of(scenario)
     stalls = stalls_in(events)
-    waits = waits_in(events).filter(wait => wait.stall.until < scenario.duration)
+    waits = at_refills(waits_in(events)).filter(wait => wait.stall.until < scenario.duration)
     for now, woken in waits.group_by(wait => wait.stall.until) {
       served = woken.filter(wait => refusal_after(stalls, wait.stall) is none)
 
@@ -169,10 +194,10 @@ test "nobody is served ahead of a group that wakes then and has been in line lon
 
       // On each core, the turns come in the order of the line.
       for later in served {
-        turn = turn_after(events, later.stall) else continue
+        turn = turn_after(events, later) else continue
         for earlier in served {
           if earlier.stall.core == later.stall.core and earlier.since < later.since {
-            expect turn_after(events, earlier.stall) is some(first) and first <= turn
+            expect turn_after(events, earlier) is some(first) and first <= turn
           }
         }
       }

@@ -37,6 +37,10 @@ pub fn sample(seed: Int, index: Int) -> Scenario {
     })
   }
 
+  if rng.chance(0.5) {
+    scenario.keep = if rng.chance(0.8) { rng.below(3) } else { rng.below(9) }
+  }
+
   scenario
 }
 
