@@ -337,6 +337,18 @@ test "a hand-back wakes the first in line, and then only the groups that share i
     """
 }
 
+test "nothing is handed back as the run ends, or from a slice that a refill has just expired" {
+  scenario = parser.parse("""
+    cores 2
+    duration 200ms
+    keep 1ms
+    group a quota=5ms
+    burst a work=1ms at=99ms every=100ms cores=0
+    """)
+
+  expect summary.summarize(scenario).ledger.account(0).handed_back == 0
+}
+
 // The last two are the cases that README.md warns of.
 test "a group can still starve if a sibling spends its core's slice before each of its turns" {
   requests = listed("""

@@ -4,6 +4,7 @@ import ./events { Event, Request, Run, Stall }
 import ./kernel
 import ./samples
 import ./scenario { Burst, Group, Scenario }
+import ./units { Micros }
 
 fn runs_in(events: [Event]) -> List<Run> {
   events.filter_map(event => if event is :ran(run) { run } else { none })
@@ -314,6 +315,61 @@ fn requests_in(scenario: Scenario) -> List<Request> {
   samples.events_of(scenario).filter_map(event => {
     if event is :request(request) { request } else { none }
   })
+}
+
+// Whether a group that has this quota, or is under it, was in a core's queue for a microsecond.
+fn is_queued_under(scenario: Scenario, events: [Event], quota: Size, core: Size, now: Int) -> Bool {
+  stalls = stalls_in(events).filter(stall => stall.core == core and stall.from <= now < stall.until)
+  events.any(event => {
+    event is :request(request)
+      and request.core == core
+      and request.arrived <= now < request.ended
+      and samples.lineage(scenario, request.group).has(quota)
+      and not stalls.any(stall => stall.group == request.group)
+  })
+}
+
+test "a core that has no use for a quota strands no more of it than it may keep" (seed: Int) {
+  for sample in samples.several(seed) {
+    keep = sample.keep else 1
+    scenario = Scenario { ..sample, keep }
+    events = samples.events_of(scenario)
+    for event in events {
+      if event is :stranded(slice) and slice.time > keep {
+        expect is_queued_under(scenario, events, slice.group, slice.core, slice.at - 1)
+      }
+    }
+  }
+}
+
+test "nobody stays parked while idle cores, or the pool, have more than is kept" (seed: Int) {
+  keep: Micros = each(0, 1)
+  scenario = Scenario { ..samples.sample(seed, 0), keep }
+  events = samples.events_of(scenario)
+  runs = runs_in(events)
+  cores = List.filled_by(scenario.cores, core => core)
+  for stall in stalls_in(events) {
+    limit = scenario.groups[stall.by].limit else panic("a group with no quota ran dry")
+    for now in stall.from..stall.until {
+      if cores.any(core => is_queued_under(scenario, events, stall.by, core, now)) { continue }
+      used = use_of(scenario, runs, stall.by, now - now % limit.period, now)
+      expect limit.quota - used <= keep * (scenario.cores - 1)
+    }
+  }
+}
+
+fn by_lane(stalls: [Stall]) -> List<Stall> { stalls.sorted_by(stall => (stall.group, stall.core)) }
+
+test "cores that may keep a whole slice change nothing" (seed: Int) {
+  for scenario in samples.several(seed) {
+    with_keep = samples.events_of(Scenario { ..scenario, keep: scenario.slice })
+    without = samples.events_of(Scenario { ..scenario, keep: none })
+
+    // The stalls that one refill ends come in no set order.
+    expect with_keep.filter(event => event is not :stalled(_))
+      == without.filter(event => event is not :stalled(_))
+    expect by_lane(stalls_in(with_keep)) == by_lane(stalls_in(without))
+  }
 }
 
 test "groups fare just the same beside unrelated ones on other cores" (seed: Int) {
