@@ -48,11 +48,11 @@ WHY shop/api WAS SLOW
                   # running   x throttled   + both   . neither
 
 WHAT IF (p99, and slow requests)
-  group            as given    1ms slices  no quotas
-  shop/search  109.5ms (16)  108.5ms (16)   55ms (8)
-  shop/api        92ms (20)     3.5ms (0)    2ms (0)
-  mail           5.25ms (0)    5.25ms (0)  4.5ms (0)
-  pool trips            656          2680          0
+  group            as given      keep 1ms    1ms slices  no quotas
+  shop/search  109.5ms (16)  109.5ms (16)  108.5ms (16)   55ms (8)
+  shop/api        92ms (20)       4ms (0)     3.5ms (0)    2ms (0)
+  mail           5.25ms (0)    5.25ms (0)    5.25ms (0)  4.5ms (0)
+  pool trips            656          1436          2680          0
 
 ACCOUNTS
   group        granted  = used  + held  + expired

@@ -34,10 +34,10 @@ fn share(part: Int, whole: Int) -> Text {
 fn took(request: Request) -> Int { request.ended - request.arrived }
 
 // The least time that this percentage of the requests didn't exceed.
-fn time_within(requests: [Request], percentage: Int) -> Text {
+fn time_within(requests: [Request], percentage: Int, stretch: Int = 1) -> Text {
   var time = 0
   while 100 * requests.count(each => took(each) <= time) < percentage * requests.size { time += 1 }
-  time_text(time)
+  time_text(time * stretch)
 }
 
 fn requests_of(plain: Model, id: Size) -> List<Request> {
@@ -156,11 +156,20 @@ test "the shares of a service's slow time, and the quotas that are blamed" (seed
 }
 
 test "each column of --what-if is the same requests with just one thing changed" (seed: Int) {
-  given = samples.sample(seed, 0)
+  // A sample has to be stretched to have a slice of over 1ms. The plain version runs it as it was,
+  // so a fifth of that slice has to be a whole number of microseconds.
+  var given = samples.sample(seed, 0)
+  stretch = each(1, 500)
+  if stretch > 1 { given.slice = given.slice.round_up(5) }
   var headings = "group as given", runs: List<Model> = [run_model(given)]
+  if given.keep is none and given.slice * stretch > 1000 {
+    headings += " keep 1ms"
+    runs.push(run_model(Scenario { ..given, keep: 1000 / stretch }))
+  }
+
   if given.slice > 1 {
     slice = (given.slice + 4) / 5
-    headings += " {time_text(slice)} slices"
+    headings += " {time_text(slice * stretch)} slices"
     runs.push(run_model(Scenario { ..given, slice }))
   }
 
@@ -173,7 +182,7 @@ test "each column of --what-if is the same requests with just one thing changed"
     if requests_of(runs[0], id).is_empty() { continue }
     cells = runs.map(plain => {
       requests = requests_of(plain, id)
-      figures = "{time_within(requests, 99)} ({slow_requests(given, plain, id).size}"
+      figures = "{time_within(requests, 99, stretch)} ({slow_requests(given, plain, id).size}"
       match requests.count(request => not request.is_finished) {
         0 => "{figures})"
         count => "{figures}, {count} unfinished)"
@@ -185,7 +194,7 @@ test "each column of --what-if is the same requests with just one thing changed"
 
   trips = runs.map(plain => "{plain.books.values().sum(books => books.trips)}")
   lines.push("pool trips {trips.join(" ")}")
-  text = report.report(given, has_what_if: true)
+  text = report.report(samples.stretched(given, stretch), has_what_if: true)
   expect section(text, "WHAT IF (p99, and slow requests)") == lines
 }
 

@@ -11,7 +11,7 @@ import ./request_list
 data Options {
   file: cli.FileOrDash,  // the scenario, or - for standard input
   csv: Bool,             // list every request as CSV, in place of the report
-  what_if: Bool,         // also compare with smaller slices, and with no quotas
+  what_if: Bool,         // also compare with handing time back, smaller slices and no quotas
 } where not (csv and what_if), "--what-if is part of the report, so it can't go with --csv"
 
 Options is cli.Cli { file as "SCENARIO" }

@@ -119,9 +119,9 @@ test "--what-if counts the requests that each run left unfinished" with scenario
       a             8           6     0  5ms  5ms  5ms
 
     WHAT IF (p99, and slow requests)
-      group                    as given  1ms slices  no quotas
-      a           5ms (0, 6 unfinished)     1ms (0)    1ms (0)
-      pool trips                      2           8          0
+      group                    as given               keep 1ms  1ms slices  no quotas
+      a           5ms (0, 6 unfinished)  5ms (0, 2 unfinished)     1ms (0)    1ms (0)
+      pool trips                      2                     10           8          0
 
     ACCOUNTS
       group  granted  = used  + held  + expired
@@ -168,9 +168,9 @@ test "an unfinished request that's slow counts as both, in every run" with scena
                       # running   x throttled   + both   . neither
 
     WHAT IF (p99, and slow requests)
-      group                      as given               1ms slices                no quotas
-      a           150ms (1, 1 unfinished)  150ms (1, 1 unfinished)  150ms (1, 1 unfinished)
-      pool trips                        8                       40                        0
+      group                      as given                 keep 1ms               1ms slices                no quotas
+      a           150ms (1, 1 unfinished)  150ms (1, 1 unfinished)  150ms (1, 1 unfinished)  150ms (1, 1 unfinished)
+      pool trips                        8                        8                       40                        0
 
     ACCOUNTS
       group  granted  = used  + held  + expired
@@ -339,5 +339,40 @@ test "what idle cores keep can still be stranded" with scenarios {
 
   with_tool(() => {
     expect run_command("-", input: input) == CommandResult { stdout }
+  })
+}
+
+test "--what-if shows what handing back would do" with scenarios {
+  input = """
+    cores 64
+    duration 1s
+    group a quota=200ms slow=200ms
+    burst a requests=64 work=1ms every=100ms
+    """
+
+  stdout = """
+    64 cores for 1s, with slices of 5ms
+
+    QUOTAS
+      group            limit  average use  dry periods  stranded  charges  pool trips
+      a      200ms per 100ms          31%     10 of 10    1.384s      616         400
+
+    REQUESTS
+      group  requests  unfinished  slow  p50    p99    max
+      a           640          24     0  2ms  101ms  101ms
+
+    WHAT IF (p99, and slow requests)
+      group                       as given  keep 1ms  1ms slices  no quotas
+      a           101ms (0, 24 unfinished)   2ms (0)     1ms (0)    1ms (0)
+      pool trips                       400      1280         640          0
+
+    ACCOUNTS
+      group  granted  = used  + held  + expired
+      a           2s   616ms   136ms     1.248s
+
+    """
+
+  with_tool(() => {
+    expect run_command("--what-if -", input: input) == CommandResult { stdout }
   })
 }

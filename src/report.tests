@@ -16,28 +16,6 @@ test "any scenario can be reported, with a section for each service that was slo
 // This takes the longest sample to 960,000s, near the longest run that's allowed.
 const stretch = 8_000_000_000
 
-fn stretched(take scenario: Scenario) -> Scenario {
-  scenario.duration *= stretch
-  scenario.slice *= stretch
-  scenario.turn *= stretch
-  if edit scenario.keep is some(keep) { keep *= stretch }
-  for edit group in scenario.groups {
-    group.slow *= stretch
-    if edit group.limit is some(limit) {
-      limit.quota *= stretch
-      limit.period *= stretch
-    }
-  }
-
-  for edit burst in scenario.bursts {
-    burst.work *= stretch
-    burst.at *= stretch
-    if edit burst.repeat is some(interval) { interval *= stretch }
-  }
-
-  scenario
-}
-
 fn words_besides_times(scenario: Scenario) -> Text {
   text = report(scenario, has_what_if: false)
   text.words().filter(word => not is_time(word)).join(" ")
@@ -51,5 +29,5 @@ fn is_time(word: Str) -> Bool {
 
 test "counts, shares and pictures are the same if microseconds become hours" (seed: Int) {
   scenario = samples.sample(seed, 0)
-  expect words_besides_times(stretched(scenario)) == words_besides_times(scenario)
+  expect words_besides_times(samples.stretched(scenario, stretch)) == words_besides_times(scenario)
 }

@@ -75,6 +75,29 @@ pub fn several(seed: Int) -> List<Scenario> {
   List.filled_by(4, index => sample(seed, index)) + List.filled_by(4, index => crowded(seed, index))
 }
 
+// The same scenario, with every time multiplied.
+pub fn stretched(take scenario: Scenario, stretch: Int) -> Scenario {
+  scenario.duration *= stretch
+  scenario.slice *= stretch
+  scenario.turn *= stretch
+  if edit scenario.keep is some(keep) { keep *= stretch }
+  for edit group in scenario.groups {
+    group.slow *= stretch
+    if edit group.limit is some(limit) {
+      limit.quota *= stretch
+      limit.period *= stretch
+    }
+  }
+
+  for edit burst in scenario.bursts {
+    burst.work *= stretch
+    burst.at *= stretch
+    if edit burst.repeat is some(interval) { interval *= stretch }
+  }
+
+  scenario
+}
+
 pub fn events_of(scenario: Scenario) -> List<Event> {
   var events = List<Event>()
   _ = kernel.run(scenario, event => events.push(event))

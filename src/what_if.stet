@@ -6,6 +6,7 @@ import ./units { time_text }
 import ./wording { titled_table }
 
 const slice_divisor = 5  // This takes the default of 5ms to 1ms.
+const linux_keep = 1000
 
 pub fn comparison(scenario: Scenario, given: Summary) -> Text {
   var headings: List<Text> = ["group", "as given"]
@@ -20,15 +21,23 @@ pub fn comparison(scenario: Scenario, given: Summary) -> Text {
 }
 
 fn alternatives(scenario: Scenario) -> List<(Text, Scenario)> {
-  // The last has no quotas, and any before it has a fifth of the slice. Nothing else differs.
-  claim result.size == if scenario.slice > 1 { 2 } else { 1 }
+  // The last has no quotas, and any just before it has a fifth of the slice. Before those, cores
+  // keep 1ms, if they'd otherwise keep more and no `keep` is given. Nothing else differs.
+  spec tries_keep = scenario.keep is none and scenario.slice > 1000
+  claim result.size == 1 + Int(scenario.slice > 1) + Int(tries_keep)
+  claim if tries_keep { result[0].1 == Scenario { ..scenario, keep: 1000 } }
   claim result.last() is some((_, changed)) and lacks_only_quotas(changed, scenario)
-  claim if result is [(_, changed), _] {
+  claim if scenario.slice > 1 {
+    changed = result[result.size - 2].1
     changed == Scenario { ..scenario, slice: changed.slice }
       and 5 * (changed.slice - 1) < scenario.slice <= 5 * changed.slice
   }
 
   var changes = List<(Text, Scenario)>()
+  if scenario.keep is none and scenario.slice > linux_keep {
+    changes.push(("keep {time_text(linux_keep)}", Scenario { ..scenario, keep: linux_keep }))
+  }
+
   slice = scenario.slice.ceil_div(slice_divisor)
   if slice < scenario.slice {
     changes.push(("{time_text(slice)} slices", Scenario { ..scenario, slice }))

@@ -5,7 +5,7 @@ fn compared(text: Str) -> Text {
   comparison(scenario, summary.summarize(scenario))
 }
 
-test "smaller slices cure stranding, at the cost of trips, but don't cure a small quota" {
+test "handing back or smaller slices cure stranding, at a cost in trips, but not a small quota" {
   expect compared("""
     group idle
     group stranded quota=10ms
@@ -16,10 +16,10 @@ test "smaller slices cure stranding, at the cost of trips, but don't cure a smal
     == """
 
       WHAT IF (p99, and slow requests)
-        group        as given  1ms slices  no quotas
-        stranded    101ms (1)     1ms (0)    1ms (0)
-        spent        95ms (1)    95ms (1)   25ms (0)
-        pool trips          8          28          0
+        group        as given  keep 1ms  1ms slices  no quotas
+        stranded    101ms (1)   2ms (0)     1ms (0)    1ms (0)
+        spent        95ms (1)  95ms (1)    95ms (1)   25ms (0)
+        pool trips          8        11          28          0
 
       """
 }
@@ -30,4 +30,9 @@ test "a count of unfinished requests is in plain digits" {
 
 test "the smallest slice can't be made smaller" {
   expect compared("slice 1us").lines()[2] == "  group       as given  no quotas"
+}
+
+test "keep 1ms is only tried if no keep is given, and the slice is more than that" {
+  expect compared("slice 1001us").contains("keep 1ms")
+  expect not compared(each("slice 1ms", "keep 1ms", "keep 9ms")).contains("keep")
 }
