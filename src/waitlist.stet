@@ -7,7 +7,7 @@ pub data Waiter { place: Int, core: Size, lane: Size }
 // A waiter is only sorted into the two indexes once somebody asks who's first, so a run in which
 // nothing is handed back never pays for them.
 pub type Waitlist {
-  unsorted: Deque<Waiter> = Deque(),
+  unsorted: List<Waiter> = [],
   by_place: SortedMap<(Int, Size, Size), ()> = SortedMap.new(),
   by_core: SortedMap<(Size, Int, Size), ()> = SortedMap.new(),
 }
@@ -16,7 +16,7 @@ pub type Waitlist {
     @by_place.has(each.place_key()) == @by_core.has(each.core_key())
   }
   claim every each: Waiter {
-    @unsorted.items().count_of(each) + Int(@by_place.has(each.place_key())) <= 1
+    @unsorted.count_of(each) + Int(@by_place.has(each.place_key())) <= 1
   }
 
 fn Waiter.place_key(self) -> (Int, Size, Size) { (@place, @core, @lane) }
@@ -24,7 +24,7 @@ fn Waiter.place_key(self) -> (Int, Size, Size) { (@place, @core, @lane) }
 fn Waiter.core_key(self) -> (Size, Int, Size) { (@core, @place, @lane) }
 
 pub spec fn Waitlist.has(self, waiter: Waiter) -> Bool {
-  @unsorted.items().count_of(waiter) > 0 or @by_place.has(waiter.place_key())
+  @unsorted.count_of(waiter) > 0 or @by_place.has(waiter.place_key())
 }
 
 pub fn Waitlist.new() -> Waitlist {
@@ -36,7 +36,7 @@ pub fn Waitlist.new() -> Waitlist {
 pub fn Waitlist.is_empty(self) -> Bool {
   claim result == every each: Waiter { not @has(each) }
 
-  prove if @unsorted.items().first() is some(waiter) { @has(waiter) }
+  prove if @unsorted.first() is some(waiter) { @has(waiter) }
   prove if @by_place.entries().first()?.key is some((place, core, lane)) {
     @has(Waiter { place, core, lane })
   }
@@ -48,7 +48,7 @@ pub fn Waitlist.add(edit self, waiter: Waiter) {
   proved require not @has(waiter)
   claim every each: Waiter { @has(each) == ((old self).has(each) or each == waiter) }
 
-  @unsorted.push_back(waiter)
+  @unsorted.push(waiter)
 }
 
 // Removes any one waiter.
@@ -61,7 +61,8 @@ pub fn Waitlist.pop(edit self) -> Waiter? {
 
   claim every each: Waiter { @has(each) == ((old self).has(each) and each != result) }
 
-  if @unsorted.pop_front() is some(waiter) { return waiter }
+  if @unsorted.pop() is some(waiter) { return waiter }
+  if @by_place.is_empty() { return none }
   waiter = try @first()
   @remove(waiter)
   waiter
@@ -105,7 +106,7 @@ pub fn Waitlist.first_on(edit self, core: Size) -> Waiter? {
 fn Waitlist.sort(edit self) {
   claim @unsorted.is_empty() and every each: Waiter { @has(each) == (old self).has(each) }
 
-  while @unsorted.pop_front() is some(waiter) {
+  while @unsorted.pop() is some(waiter) {
     invariant every each: Waiter { @has(each) == (old self).has(each) }
 
     _ = @by_place.put(waiter.place_key(), ())
