@@ -4,7 +4,7 @@
 import ./account { Account }
 import ./events { Event, Period, Request, Run, Stall, Stranding }
 import ./lane { Lane }
-import ./ledger { Ledger, is_dry, is_within }
+import ./ledger { Ledger, is_dry, is_untouched, is_within }
 import ./scenario { Burst, Group, Scenario }
 import ./spenders { Seat, Spenders, can_be_spent }
 import ./timers { Timers }
@@ -209,6 +209,7 @@ fn Kernel.new(scenario: Scenario) -> Kernel {
     invariant has_groups(ledger, scenario.groups[..id])
     invariant ledger.cores == scenario.cores and ledger.slice_size == scenario.slice
     invariant refill_timers.count == scenario.groups.size
+    invariant every entry in ledger.accounts { is_untouched(entry) }
     invariant every done in 0..id {
       is_on_time(ledger.accounts[done], refill_timers.times[done], 0)
     }
@@ -509,7 +510,7 @@ inline fn Kernel.wake(edit self, id: Size) {
   claim @spots == (old @spots).with_item_at(id, @spots[id]) and @spots[id] is :ready(_) | :parked(_)
   claim every other, lane in @lanes { other == id or lane.place == (old @lanes)[other].place }
   claim @listings == (old @listings).with_item_at(id, @listings[id])
-  claim @listings[id] is not :released
+  claim @listings[id] is not :released and only_roused(@cores, old @cores)
   claim every number, each in @cores {
     had = (old @cores)[number].ready.items()
     each.ready.items() == if @spots[id] == :ready(number) { had + [id] } else { had }
@@ -517,15 +518,16 @@ inline fn Kernel.wake(edit self, id: Size) {
 
   claim waiting_in(@lanes) == waiting_in(old @lanes)
 
-  core = @lanes[id].core
-  if @ledger.charge(@lanes[id].group, core, @now, 0) is :dry(group) {
+  seat = @seat_of(id)
+  core = seat.core
+  if @ledger.charge(seat.group, core, @now, 0) is :dry(group) {
     @park(id, group)
     return
   }
 
   @cores[core].ready.push_back(id)
   @spots = proof_only(@spots.with_item_at(id, :ready(core)))
-  if @scenario.keep is not none { @spenders.join(id, @seat_of(id)) }
+  if @scenario.keep is not none { @spenders.join(id, seat) }
 
   // One that wakes early may still be listed from before it was parked.
   if @lanes[id].place is not none and @listings[id] is :unlisted {
@@ -592,18 +594,46 @@ fn Kernel.run_cores<E>(edit self, observe: fn(Event) fails E) {
       @hand_back(seat, observe)
     }
 
-    @start_run(core, observe)
+    @choose(core, observe)
   }
 }
 
-// A run is paid for as it starts. Nothing interrupts it, and it ends by the next refill of every
-// pool that paid, so each period is charged for exactly the time that was run in it.
-fn Kernel.start_run<E>(edit self, core: Size, observe: fn(Event) fails E) {
+// Goes down a core's queue until a lane runs. The core hands time back after each one that's
+// parked.
+fn Kernel.choose<E>(edit self, core: Size, observe: fn(Event) fails E) {
   proved require @is_settled() and @is_refilled()
   proved require @cores.get(core)?.state == :choosing
   proved require @handing is :done and @now < @scenario.duration
   claim @is_settled() and waiting_in(@lanes) == waiting_in(old @lanes)
   claim if succeeds { @cores[core].state is not :choosing and @handing is :done }
+
+  while not @cores[core].ready.is_empty() {
+    invariant @is_settled() and @cores.get(core)?.state == :choosing and @handing is :done
+    invariant waiting_in(@lanes) == waiting_in(old @lanes)
+
+    seat = @start_run(core, observe) else return
+    @hand_back(seat, observe)
+  }
+
+  @cores[core].state = :idle
+  @core_timers.cancel(core)
+}
+
+// Runs the first lane in a core's queue, or else parks it and returns the seat that it left.
+//
+// A run is paid for as it starts. Nothing interrupts it, and it ends by the next refill of every
+// pool that paid, so each period is charged for exactly the time that was run in it.
+fn Kernel.start_run<E>(edit self, core: Size, observe: fn(Event) fails E) -> Seat? {
+  proved require @is_settled() and @is_refilled() and @handing is :done
+  proved require @cores.get(core)?.state == :choosing
+  claim @is_settled() and waiting_in(@lanes) == waiting_in(old @lanes)
+  claim if succeeds {
+    if result is some(seat) {
+      @cores[core].state is :choosing and @handing == :owed(seat)
+    } else {
+      @cores[core].state is :running and @handing is :done
+    }
+  }
 
   // A lane runs for just the time that its group was charged, on its own core.
   claim Lane.advance.calls.size <= 1
@@ -613,34 +643,23 @@ fn Kernel.start_run<E>(edit self, core: Size, observe: fn(Event) fails E) {
       and paid == time
   }
 
-  while @cores[core].ready.first() is some(id) {
-    invariant @is_settled() and @cores.get(core)?.state == :choosing
-    invariant Lane.advance.calls.size == 0 and @handing is :done
-
-    group = @lanes[id].group
-    turn_left = @scenario.turn - @cores[core].turn_used
-    wanted = min(@lanes[id].work_left(), min(turn_left, @scenario.duration - @now))
-    match @ledger.charge(group, core, @now, wanted) {
-      :run_for(time) => {
-        @lanes[id].advance(@now, time)
-        @cores[core].turn_used += time
-        @cores[core].state = :running
-        @core_timers.set(core, @now + time)
-        observe(:ran(Run { group, core, from: @now, until: @now + time }))
-        return
-      }
-      :dry(dry_group) => {
-        seat = @park_at_turn(core, dry_group)
-        @hand_back(seat, observe)
-      }
+  id = @cores[core].ready[0]
+  group = @lanes[id].group
+  turn_left = @scenario.turn - @cores[core].turn_used
+  wanted = min(@lanes[id].work_left(), min(turn_left, @scenario.duration - @now))
+  match @ledger.charge(group, core, @now, wanted) {
+    :run_for(time) => {
+      @lanes[id].advance(@now, time)
+      @cores[core].turn_used += time
+      @cores[core].state = :running
+      @core_timers.set(core, @now + time)
+      observe(:ran(Run { group, core, from: @now, until: @now + time }))
+      none
     }
+    :dry(dry_group) => @park_at_turn(core, dry_group)
   }
-
-  @cores[core].state = :idle
-  @core_timers.cancel(core)
 }
 
-// Parks the first lane in a core's queue, and returns the seat that it left.
 fn Kernel.park_at_turn(edit self, core: Size, dry_group: Size) -> Seat {
   proved require @is_settled() and @handing is :done and @cores.get(core)?.state == :choosing
   proved require @cores[core].ready.items().first() is some(first)
@@ -650,7 +669,7 @@ fn Kernel.park_at_turn(edit self, core: Size, dry_group: Size) -> Seat {
 
   id = @cores[core].ready[0]
   seat = @seat_of(id)
-  proof first_can_leave(@cores[core].ready.items(), @spots, core)
+  proof first_can_leave(@cores[core].ready.items(), @spots, core, :waking)
   @cores[core].end_turn()
   @spots = proof_only(@spots.with_item_at(id, :waking))
   if @scenario.keep is not none { @spenders.leave(id, seat) }
@@ -687,20 +706,20 @@ inline fn Kernel.end_run<E>(edit self, core_id: Size, observe: fn(Event) fails E
   }
 
   request = lane.take_first(@now)
-  var left: Seat? = none
-  if lane.is_empty() {
-    seat = Seat { group: lane.group, core: core_id }
-    core.end_turn()
-    @spots = proof_only(@spots.with_item_at(id, :empty))
-    if @scenario.keep is not none { @spenders.leave(id, seat) }
-    @handing = proof_only(:owed(seat))
-    left = seat
-  } else {
+  if not lane.is_empty() {
     core.rotate_after(@scenario.turn)
+    report_request(request, observe)
+    return none
   }
 
+  seat = Seat { group: lane.group, core: core_id }
+  proof first_can_leave(core.ready.items(), @spots, core_id, :empty)
+  core.end_turn()
+  @spots = proof_only(@spots.with_item_at(id, :empty))
+  if @scenario.keep is not none { @spenders.leave(id, seat) }
+  @handing = proof_only(:owed(seat))
   report_request(request, observe)
-  left
+  seat
 }
 
 // A group has left this seat, so its core hands back what it may, and wakes whoever can use that.
@@ -712,17 +731,24 @@ fn Kernel.hand_back<E>(edit self, seat: Seat, observe: fn(Event) fails E) {
 
   // Nothing is handed back at the moment that the run ends.
   proved require @now < @scenario.duration
-  claim before Ledger.hand_back(_, group, core, kept, _) {
-    group == seat.group and core == seat.core and kept == (old @scenario).keep
+
+  // The core hands back by the scenario's `keep`, and by who's in its queue now.
+  claim before Ledger.hand_back(_, group, core, kept, queued) {
+    Seat { group, core } == seat
+      and kept == (old @scenario).keep
+      and queued.seats == (old @spenders).seats
+      and queued.parents == (old @ledger).parents
   }
 
   if @scenario.keep is some(keep) {
     @ledger.hand_back(seat.group, seat.core, keep, @spenders)
     @handing = proof_only(:offered(seat.group))
-    while next_to_wake(edit @parked, @ledger, seat.group) is some((level, waiter)) {
+    loop {
       invariant @is_settled() and @handing == :offered(seat.group)
       invariant waiting_in(@lanes) == waiting_in(old @lanes) and only_roused(@cores, old @cores)
 
+      proof those_with_time_can_wake(self, seat.group)
+      (level, waiter) = next_to_wake(edit @parked, @ledger, seat.group) else break
       @wake_early(level, waiter, observe)
     }
   }
@@ -733,16 +759,16 @@ fn Kernel.hand_back<E>(edit self, seat: Seat, observe: fn(Event) fails E) {
 // Of the lanes parked by a group's quota or an ancestor's, the first in line for which that quota
 // now has time. A pool that had parked anyone was empty, and got back at most a slice. So the first
 // core to fetch takes it all, and after that it only has time for the other lanes on that core.
-fn next_to_wake(edit parked: [Waitlist], ledger: Ledger, group: Size) -> (Size, Waiter)? {
-  proved require parked.size == ledger.accounts.size
+fn next_to_wake(edit parked: [Waitlist], books: Ledger, group: Size) -> (Size, Waiter)? {
+  proved require parked.size == books.accounts.size
   claim every level, waiting in parked {
     every each: Waiter { waiting.has(each) == (old parked)[level].has(each) }
   }
 
-  claim if result is some((level, waiter)) { can_wake(parked, ledger, group, level, waiter) }
+  claim if result is some((level, waiter)) { can_wake(old parked, books, group, level, waiter) }
   claim every level in 0..parked.size {
     every each: Waiter {
-      if can_wake(parked, ledger, group, level, each) {
+      if can_wake(old parked, books, group, level, each) {
         result is some((_, waiter)) and waiter.place <= each.place
       }
     }
@@ -750,8 +776,26 @@ fn next_to_wake(edit parked: [Waitlist], ledger: Ledger, group: Size) -> (Size, 
 
   var first: (Size, Waiter)? = none, next: Size? = group
   while next is some(level) {
-    next = ledger.parents[level]
-    account = ledger.accounts[level] else continue
+    invariant parked.size == (old parked).size and every id, waiting in parked {
+      every each: Waiter { waiting.has(each) == (old parked)[id].has(each) }
+    }
+
+    invariant every each in 0..parked.size {
+      if ledger.is_ahead(books.parents, next, each) { is_within(books.parents, group, each) }
+    }
+
+    invariant if first is some((by, ahead)) { can_wake(old parked, books, group, by, ahead) }
+    invariant every by in 0..parked.size {
+      every each: Waiter {
+        if can_wake(old parked, books, group, by, each)
+            and not ledger.is_ahead(books.parents, next, by) {
+          first is some((_, ahead)) and ahead.place <= each.place
+        }
+      }
+    }
+
+    next = books.parents[level]
+    account = books.accounts[level] else continue
     edit waiting = parked[level]
     if waiting.is_empty() { continue }
     core = account.last_borrower
@@ -794,6 +838,8 @@ fn Kernel.wake_early<E>(edit self, level: Size, waiter: Waiter, observe: fn(Even
 
 // Sends the first lane to the back of the queue, if it has had a whole turn.
 fn Core.rotate_after(edit self, turn: Span) {
+  claim is_permutation(@ready.items(), old @ready.items()) and @state == old @state
+
   if @turn_used < turn { return }
   id = @ready[0]
   @end_turn()

@@ -223,9 +223,23 @@ proof fn last_can_leave<T: Exact + Equal>(queue: [Size], spots: [T], from: T, to
     and lists(queue[..queue.size - 1], spots.with_item_at(id, to), from)
 }
 
-proof fn first_can_leave(queue: [Size], spots: [Spot], core: Size) {
-  require queue.size > 0, lists(queue, spots, :ready(core))
+proof fn first_can_leave(queue: [Size], spots: [Spot], core: Size, to: Spot) {
+  require queue.size > 0, lists(queue, spots, :ready(core)), to != :ready(core)
   claim queue[0] < spots.size
     and spots[queue[0]] == :ready(core)
-    and lists(queue[1..], spots.with_item_at(queue[0], :waking), :ready(core))
+    and lists(queue[1..], spots.with_item_at(queue[0], to), :ready(core))
+}
+
+// `next_to_wake` overlooks no lane whose quota has time for its core.
+proof fn those_with_time_can_wake(kernel: Kernel, leaver: Size) {
+  require kernel.handing == :offered(leaver)
+  claim every id, lane in kernel.lanes {
+    if kernel.spots[id] is :parked(level) and not is_dry(kernel.ledger.accounts[level], lane.core) {
+      lane.place is some(place) and can_wake(kernel.parked, kernel.ledger, leaver, level, Waiter {
+        place,
+        core: lane.core,
+        lane: id,
+      })
+    }
+  }
 }

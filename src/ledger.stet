@@ -39,6 +39,12 @@ pub spec fn is_dry(entry: Account?, core: Int) -> Bool {
   entry is some(account) and account.pool == 0 and account.slices.get(core) == 0
 }
 
+// Whether no core holds any of a group's time, or has handed any back.
+pub spec fn is_untouched(entry: Account?) -> Bool {
+  account = entry else return true
+  account.handed_back == 0 and every time in account.slices { time == 0 }
+}
+
 pub fn Ledger.new(cores: CoreCount, slice_size: Span) -> Ledger { Ledger { cores, slice_size } }
 
 pub fn Ledger.add_group(edit self, parent: Size?, limit: Limit?) {
@@ -47,9 +53,7 @@ pub fn Ledger.add_group(edit self, parent: Size?, limit: Limit?) {
   claim @accounts[..old @accounts.size] == old @accounts
   claim @accounts[old @accounts.size]?.limit == limit
   claim @accounts[old @accounts.size]?.refill_at == limit?.period
-  claim if @accounts[old @accounts.size] is some(added) {
-    added.lent() == 0 and added.handed_back == 0
-  }
+  claim is_untouched(@accounts[old @accounts.size])
 
   @parents.push(parent)
   @accounts.push(limit.map(given => Account(given, @slice_size, @cores)))
