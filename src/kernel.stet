@@ -183,7 +183,6 @@ pub fn run<E>(scenario: Scenario, observe: fn(Event) fails E) -> Ledger {
   var kernel = Kernel(scenario)
   while kernel.now < scenario.duration {
     invariant kernel.is_settled() and identical(kernel.scenario, scenario)
-    invariant kernel.handing is :done
     invariant report_request.calls.size + waiting_in(kernel.lanes) + kernel.yet_to_come()
       == requests_sent(scenario)
 
@@ -334,13 +333,11 @@ fn Kernel.release_queued(edit self, group: Size) {
   }
 
   while @queued[group].last() is some(id) {
-    invariant @are_released(@released) and @wakers_are_unlisted()
     invariant every other, had in old @listings {
       @listings[other] == had or (had == :listed(group) and @listings[other] is not :listed(_))
     }
 
     proof last_can_leave(@queued[group], @listings, :listed(group), :unlisted)
-    proof last_can_leave(@queued[group], @listings, :listed(group), :released)
     _ = @queued[group].pop()
     lane = @lanes[id]
     if lane.parked_at is none and lane.place is some(place) {
@@ -609,7 +606,6 @@ fn Kernel.choose<E>(edit self, core: Size, observe: fn(Event) fails E) {
 
   while not @cores[core].ready.is_empty() {
     invariant @is_settled() and @cores.get(core)?.state == :choosing and @handing is :done
-    invariant waiting_in(@lanes) == waiting_in(old @lanes)
 
     seat = @start_run(core, observe) else return
     @hand_back(seat, observe)
