@@ -64,6 +64,17 @@ burst huge requests=2 work=10s
 END
 expect_line "huge 10000000000000s 10s 999999.999999s 9999998999990.000001s"
 
+# The same, with a core that hands nearly all of it back in each period.
+"$PROGRAM" - > report <<END
+cores 1
+duration 20s
+slice 1000000s
+keep 0s
+group huge quota=1000000s period=2us
+burst huge work=1us every=2us
+END
+expect_line "huge 1000000s per 0.002ms <1% 0 of 10000000 0ms 9999999999990s 10000000 20000000"
+
 # Output that can't be written isn't reported as success.
 if [ -w /dev/full ]; then
   code=0
