@@ -5,7 +5,7 @@ average use is below its limit.
 
     stet build -o tmp/explain-quota
     tmp/explain-quota examples/shop.txt            # the report
-    tmp/explain-quota --what-if examples/shop.txt  # and a comparison: smaller slices, no quotas
+    tmp/explain-quota --what-if examples/shop.txt  # and a comparison with other settings
     tmp/explain-quota --csv examples/shop.txt      # one line for each request
 
 This is part of that report, all of which is in [examples/shop.report](examples/shop.report):
@@ -46,6 +46,7 @@ A scenario is a file, or standard input if it's named `-`. `#` starts a comment.
 | `duration TIME` | How long to simulate. Required |
 | `slice TIME` | How much a core borrows from a pool at once (5ms) |
 | `turn TIME` | How long a group keeps a core before the next has its turn (3ms) |
+| `keep TIME` | How much of a slice an idle core keeps. It hands the rest back to the pool. It may be `0ms`, or more than a slice (nothing is handed back) |
 | `group NAME` | A group. `a/b` is inside `a`, which is declared first. It may use `quota` (no limit) in each `period` (100ms). Its requests are slow if they take more than `slow` (50ms) |
 | `burst GROUP` | `requests` (1) that each need `work` arrive together `at` a time (0ms), and again `every` so often (never). They're dealt in turn to `cores` (all), counted from 0 |
 
@@ -60,24 +61,36 @@ Each period, a group's pool is refilled to its quota, and what was left expires.
 core needs a slice from the task's group and from each ancestor that has a quota. If it has none and
 the pool is dry, the group is parked on that core until the refill. It takes a place in line, which
 it keeps until it has run there. Each refill serves the groups under it in that order, both those
-that wake and those that are still waiting for their core. An idle core keeps its slice, where Linux
-would hand back all but 1ms. NOTES.md has the finer rules.
+that wake and those that are still waiting for their core. NOTES.md has the finer rules.
+
+Without `keep`, an idle core keeps its whole slice. With it, a core hands back all above `keep` once
+no group in its queue can spend that slice, and parked groups wake at once to use it, in the order
+of their places.
+
+`keep 1ms` is closest to Linux, which waits a few milliseconds before waking anyone.
+
+`--what-if` runs the same requests again with one thing changed: with `keep 1ms`, if there's no
+`keep` and the slice is over 1ms, then with a fifth of the slice, and then with no quotas.
 
 - **Average use** is the time used divided by the time granted, as ACCOUNTS gives them. A last
   period that's cut short counts with its whole quota, so a short run can look idler than it was.
 - **Throttled** time is spent parked, and **queued** time behind other requests.
-- A **dry period** is one in which the group's empty pool parked something.
+- A **dry period** is one that ends with something still parked by the group's empty pool.
 - **Stranded** time sat in other cores' slices to the end of a dry period. A request's figure is for
   the refills that it waited for, so requests that waited together show the same time.
-- A **charge** is one stretch of running, paid from a core's slice. A **pool trip** fetches a slice.
+- **Handed back** is the total that returned to the pool, and is only shown with `keep`. The same
+  time can be lent and returned again, so it can be more than was granted.
+- A **charge** is one stretch of running, paid from a core's slice. A **pool trip** fetches a slice,
+  or hands time back.
 - A request that's **unfinished** when the run ends counts in p50, p99, max and slow with the time
   that it had taken by then, which can flatter them. So a `--what-if` cell also says how many that
   run left unfinished, if any, as in `5ms (0, 6 unfinished)`.
 
 A report on 13 million requests to 100 services on 256 cores takes about 10 seconds and 390 MB,
-when many of them back up (the busy machine in test/large.sh, run for 270s). It keeps 8 bytes for
-each request that has ended, and `--csv` keeps none. Each quota takes 8 bytes for every core, so a
-service on each of 8192 cores needs about 540 MB, or twice that if any is slow.
+when many of them back up (the busy machine in test/large.sh, run for 270s). With `keep 1ms` it
+takes about 2.5 times as long. It keeps 8 bytes for each request that has ended, and `--csv` keeps
+none. Each quota takes 8 bytes for every core, so a service on each of 8192 cores needs about
+540 MB, or twice that if any is slow.
 
 ## When a group can still starve
 Where all quotas share a period, and no two groups under one quota have requests on the same core,
@@ -103,18 +116,25 @@ The proofs cover every scenario, but don't show that a run ends, or that it can'
 - A refill starts the group's next period with its whole quota in the pool, and all that was left
   expires.
 - At every level of a charge, a core takes from the pool only when its slice is empty, and takes a
-  whole slice or all that's left. So a period has at most quota ÷ slice trips, rounded up.
+  whole slice or all that's left. So without `keep`, a period has at most quota ÷ slice trips,
+  rounded up.
+- A hand-back moves just what's above `keep` from the core's slice to the pool, for the group and
+  each ancestor that no group in that core's queue is under. Each pool that gets time counts one
+  trip. Nothing is granted, used or lost, and no other account changes.
 
-**The scheduler** (src/kernel.stet, src/lane.stet and src/timers.stet):
+**The scheduler** (src/kernel.stet and the modules that it uses):
 - It uses the scenario's tree and limits, and no refill is early or late.
 - A task runs for just the time that its group was charged on that core.
 - Whenever time passes, a group that has requests on a core is either in that core's queue or
   parked, and is listed once.
-- A group is parked only by its own quota or an ancestor's, and only while that has no time for the
-  core. No time passes while a core that has a queue isn't running. So throttling one group never
-  stops an unrelated one, which waits only for its turn.
-- A parked group stays parked until exactly the next refill of the quota that ran dry, or the end of
-  the run.
+- A group is parked only by its own quota or an ancestor's, and whenever time passes, that has no
+  time for the core. No time passes while a core that has a queue isn't running. So throttling one
+  group never stops an unrelated one, which waits only for its turn.
+- A parked group stays parked until exactly the next refill of the quota that ran dry, a hand-back
+  that gives that quota time for its core, or the end of the run. Of those that a hand-back could
+  wake, the first in line always goes next.
+- With `keep`, whenever time passes, no core holds more than `keep` of a quota that no group in its
+  queue can spend. Nothing is handed back without `keep`, or at the moment that the run ends.
 - A group that's parked takes a place behind all the others, unless it has one. It keeps that place
   until it runs on that core, and then gives it up.
 - A group that's in a core's queue fetches at a refill just when it holds a place, and the refill is
@@ -131,8 +151,8 @@ The proofs cover every scenario, but don't show that a run ends, or that it can'
 **Three steps of the report** (src/explanation.stet, src/summary.stet and src/what_if.stet):
 - The share that's rounded to give average use is never over 100%.
 - Counting a slow request shares out all of its time, and a quick one adds nothing to the shares.
-- Each scenario that `--what-if` tries differs in one thing: a fifth of the slice, rounded up, or no
-  quotas.
+- Each scenario that `--what-if` tries differs in one thing: `keep 1ms`, a fifth of the slice,
+  rounded up, or no quotas.
 
 ## What's only tested
 On random scenarios, the kernel is compared with a plain version that goes a microsecond at a time,
@@ -143,14 +163,16 @@ and its rules are checked against what ran where and when. That's all that cover
   doesn't tell them apart.
 - That groups take fair turns on a core, and that a run is as long as it could be.
 - That no time is charged without being run, that a stall is put down to the innermost dry quota,
-  and how much time is stranded.
+  which periods are dry, and how much time is stranded.
+- That queued groups fetch nothing at a hand-back, and which core goes next after one.
 - That no group starves on a core if no two groups under one quota have requests on the same core,
   and all quotas are often refilled together. Nor does one if all quotas share a period with room
   for every turn twice over.
 
 Everything that's printed is only tested too. On random scenarios, the tables, the average use, the
 shares of slow time, `--what-if` and `--csv` are worked out again from the plain version, and the
-picture from the kernel's events. Reading scenarios and the exit codes are tested by examples.
+picture from the kernel's events. Reading scenarios and the exit codes are tested by examples. A
+script checks that hand-backs stay quick when thousands of groups are parked or queued.
 
 Indexes and arithmetic that aren't proved safe are checked at run time, as is that no charge is made
 while a refill is overdue, that a parked group doesn't run, and that no share is printed as over

@@ -88,7 +88,8 @@ type Kernel {
   claim has_groups(@ledger, @scenario.groups)
 
   // Throttling stops no unrelated group. A lane is parked only by its own group or an ancestor, and
-  // only while that has no time for its core. Any other lane's core is at work.
+  // only while that has no time for its core, or a hand-back has yet to reach it. Any other lane's
+  // core is at work.
   claim every id, lane in @lanes {
     if @spots[id] is :parked(group) {
       is_held_by(@ledger, lane.group, lane.core, group)
@@ -808,8 +809,7 @@ fn Kernel.wake_early<E>(edit self, level: Size, waiter: Waiter, observe: fn(Even
   proved require @is_settled() and @is_refilled() and @handing is :offered(_)
   proved require level < @parked.size and @parked[level].has(waiter)
 
-  // The quota that parked it has time for its core, and no lane of which that's true is ahead of
-  // it.
+  // The quota that parked it has time for its core, and it's first in line among such lanes.
   proved require not is_dry(@ledger.accounts[level], waiter.core)
   proved require every other, lane in @lanes {
     if @spots[other] is :parked(group) and not is_dry(@ledger.accounts[group], lane.core) {
@@ -817,7 +817,7 @@ fn Kernel.wake_early<E>(edit self, level: Size, waiter: Waiter, observe: fn(Even
     }
   }
 
-  // It wakes as it would at a refill. No other lane moves, and each keeps its place.
+  // No other lane moves, and each keeps its place.
   claim @is_settled() and waiting_in(@lanes) == waiting_in(old @lanes)
   claim @spots == (old @spots).with_item_at(waiter.lane, @spots[waiter.lane])
   claim every id, lane in @lanes { lane.place == (old @lanes)[id].place }
