@@ -1,7 +1,9 @@
 # Notes
 
 ## Open questions
-None.
+- The ticket for `grace` says that a request that's nearly done runs to its end "without a break".
+  That clashes with rule 1 when its quota, or an ancestor's, runs dry first. Rule 1 is kept, so the
+  request is parked like any other. Is that what was meant?
 
 ## Rules that must always hold
 1. A task runs only while its group and every ancestor have time left, so no group uses more than
@@ -23,6 +25,8 @@ None.
 10. With `keep`, whenever time passes, no core holds more than `keep` of a quota that no group in
     its queue can spend.
 11. Whenever time passes, no group is parked by a quota that has time for its core.
+12. No turn is longer than `turn` and `grace` together.
+13. Without `grace`, or with `grace 0ms`, no turn runs over, and the two give the same answers.
 
 ## Other rules that a user would notice
 - A group is throttled a core at a time. Other cores finish the slices that they hold.
@@ -30,6 +34,13 @@ None.
 - Requests stay on the core that they're dealt to.
 - A task pays as it starts to run, up to the end of its work, its turn, a slice or a period. That
   time is spoken for, so a group that wakes on the same core meanwhile can't count on it.
+- A request that has begun, and has at most `grace` of its work left, keeps its core when its
+  group's turn is up, whether or not others are waiting. That turn ends with the request, and the
+  group's next is of the usual length.
+- The time past the turn begins a new charge, which only the end of the work, a slice, a period or
+  the run cuts short.
+- Grace gives no time beyond a quota. A group that finds none is parked at once, even just as its
+  turn is up, and that ends the turn. When it wakes, it joins the back of the queue like any other.
 - A group fetches its slices when it wakes on a core, from every level that lacks one or from none.
 - A group takes a place at the back of the line when it's parked on a core. Those parked at one
   moment line up in the order they were parked.
@@ -45,8 +56,8 @@ None.
   it or make the period dry, and its wait still counts as queued. Its fetches are pool trips, and
   its slices expire and are stranded like any others.
 - If several levels are dry, the stall is put down to the innermost, until that one wakes it.
-- A group's stall on a core starts when it wakes or its turn comes, and finds no time. Until then
-  its requests count as queued.
+- A group's stall on a core starts when it wakes, or its turn comes or goes on, and finds no time.
+  Until then its requests count as queued.
 - At any one moment, pools are refilled, then the line is served, then bursts arrive in the file's
   order, and then cores end their runs and choose what to run, lowest first. So at a refill, slices
   expire before they can be handed back.
