@@ -44,6 +44,8 @@ test "each kind of failure has its message and exit code" with scenarios {
 
     expect run_command("-", input: "cores 2\nduration 1s\nkeep 1ms\nkeep 0ms\n")
       == CommandResult { exit_code: 1, stderr: "explain-quota: line 4: `keep` is given twice\n" }
+    expect run_command("-", input: "cores 2\nduration 1s\ngrace 1ms\ngrace 0ms\n")
+      == CommandResult { exit_code: 1, stderr: "explain-quota: line 4: `grace` is given twice\n" }
     expect run_command("x")
       == CommandResult { exit_code: 2, stderr: "explain-quota: \"x\": no such file or folder\n" }
     expect run_command("").exit_code == 2

@@ -35,7 +35,7 @@ pub fn parse(text: Str) -> Scenario {
 
 fn option_names(keyword: Str) -> List<Str>? {
   match keyword {
-    "cores" | "duration" | "slice" | "turn" | "keep" => []
+    "cores" | "duration" | "slice" | "turn" | "keep" | "grace" => []
     "group" => ["quota", "period", "slow"]
     "burst" => ["requests", "work", "at", "every", "cores"]
     else => none
@@ -49,7 +49,7 @@ fn split_lines(text: Str) -> List<Line> {
     keyword = words.first() else continue
     var line = Line { number: index + 1, keyword, subject: words.get(1) else "", options: Map() }
     names = option_names(keyword) else fail line.mistake(
-      "`{keyword}` isn't one of cores, duration, slice, turn, keep, group and burst"
+      "`{keyword}` isn't one of cores, duration, slice, turn, keep, grace, group and burst"
     )
 
     if words.size < 2 { fail line.mistake("`{keyword}` needs something after it") }
@@ -76,7 +76,8 @@ fn read_settings(lines: [Line]) -> Scenario {
     duration: span_setting(lines, "duration") else fail missing_setting("duration 1s"),
     slice: span_setting(lines, "slice") else default_slice,
     turn: span_setting(lines, "turn") else default_turn,
-    keep: setting(lines, "keep").map(line => line.time(line.subject)),
+    grace: time_setting(lines, "grace") else 0,
+    keep: time_setting(lines, "keep"),
     groups: [],
     bursts: [],
   }
@@ -90,6 +91,11 @@ fn setting(lines: [Line], keyword: Str) -> Line? {
   found = lines.filter(line => line.keyword == keyword)
   if found.get(1) is some(second) { fail second.mistake("`{keyword}` is given twice") }
   found.first()
+}
+
+fn time_setting(lines: [Line], keyword: Str) -> Micros? {
+  line = try setting(lines, keyword)
+  line.time(line.subject)
 }
 
 fn span_setting(lines: [Line], keyword: Str) -> Span? {

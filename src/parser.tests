@@ -6,6 +6,7 @@ test "every part of the format is read" {
     slice 1ms
     turn 500us
     keep 2ms
+    grace 1.5ms
     group shop quota=400ms period=50ms slow=1s  # and one more
     group shop/api-v1.2
     burst shop/api-v1.2 requests=32 work=2.5ms at=10ms every=200ms cores=2-7
@@ -15,6 +16,7 @@ test "every part of the format is read" {
 
   expect scenario.cores == 8 and scenario.duration == 2_000_000
   expect scenario.slice == 1000 and scenario.turn == 500 and scenario.keep == 2000
+  expect scenario.grace == 1500
   limit = Limit { quota: 400_000, period: 50_000 }
   expect scenario.groups == [
     Group { name: "shop", parent: none, limit, slow: 1_000_000 },
@@ -37,6 +39,7 @@ test "every part of the format is read" {
 test "what's left out has a default, in a file from Windows too" {
   scenario = parse("\u{feff}cores 4\r\nduration 1s\r\ngroup a quota=1ms\r\nburst a work=1ms\r\n")
   expect scenario.slice == 5000 and scenario.turn == 3000 and scenario.keep is none
+  expect scenario.grace == 0
   expect scenario.groups[0].limit == Limit { quota: 1000, period: 100_000 }
   expect scenario.bursts[0].first_core == 0 and scenario.bursts[0].last_core == 3
 }
@@ -47,6 +50,10 @@ test "keep may be 0, and is given at most once" {
     line: 4,
     message: "`keep` is given twice",
   }
+}
+
+test "a grace of 0 is the same as none" {
+  expect parse("cores 2\nduration 1s\ngrace 0ms") == parse("cores 2\nduration 1s")
 }
 
 // What's wrong with a fourth line, after three good ones.
@@ -60,11 +67,12 @@ fn complaint(line: Str) -> Text {
 }
 
 test complaint {
-  "grup b"                      => "`grup` isn't one of cores, duration, slice, turn, keep, group and burst"
+  "grup b"                      => "`grup` isn't one of cores, duration, slice, turn, keep, grace, group and burst"
   "slice"                       => "`slice` needs something after it"
   "slice 0ms"                   => "`0ms` has to be more than 0"
   "slice 5"                     => "`5` isn't a time such as 250us, 2.5ms or 1s, in whole microseconds up to 1000000s"
   "keep -1ms"                   => "`-1ms` isn't a time such as 250us, 2.5ms or 1s, in whole microseconds up to 1000000s"
+  "grace -1ms"                  => "`-1ms` isn't a time such as 250us, 2.5ms or 1s, in whole microseconds up to 1000000s"
   "cores 2"                     => "`cores` is given twice"
   "group a"                     => "group `a` is declared twice"
   "group b/c"                   => "group `b` isn't declared above this line"

@@ -12,6 +12,7 @@ pub fn sample(seed: Int, index: Int) -> Scenario {
     duration: rng.between(1, 120),
     slice: rng.between(1, 7),
     turn: rng.between(1, 6),
+    grace: 0,
     keep: none,
     groups: [],
     bursts: [],
@@ -80,6 +81,7 @@ pub fn stretched(take scenario: Scenario, stretch: Int) -> Scenario {
   scenario.duration *= stretch
   scenario.slice *= stretch
   scenario.turn *= stretch
+  scenario.grace *= stretch
   if edit scenario.keep is some(keep) { keep *= stretch }
   for edit group in scenario.groups {
     group.slow *= stretch

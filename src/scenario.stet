@@ -6,6 +6,7 @@ pub data Scenario {
   duration: Span,
   slice: Span,    // how much a core borrows from a pool at once
   turn: Span,     // how long a group keeps a core that others are waiting for
+  grace: Micros,  // a request that has begun outlasts its turn if it has at most this much left
   keep: Micros?,  // how much of a slice an idle core keeps, or none if it keeps it all
   groups: List<Group>,
   bursts: List<Burst>,
