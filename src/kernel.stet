@@ -643,7 +643,10 @@ fn Kernel.start_run<E>(edit self, core: Size, observe: fn(Event) fails E) -> Sea
   id = @cores[core].ready[0]
   group = @lanes[id].group
   turn_left = @scenario.turn - @cores[core].turn_used
-  wanted = min(@lanes[id].work_left(), min(turn_left, @scenario.duration - @now))
+  var wanted = min(@lanes[id].work_left(), @scenario.duration - @now)
+
+  // A lane that's still first when its turn is up has been left to finish its request.
+  if turn_left > 0 { wanted = min(wanted, turn_left) }
   match @ledger.charge(group, core, @now, wanted) {
     :run_for(time) => {
       @lanes[id].advance(@now, time)
@@ -698,7 +701,8 @@ inline fn Kernel.end_run<E>(edit self, core_id: Size, observe: fn(Event) fails E
   edit lane = @lanes[id]
   core.state = :choosing
   if lane.work_left() > 0 {
-    core.rotate_after(@scenario.turn)
+    // This request has just run, so it has begun. If it's nearly done, it keeps the core.
+    if lane.work_left() > @scenario.grace { core.rotate_after(@scenario.turn) }
     return none
   }
 

@@ -378,3 +378,46 @@ test "--what-if shows what handing back would do" with scenarios {
     expect run_command("--what-if -", input: input) == CommandResult { stdout }
   })
 }
+
+test "time past a turn is a new charge, and --what-if keeps the grace" with scenarios {
+  input = """
+    cores 1
+    duration 100ms
+    grace 3ms
+    group p quota=80ms
+    group p/a quota=40ms
+    group b
+    burst p/a work=5.5ms
+    burst b work=4ms
+    """
+
+  stdout = """
+    1 core for 100ms, with slices of 5ms
+
+    QUOTAS
+      group           limit  average use  dry periods  stranded  charges  pool trips
+      p      80ms per 100ms           7%       0 of 1       0ms        3           2
+      p/a    40ms per 100ms          14%       0 of 1       0ms        3           2
+
+    REQUESTS
+      group  requests  unfinished  slow    p50    p99    max
+      p/a           1           0     0  5.5ms  5.5ms  5.5ms
+      b             1           0     0  9.5ms  9.5ms  9.5ms
+
+    WHAT IF (p99, and slow requests)
+      group        as given   keep 1ms  1ms slices  no quotas
+      p/a         5.5ms (0)  5.5ms (0)   5.5ms (0)  5.5ms (0)
+      b           9.5ms (0)  9.5ms (0)   9.5ms (0)  9.5ms (0)
+      pool trips          4          6          12          0
+
+    ACCOUNTS
+      group  granted  = used  + held  + expired
+      p         80ms   5.5ms  74.5ms        0ms
+      p/a       40ms   5.5ms  34.5ms        0ms
+
+    """
+
+  with_tool(() => {
+    expect run_command("--what-if -", input: input) == CommandResult { stdout }
+  })
+}

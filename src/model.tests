@@ -226,10 +226,18 @@ fn Model.settle(edit self, core: Size, now: Int) {
   }
 
   has_more = @tasks.any(task => task.is_on(group, core))
-  if has_more and @turn_used[core] < @scenario.turn { return }
+  if has_more and (@turn_used[core] < @scenario.turn or @is_nearly_done(group, core)) { return }
   @ready[core].remove(0)
   @turn_used[core] = 0
   if has_more { @ready[core].push(group) } else { @hand_back(group, core, now) }
+}
+
+// Whether one of a group's requests on this core has begun, and has no more than `grace` left.
+fn Model.is_nearly_done(self, group: Size, core: Size) -> Bool {
+  @tasks.any(task => {
+    ran = task.request.running
+    task.is_on(group, core) and ran > 0 and task.work - ran <= @scenario.grace
+  })
 }
 
 // Returns whether the core found anything to run.
@@ -262,7 +270,8 @@ fn Model.pay(edit self, group: Size, core: Size, now: Int, work_left: Int) {
   levels = samples.lineage(@scenario, group).filter(level => @books.has(level))
   for level in levels { @charges.increment(level) }
   for ahead in 0..work_left {
-    if @turn_used[core] + ahead == @scenario.turn or now + ahead == @scenario.duration { return }
+    if ahead > 0 and @turn_used[core] + ahead == @scenario.turn { return }
+    if now + ahead == @scenario.duration { return }
     if levels.any(level => @books.get(level)?.slices.get(core) == 0) { return }
     if ahead > 0 and levels.any(level => @is_due(level, now + ahead)) { return }
     @paid[core] += 1

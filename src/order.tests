@@ -5,7 +5,7 @@ import ./request_list
 import ./summary
 
 // The lines that --csv prints, without its header.
-fn listed(text: Str) -> Text {
+pub fn listed(text: Str) -> Text {
   var bytes = List<u8>()
   request_list.write(parser.parse(text), line => bytes.extend(line))
   bytes.utf8_lossy().lines()[1..].join("\n")
