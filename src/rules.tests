@@ -211,7 +211,8 @@ test "nobody is served ahead of a group that wakes then and has been in line lon
 // for everyone to have been at the front.
 test "no group starves on a core, however busy the others are" (seed: Int) {
   var scenario = samples.sample(seed, 0)
-  period = 2 * scenario.groups.size * scenario.turn
+  runs_over = each(false, true)
+  period = 2 * scenario.groups.size * (scenario.turn + if runs_over { scenario.grace } else { 0 })
   for edit group in scenario.groups {
     if edit group.limit is some(limit) { limit.period = period }
   }
@@ -223,6 +224,7 @@ test "no group starves on a core, however busy the others are" (seed: Int) {
     burst.repeat = none
   }
 
+  if runs_over { scenario = with_longest_turns(scenario) }
   waits = waits_in(samples.events_of(scenario))
   expect (waits.map(wait => wait.stall.until - wait.since).max() else 0) <= longest_wait
 }
@@ -248,6 +250,16 @@ fn without_shared_slices(take scenario: Scenario) -> Scenario {
   scenario
 }
 
+// In place of each endless request, more than can finish, which take all the grace that they can.
+fn with_longest_turns(take scenario: Scenario) -> Scenario {
+  for edit burst in scenario.bursts {
+    burst.work = scenario.turn + scenario.grace
+    burst.requests = (burst.last_core - burst.first_core + 1) * (scenario.duration / burst.work + 1)
+  }
+
+  scenario
+}
+
 // Whoever is first in line has its slices once all its quotas are refilled together, and runs
 // within one round of its core's queue. So nobody may go without running for longer than that takes
 // for everyone.
@@ -260,10 +272,12 @@ test "no group that has its slices to itself starves, however long its core's qu
     limit.period = if has_one_period { cycle } else { cycle / cycle.gcd(limit.period) }
   }
 
-  round = scenario.groups.size * scenario.turn
+  runs_over = each(false, true)
+  round = scenario.groups.size * (scenario.turn + if runs_over { scenario.grace } else { 0 })
   limited = scenario.bursts.count(each => not samples.quotas_over(scenario, each.group).is_empty())
   longest_wait = round + limited * (cycle + round)
   scenario.duration = 40 + 2 * longest_wait
+  if runs_over { scenario = with_longest_turns(scenario) }
   runs = runs_in(samples.events_of(scenario))
   for burst in scenario.bursts {
     var since = burst.at
@@ -293,6 +307,55 @@ test "a request waits only while its own group is parked or its core is in use" 
     }
 
     expect request.throttled == throttled
+  }
+}
+
+test "no group keeps a core from others for longer than `turn` and `grace` together" (seed: Int) {
+  for scenario in samples.several(seed) {
+    events = samples.events_of(scenario)
+    requests = requests_in(scenario)
+    for core, runs in runs_in(events).group_by(run => run.core) {
+      stalls = stalls_in(events).filter(stall => stall.core == core)
+      var holder: Size? = none, stopped = 0, held = 0
+      for run in runs {
+        // Whoever is parked has had its turn, even if it wakes at the same moment.
+        if holder != run.group or stalls.any(stall => stall.from == stopped) { held = 0 }
+        holder = run.group
+        stopped = run.until
+        for now in run.from..run.until {
+          is_wanted = requests.any(other => {
+            other.core == core
+              and other.group != run.group
+              and other.arrived <= now < other.ended
+              and not stalls.any(
+                each => each.group == other.group and each.from <= now < each.until
+              )
+          })
+
+          held = if is_wanted { held + 1 } else { 0 }
+          expect held <= scenario.turn + scenario.grace
+        }
+      }
+    }
+  }
+}
+
+test "only throttling breaks off a request that has begun and is nearly done" (seed: Int) {
+  for scenario in samples.several(seed) {
+    events = samples.events_of(scenario)
+    stalls = Set.of(stalls_in(events).map(stall => (stall.group, stall.core, stall.from)))
+    var runs = Map<(Size, Size), List<Run>>()  // those of each group's first request on each core
+    for event in events {
+      if event is :ran(run) { runs.get_or_insert((run.group, run.core), []).push(run) }
+      :request(request) = event else continue
+      if not request.is_finished { continue }
+      own = runs.swap_remove((request.group, request.core)) else panic("it ran")
+      for next in 1..own.size {
+        if own[next..].sum(run => run.until - run.from) > scenario.grace { continue }
+        stopped = own[next - 1].until
+        expect own[next].from == stopped or stalls.has((request.group, request.core, stopped))
+      }
+    }
   }
 }
 

@@ -42,6 +42,8 @@ pub fn sample(seed: Int, index: Int) -> Scenario {
     scenario.keep = if rng.chance(0.8) { rng.below(3) } else { rng.below(9) }
   }
 
+  if rng.chance(0.5) { scenario.grace = rng.between(1, 9) }
+
   scenario
 }
 
