@@ -105,6 +105,18 @@ type Kernel {
     }
   }
 
+  // No turn is longer than `turn` and `grace` together. One only goes on past `turn` for a request
+  // that has begun, and can finish within that.
+  claim every core in @cores { core.turn_used <= @scenario.turn + @scenario.grace }
+  claim every core in @cores {
+    if core.turn_used > @scenario.turn
+        or (core.turn_used == @scenario.turn and core.state is not :running) {
+      core.ready.items().first() is some(id)
+        and @lanes.get(id) is some(lane)
+        and can_finish_within(lane, @scenario.turn + @scenario.grace - core.turn_used)
+    }
+  }
+
   // Until the run ends, no core holds more than `keep` of a quota that no group in its queue can
   // spend, once it has handed back. Without `keep`, nothing is ever handed back.
   claim @spenders.parents == @ledger.parents and @spenders.seats.size == @lanes.size
@@ -145,7 +157,7 @@ type Kernel {
     lane.is_current_at(@now) and match @spots[id] {
       :parked(group) => lane.booked_until == @stall_end(group)
       :ready(core) if @cores[core].state is :running and @cores[core].ready.items().first() == id =>
-        lane.booked_until == @core_timers.times[core] and lane.place is none
+        lane.booked_until == @core_timers.times[core] and lane.place is none and lane.progress > 0
       else => lane.booked_until <= @now
     }
   }
@@ -170,6 +182,9 @@ type Kernel {
   claim every method except [run_cores] { @now == old @now }
   claim every method except [refill_pools] { @refill_timers.times == old @refill_timers.times }
   claim every method except [deal_bursts] { @burst_timers.times == old @burst_timers.times }
+  claim every method except [run_cores, choose, start_run, park_at_turn, end_run, shut_down] {
+    same_turns(@cores, old @cores)
+  }
 
 // Runs a scenario to its end, and returns the accounts as they stand then.
 pub fn run<E>(scenario: Scenario, observe: fn(Event) fails E) -> Ledger {
@@ -640,6 +655,16 @@ fn Kernel.start_run<E>(edit self, core: Size, observe: fn(Event) fails E) -> Sea
       and paid == time
   }
 
+  // All of that time counts toward its turn, and a lane that's parked has had its turn.
+  claim if succeeds {
+    @cores[core].turn_used
+      == if result is none {
+        (old @cores)[core].turn_used + (@core_timers.times[core] - @now)
+      } else {
+        0
+      }
+  }
+
   id = @cores[core].ready[0]
   group = @lanes[id].group
   turn_left = @scenario.turn - @cores[core].turn_used
@@ -695,6 +720,22 @@ inline fn Kernel.end_run<E>(edit self, core_id: Size, observe: fn(Event) fails E
 
   // While the run lasts, a request only leaves its core once it has had all its time.
   claim before report_request(request, _) { request.is_finished }
+
+  // A lane that has more to do keeps the core just if its turn isn't up, or the request that ran is
+  // nearly done. Otherwise it goes to the back or leaves, and a whole new turn begins.
+  spec had = (old @cores)[core_id]
+  spec first = had.ready.items()[0]
+  spec left = (old @lanes)[first].work_left()
+  claim if succeeds {
+    queue = @cores[core_id].ready.items()
+    if @lanes[first].is_empty() {
+      queue == had.ready.items()[1..] and @cores[core_id].turn_used == 0
+    } else if had.turn_used < @scenario.turn or 0 < left <= @scenario.grace {
+      queue == had.ready.items() and @cores[core_id].turn_used == had.turn_used
+    } else {
+      queue == had.ready.items()[1..] + [first] and @cores[core_id].turn_used == 0
+    }
+  }
 
   edit core = @cores[core_id]
   id = core.ready[0]
