@@ -43,6 +43,20 @@ END
 expect_line "free 16384 8193 16384 1000000s 1000000s 1000000s"
 expect_line "capped 1000000s 1000000s 0ms 0ms"
 
+# The shortest turn with the longest grace, so that one request keeps each core for the whole run.
+"$PROGRAM" --what-if - > report <<END
+cores 8192
+duration 1000000s
+turn 1us
+grace 1000000s
+group first
+group second
+burst first requests=8192 work=1000000s
+burst second requests=8192 work=1us
+END
+expect_line "first 8192 0 8192 1000000s 1000000s 1000000s"
+expect_line "second 8192 8192 8192 1000000s 1000000s 1000000s"
+
 # The most cores, with a slow service on each.
 awk 'BEGIN {
   print "cores 8192"
