@@ -46,6 +46,7 @@ A scenario is a file, or standard input if it's named `-`. `#` starts a comment.
 | `duration TIME` | How long to simulate. Required |
 | `slice TIME` | How much a core borrows from a pool at once (5ms) |
 | `turn TIME` | How long a group keeps a core before the next has its turn (3ms) |
+| `grace TIME` | A request that has begun, and has no more than this much work left, runs on to its end though its group's turn is up. It may be longer than a turn or a slice (0ms) |
 | `keep TIME` | How much of a slice an idle core keeps. It hands the rest back to the pool. It may be `0ms`, or more than a slice (nothing is handed back) |
 | `group NAME` | A group. `a/b` is inside `a`, which is declared first. It may use `quota` (no limit) in each `period` (100ms). Its requests are slow if they take more than `slow` (50ms) |
 | `burst GROUP` | `requests` (1) that each need `work` arrive together `at` a time (0ms), and again `every` so often (never). They're dealt in turn to `cores` (all), counted from 0 |
@@ -69,8 +70,16 @@ of their places.
 
 `keep 1ms` is closest to Linux, which waits a few milliseconds before waking anyone.
 
+A request of 3.2ms that shares a core with four busy groups takes 15.2ms, since its last 0.2ms waits
+for its group's next turn. With `grace 0.5ms` it takes 3.2ms. A turn runs over whether or not others
+are waiting, and ends with that request, so it's never longer than `turn` and `grace` together. A
+request that hasn't begun gets no grace. The time past the turn is running time like any other, and
+begins a new charge. So **grace gives no time beyond a quota**: if that runs dry, a request is
+parked however little it has left.
+
 `--what-if` runs the same requests again with one thing changed: with `keep 1ms`, if there's no
-`keep` and the slice is over 1ms, then with a fifth of the slice, and then with no quotas.
+`keep` and the slice is over 1ms, then with a fifth of the slice, and then with no quotas. Each
+run has the same `grace`.
 
 - **Average use** is the time used divided by the time granted, as ACCOUNTS gives them. A last
   period that's cut short counts with its whole quota, so a short run can look idler than it was.
@@ -125,6 +134,11 @@ The proofs cover every scenario, but don't show that a run ends, or that it can'
 **The scheduler** (src/kernel.stet and the modules that it uses):
 - It uses the scenario's tree and limits, and no refill is early or late.
 - A task runs for just the time that its group was charged on that core.
+- No turn is longer than `turn` and `grace` together, and without `grace`, none is longer than
+  `turn`.
+- A group whose turn is up stays first on its core just when the request that ran is unfinished and
+  has no more than `grace` left. Otherwise it goes to the back of the queue, or leaves if it has no
+  more requests there, and a new turn begins.
 - Whenever time passes, a group that has requests on a core is either in that core's queue or
   parked, and is listed once.
 - A group is parked only by its own quota or an ancestor's, and whenever time passes, that has no
@@ -161,13 +175,14 @@ and its rules are checked against what ran where and when. That's all that cover
 - That each request is dealt to the right group and core at the right time, is served there in
   order, and reaches the report. The proof counts requests as the scheduler hands them over, and
   doesn't tell them apart.
-- That groups take fair turns on a core, and that a run is as long as it could be.
+- That groups take fair turns on a core, that a run is as long as it could be, and that the time
+  past a turn begins a new charge.
 - That no time is charged without being run, that a stall is put down to the innermost dry quota,
   which periods are dry, and how much time is stranded.
 - That queued groups fetch nothing at a hand-back, and which core goes next after one.
 - That no group starves on a core if no two groups under one quota have requests on the same core,
   and all quotas are often refilled together. Nor does one if all quotas share a period with room
-  for every turn twice over.
+  for every turn, with its grace, twice over.
 
 Everything that's printed is only tested too. On random scenarios, the tables, the average use, the
 shares of slow time, `--what-if` and `--csv` are worked out again from the plain version, and the
