@@ -136,9 +136,9 @@ The proofs cover every scenario, but don't show that a run ends, or that it can'
 - A task runs for just the time that its group was charged on that core.
 - No turn is longer than `turn` and `grace` together, and without `grace`, none is longer than
   `turn`.
-- A group whose turn is up stays first on its core just when the request that ran is unfinished and
-  has no more than `grace` left. Otherwise it goes to the back of the queue, or leaves if it has no
-  more requests there, and a new turn begins.
+- A turn that's up goes on just when the request that ran is unfinished and has no more than `grace`
+  left, though its group may then be parked. Otherwise the group goes to the back of the queue, or
+  leaves it if it has no more requests there, and a new turn begins.
 - Whenever time passes, a group that has requests on a core is either in that core's queue or
   parked, and is listed once.
 - A group is parked only by its own quota or an ancestor's, and whenever time passes, that has no
