@@ -113,68 +113,70 @@ no group starves on a core, however long that core's queue is. Otherwise one can
   they're refilled at the same moment, which for 100ms and 101ms is once in 10.1s.
 
 ## What's proved
-The proofs cover every scenario, but don't show that a run ends, or that it can't panic.
+The proofs cover every scenario, but don't show that a run ends, or that it can't panic. Below, a
+group's quotas are its own and its ancestors'. A quota is dry on a core when both its pool and that
+core's slice are empty, though other cores may still hold slices.
 
 **The accounting** (src/account.stet and src/ledger.stet):
 - Time granted always equals time used, time still held and time expired.
 - A group is never charged more than its quota between two refills.
-- A task is given time only if its group and every ancestor with a quota have that much left in
-  their current period, and each of them is charged exactly that much.
-- A task is refused only if its own group or an ancestor is dry. Charging or refilling a group
-  changes no unrelated group's account.
+- A task is given time only if each of its group's quotas has that much left in its current period,
+  and each is charged exactly that much.
+- A task is refused only if one of its group's quotas is dry on its core. Charging or refilling a
+  group changes no unrelated group's account.
 - A refill starts the group's next period with its whole quota in the pool, and all that was left
   expires.
-- At every level of a charge, a core takes from the pool only when its slice is empty, and takes a
-  whole slice or all that's left. So without `keep`, a period has at most quota ÷ slice trips,
-  rounded up.
-- A hand-back moves just what's above `keep` from the core's slice to the pool, for the group and
-  each ancestor that no group in that core's queue is under. Each pool that gets time counts one
+- A core takes from a pool only when its slice from that pool is empty, and takes a whole slice or
+  all that's left. So without `keep`, a period has at most quota ÷ slice trips, rounded up.
+- A hand-back moves just what's above `keep` from the core's slice to the pool, for each of the
+  group's quotas that no group in that core's queue can spend. Each pool that gets time counts one
   trip. Nothing is granted, used or lost, and no other account changes.
 
-**The scheduler** (src/kernel.stet and the modules that it uses):
-- It uses the scenario's tree and limits, and no refill is early or late.
+**The scheduler** (src/kernel.stet and the modules that it uses). One moment can have several steps,
+and a rule about where things stand holds once they're all done.
+- It uses the scenario's groups and quotas, and no refill is early or late.
 - A task runs for just the time that its group was charged on that core.
-- No turn is longer than `turn` and `grace` together, and without `grace`, none is longer than
-  `turn`.
-- A turn that's up goes on just when the request that ran is unfinished and has no more than `grace`
-  left, though its group may then be parked. Otherwise the group goes to the back of the queue, or
-  leaves it if it has no more requests there, and a new turn begins.
-- Whenever time passes, a group that has requests on a core is either in that core's queue or
-  parked, and is listed once.
-- A group is parked only by its own quota or an ancestor's, and whenever time passes, that has no
-  time for the core. No time passes while a core that has a queue isn't running. So throttling one
-  group never stops an unrelated one, which waits only for its turn.
+- No turn is longer than `turn` and `grace` together, by the core's own count, which includes every
+  run. That the count only starts again when a turn ends is only tested.
+- When a turn is up, it goes on if the request that ran is unfinished and has no more than `grace`
+  left, though a dry quota may still park it. Otherwise the group goes to the back of the queue, or
+  leaves it if it has no more requests there.
+- A group that has requests on a core is either in that core's queue, once, or parked.
+- A group is only parked by one of its quotas, and only while that's dry on the core. A core
+  that has a queue is never idle. So throttling one group never stops an unrelated one, which waits
+  only for its turn.
 - A parked group stays parked until exactly the next refill of the quota that ran dry, a hand-back
   that gives that quota time for its core, or the end of the run. Of those that a hand-back could
   wake, the first in line always goes next.
-- With `keep`, whenever time passes, no core holds more than `keep` of a quota that no group in its
-  queue can spend. Nothing is handed back without `keep`, or at the moment that the run ends.
-- A group that's parked takes a place behind all the others, unless it has one. It keeps that place
-  until it runs on that core, and then gives it up.
-- A group that's in a core's queue fetches at a refill just when it holds a place, and the refill is
-  of its own quota or an ancestor's. Whatever it gets, it keeps its position and its place.
-- Those groups and the ones that wake fetch their slices in the order of their places, after all of
-  that moment's refills, and before any request arrives or any core chooses. One that wakes then
-  joins the back of its core's queue, unless it's refused.
+- With `keep`, no core holds more than `keep` of a quota that no group in its queue can spend.
+  Nothing is handed back without `keep`, or at the moment that the run ends.
+- A group that's parked takes a place at the back of the line, unless it has one. It keeps that
+  place until it runs on that core, and then gives it up.
+- When one of a queued group's quotas is refilled, the group fetches slices if it has a place in
+  line. No other queued group does. Whatever it gets, it moves neither in the queue nor in the line.
+- At a refill, those groups and the ones that wake fetch in the order of the line. That comes after
+  all of that moment's refills, and before any request arrives or starts to run. One that wakes
+  joins the back of its core's queue, unless it's parked again.
 - As many requests are reported as the scenario sends. None leaves its core unfinished until the run
   ends.
 - A request's throttled time is exactly how long its group was parked on its core while it was
-  there. Its running and throttled times never add up to more than it took, and the rest is what's
-  called queued.
+  there. Its running and throttled times never add up to more than its reported latency, and the
+  rest is called queued. That the latency itself is right is only tested.
 
 **Three steps of the report** (src/explanation.stet, src/summary.stet and src/what_if.stet):
-- The share that's rounded to give average use is never over 100%.
-- Counting a slow request shares out all of its time, and a quick one adds nothing to the shares.
-- Each scenario that `--what-if` tries differs in one thing: `keep 1ms`, a fifth of the slice,
-  rounded up, or no quotas.
+- Average use, before it's rounded, is never over 100%.
+- All of a slow request's time is added to the totals for running, throttled and queued, and none of
+  a quick one's is.
+- Each scenario that `--what-if` tries differs from the given one in one thing: `keep 1ms`, a fifth
+  of the slice (rounded up), or no quotas.
 
 ## What's only tested
 On random scenarios, the kernel is compared with a plain version that goes a microsecond at a time,
 and its rules are checked against what ran where and when. That's all that covers these:
 
-- That each request is dealt to the right group and core at the right time, is served there in
-  order, and reaches the report. The proof counts requests as the scheduler hands them over, and
-  doesn't tell them apart.
+- That each request is dealt to the right group and core, at the right time and with the right work,
+  is served there in order, and reaches the report with the right latency. The proof counts requests
+  as the scheduler hands them over, and doesn't tell them apart.
 - That groups take fair turns on a core, that a run is as long as it could be, and that the time
   past a turn begins a new charge.
 - That no time is charged without being run, that a stall is put down to the innermost dry quota,
