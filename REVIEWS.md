@@ -85,3 +85,82 @@ now says that these parts are only tested.
   for longer than `turn` and `grace`.
 - `Kernel.end_run` reports each request as ending when the whole run does.
 - `Kernel.deal` gives each request 1us of work, whatever its burst says.
+
+## 2027-01-07, second review, at 6ac2a93
+The code hasn't changed since the review above, so its two bugs still stand.
+
+### What was tried
+- Every sentence and picture under WHY, in 6,000 random scenarios of up to 30 cores, against a new
+  model of the scheduler. All 9,317 explanations agreed. Every `--what-if` cell, including
+  `keep 1ms` and pool trips, agreed with a separate run of the changed scenario.
+- Wrong and repeated options, links, pipes, closed and full streams, UTF-16, a scenario given twice,
+  and examples/shop.txt cut short at every byte. Each was read or refused, and none panicked.
+- How fast a group gets on, where README.md says that it can't starve. That found bug 1.
+- The time for 100,000 slow services, 1,000 services on each of 1024 cores, long backlogs and long
+  runs. A search of some thousands of nested scenarios with `keep` found bug 2.
+
+### Bugs
+**1. A group all but starves on a busy core when its quota is just over a whole number of slices.**
+There's one quota, and one group under it.
+
+    cores 2
+    duration 600s
+    group a quota=5.01ms
+    group x
+    group y
+    group z
+    burst a work=600s cores=0
+    burst x work=600s cores=1
+    burst y work=600s cores=1
+    burst z work=600s cores=1
+    burst a work=5ms cores=1
+
+The last request should end within a few periods, as it does with `quota=5ms`. README.md and rule 8
+of NOTES.md say that here "no group starves on a core, however long that core's queue is", and
+README.md counts a wait of 10.1s as starving. But core 0 gets the whole slice in every period, and
+core 1 only the remainder, so a little more quota makes the request far slower:
+
+| `quota` | 5ms | 5.001ms | 5.01ms | 5.1ms | 6ms | 10ms |
+|-|-|-|-|-|-|-|
+| The request takes | 122ms | 499.9s | 49.9s | 4.9s | 407ms | 23ms |
+
+It's the same with `keep 1ms`, with ten busy groups on core 1, and with `quota=20.01ms` where `a` is
+busy on four other cores. With only `x` and `y`, it takes 314ms. The group does run in each period,
+for as little as 1us, and no finer rule in NOTES.md was seen to be broken. So the owner may prefer
+to narrow the promise.
+
+**2. With `keep 0ms`, a healthy machine with nested quotas can take minutes to report on.** No
+period here is dry, no request is slow, and the longest takes 3.68ms.
+
+    cores 2000
+    duration 60s
+    keep 0ms
+    group p quota=1600ms
+    group p/a quota=100ms
+    group p/b quota=600ms
+    group p/c quota=1000ms
+    burst p/a requests=4000 work=10us every=50ms at=1ms
+    burst p/b requests=4000 work=50us every=50ms
+    burst p/c requests=2000 work=170us every=50ms
+
+It should take seconds. For about as many requests (12 million), README.md gives 10 s, or 2.5 times
+that with `keep 1ms`, and says that "hand-backs stay quick when thousands of groups are parked".
+The report took 3.2 s without `keep`, 7.5 s with `keep 1ms`, and 48 s with `keep 0ms`. `--csv` also
+took 48 s. With four times the cores, quotas and requests, the report took 228 s, against 20 s
+without `keep`.
+
+### Gaps, for the owner to decide
+- **Average use can halve when a run is 1ms longer.** README.md names this. With one core,
+  `group a quota=20ms` and `burst a work=1s`, the explanation says "used 100% of its limit on
+  average" for `duration 100ms`, and 53% for `duration 101ms`, with no warning. So a group that's
+  simply over its limit looks like one that stalls while below it.
+- **A parent that's just as dry looks as if it has room.** NOTES.md puts a stall down to the
+  innermost quota. With `pod` and `pod/a` both at `quota=20ms`, and one request of 50ms in a run of
+  1s, `pod` has 0 of 10 dry periods and isn't in the explanation. But raising `pod/a` to 200ms
+  leaves the request at 210ms.
+- **A waiting request takes about 100 bytes, even with `--csv`.** README.md gives only the 8 bytes
+  for one that has ended. With `cores 64`, `duration 100s`, `group a quota=5ms` and
+  `burst a work=1ms every=10us`, 10 million requests take 1.0 GB, or 1.1 GB for the report.
+- **A long run is slow however few its requests.** README.md gives times only by requests. With
+  `cores 64`, `duration 86400s`, no quotas and one request of 86400s on each core, the report takes
+  144 s.
