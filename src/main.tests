@@ -421,3 +421,50 @@ test "time past a turn is a new charge, and --what-if keeps the grace" with scen
     expect run_command("--what-if -", input: input) == CommandResult { stdout }
   })
 }
+
+test "time that's stranded just as the run ends went unused, and is still held" with scenarios {
+  input = """
+    cores 2
+    duration 100ms
+    group a quota=5ms
+    burst a requests=2 work=1ms
+    """
+
+  stdout = """
+    2 cores for 100ms, with slices of 5ms
+
+    QUOTAS
+      group          limit  average use  dry periods  stranded  charges  pool trips
+      a      5ms per 100ms          20%       1 of 1       4ms        1           1
+
+    REQUESTS
+      group  requests  unfinished  slow  p50    p99    max
+      a             2           1     1  1ms  100ms  100ms
+
+    WHY a WAS SLOW
+      1 of 2 requests took more than 50ms. That time was 0% running, 100% throttled
+      and 0% queued for a core. Throttling held up 1, of which 1 waited for a refill
+      while slices were stranded on other cores.
+      a used 20% of its limit on average, and ran dry in 1 of 1 period. When it did,
+      it used 20% of the period's 5ms, and 80% was stranded in slices that went
+      unused.
+
+      The slowest reached core 1 at 0ms and was still unfinished after 100ms: 0ms
+      running, 100ms throttled by a and 0ms queued. While it was parked, 4ms went
+      unused on other cores.
+
+                      0ms                                        100ms
+      core 0          #...............................................  4ms stranded
+      core 1          xxxxxxxxxxxxxxxxxxxxxxxxxxxxxxxxxxxxxxxxxxxxxxxx  <- the request
+                      # running   x throttled   + both   . neither
+
+    ACCOUNTS
+      group  granted  = used  + held  + expired
+      a          5ms     1ms     4ms        0ms
+
+    """
+
+  with_tool(() => {
+    expect run_command("-", input: input) == CommandResult { stdout }
+  })
+}
