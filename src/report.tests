@@ -31,3 +31,18 @@ test "counts, shares and pictures are the same if microseconds become hours" (se
   scenario = samples.sample(seed, 0)
   expect words_besides_times(samples.stretched(scenario, stretch)) == words_besides_times(scenario)
 }
+
+// Nothing is refilled as the run ends, so what's stranded then is still held.
+test "nothing above ACCOUNTS calls time expired if some that was stranded is held" (seed: Int) {
+  for sample in samples.several(seed) {
+    for group in sample.groups {
+      limit = group.limit else continue
+      scenario = Scenario { ..sample, duration: sample.duration.round_up(limit.period) }
+      events = samples.events_of(scenario)
+      if events.any(event => event is :stranded(slice) and slice.at == scenario.duration) {
+        above = report(scenario, has_what_if: false).cut_text("\nACCOUNTS\n").0
+        expect not above.contains("expir")
+      }
+    }
+  }
+}
