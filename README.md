@@ -16,10 +16,10 @@ This is part of that report, all of which is in [examples/shop.report](examples/
       for a refill while slices were stranded on other cores.
       shop/api used 25% of its limit on average, and ran dry in 10 of 20 periods.
       When it did, it used 40% of the period's 40ms, and 60% was stranded in slices
-      that expired unused.
+      that went unused.
 
       The slowest reached core 10 at 10ms and took 92ms: 2ms running, 90ms throttled
-      by shop/api and 0ms queued. While it was parked, 24ms expired unused on other
+      by shop/api and 0ms queued. While it was parked, 24ms went unused on other
       cores.
 
                       10ms                                       102ms
@@ -86,7 +86,9 @@ run has the same `grace`.
 - **Throttled** time is spent parked, and **queued** time behind other requests.
 - A **dry period** is one that ends with something still parked by the group's empty pool.
 - **Stranded** time sat in other cores' slices to the end of a dry period. A request's figure is for
-  the refills that it waited for, so requests that waited together show the same time.
+  the refills that it waited for, so requests that waited together show the same time. It expires at
+  the refill, but nothing is refilled as the run ends. So time stranded by a period that ends just
+  as the run does is still held in ACCOUNTS.
 - **Handed back** is the total that returned to the pool, and is only shown with `keep`. The same
   time can be lent and returned again, so it can be more than was granted.
 - A **charge** is one stretch of running, paid from a core's slice. A **pool trip** fetches a slice,

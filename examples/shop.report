@@ -35,10 +35,10 @@ WHY shop/api WAS SLOW
   for a refill while slices were stranded on other cores.
   shop/api used 25% of its limit on average, and ran dry in 10 of 20 periods.
   When it did, it used 40% of the period's 40ms, and 60% was stranded in slices
-  that expired unused.
+  that went unused.
 
   The slowest reached core 10 at 10ms and took 92ms: 2ms running, 90ms throttled
-  by shop/api and 0ms queued. While it was parked, 24ms expired unused on other
+  by shop/api and 0ms queued. While it was parked, 24ms went unused on other
   cores.
 
                   10ms                                       102ms

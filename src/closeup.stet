@@ -81,7 +81,7 @@ fn Closeup.story(self, scenario: Scenario) -> Text {
     + "{time_text(@request.latency())}: {parts.join(", ")} "
     + "and {time_text(@request.queued())} queued."
   if @request.stranded > 0 {
-    text += " While it was parked, {time_text(@request.stranded)} expired unused on other cores."
+    text += " While it was parked, {time_text(@request.stranded)} went unused on other cores."
   }
 
   text

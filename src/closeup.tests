@@ -20,7 +20,7 @@ test "the picture shows the stall, and the cores that held the missing time" {
   expect closeups_of(scenario)[0].describe(scenario) == """
 
       The slowest reached core 4 at 0ms and was still unfinished after 96ms: 6ms
-      running, 90ms throttled by a and 0ms queued. While it was parked, 9ms expired
+      running, 90ms throttled by a and 0ms queued. While it was parked, 9ms went
       unused on other cores.
 
                       0ms                                         96ms

@@ -47,7 +47,7 @@ fn describe_quota(scenario: Scenario, totals: Summary, id: Size) -> Text {
   stranded = if quota.stranded == 0 {
     "none was stranded"
   } else {
-    "{percent(quota.stranded, dry_quota)} was stranded in slices that expired unused"
+    "{percent(quota.stranded, dry_quota)} was stranded in slices that went unused"
   }
 
   // A dry period that the end of the run cut short has an empty pool, and slices yet to expire.

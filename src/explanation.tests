@@ -14,7 +14,7 @@ test "stranded slices are blamed on the ancestor that lent them" {
       + "99% throttled and 0% queued for a core. Throttling held up 1, of which 1 waited for a "
       + "refill while slices were stranded on other cores. a used 15% of its limit on average, and "
       + "ran dry in 1 of 2 periods. When it did, it used 20% of the period's 10ms, and 80% was "
-      + "stranded in slices that expired unused."
+      + "stranded in slices that went unused."
 }
 
 test "a quota that's really used up isn't blamed on stranding" {

@@ -119,7 +119,7 @@ fn quota_sentences(scenario: Scenario, plain: Model, id: Size) -> Text {
   used = share(dry.sum(period => period.used), dry.size * limit.quota)
   stranded = match dry.sum(period => period.stranded) {
     0 => "none was stranded"
-    time => "{share(time, dry.size * limit.quota)} was stranded in slices that expired unused"
+    time => "{share(time, dry.size * limit.quota)} was stranded in slices that went unused"
   }
 
   rest = match dry.sum(period => period.held) {

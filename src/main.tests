@@ -270,12 +270,12 @@ test "a group that wakes early can be parked by another quota until its refill" 
       while slices were stranded on other cores.
       p used 50% of its limit on average, and ran dry in 1 of 2 periods. When it
       did, it used 90% of the period's 10ms, and 10% was stranded in slices that
-      expired unused.
+      went unused.
       p/a used 30% of its limit on average. Each time that it ran out, a core handed
       time back before the refill.
 
       The slowest reached core 1 at 0ms and took 101ms: 1ms running, 2ms throttled
-      by p/a, 98ms throttled by p and 0ms queued. While it was parked, 1ms expired
+      by p/a, 98ms throttled by p and 0ms queued. While it was parked, 1ms went
       unused on other cores.
 
                       0ms                                        101ms
@@ -321,10 +321,10 @@ test "what idle cores keep can still be stranded" with scenarios {
       while slices were stranded on other cores.
       a used 60% of its limit on average, and ran dry in 1 of 2 periods. When it
       did, it used 80% of the period's 10ms, and 20% was stranded in slices that
-      expired unused.
+      went unused.
 
       The slowest reached core 4 at 0ms and took 102ms: 2ms running, 100ms throttled
-      by a and 0ms queued. While it was parked, 2ms expired unused on other cores.
+      by a and 0ms queued. While it was parked, 2ms went unused on other cores.
 
                       0ms                                        102ms
       cores 0-1       #...............................................  1ms stranded each
