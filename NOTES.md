@@ -20,7 +20,8 @@
 7. At a refill, nobody is served ahead of a group that has been in line longer and is waking or
    queued under a quota that's refilled then.
 8. Where all quotas share a period, and no two groups under one quota have requests on the same
-   core, no group starves on a core, however long that core's queue is.
+   core, a group that's waiting on a core gets to run there again, however long that core's queue
+   is. It's promised no fair share of the quota.
 9. Average use is never over 100%.
 10. With `keep`, whenever time passes, no core holds more than `keep` of a quota that no group in
     its queue can spend.

@@ -103,9 +103,32 @@ takes about 2.5 times as long. It keeps 8 bytes for each request that has ended,
 none. Each quota takes 8 bytes for every core, so a service on each of 8192 cores needs about
 540 MB, or twice that if any is slow.
 
-## When a group can still starve
+## When a group can starve
 Where all quotas share a period, and no two groups under one quota have requests on the same core,
-no group starves on a core, however long that core's queue is. Otherwise one can, in two ways:
+a group that's waiting on a core gets to run there again, however long that core's queue is. That's
+all that's promised. **It gets no fair share of the quota,** and may run for as little as 1us at a
+time:
+
+    cores 2
+    duration 60s
+    group a quota=5.01ms
+    group x
+    group y
+    group z
+    burst a work=60s cores=0
+    burst x work=60s cores=1
+    burst y work=60s cores=1
+    burst z work=60s cores=1
+    burst a work=5ms cores=1
+
+The last request takes 49.9s, against 122ms with `quota=5ms`. In each period core 0 takes a whole
+slice, and core 1 gets only the 0.01ms that's left over.
+
+To avoid that, make the quota a whole number of slices, or use a smaller slice. The request takes
+23ms with `quota=10ms`, and 407ms with `slice 1ms`. `keep` doesn't help, since core 0 uses all of
+its slice.
+
+In other scenarios a group may not get to run at all, in two ways:
 
 - **Two groups under one quota share a core.** A slice belongs to the core, so a group that's ahead
   in the queue can spend the one that the other fetched. If the queue can take longer than a period,
@@ -184,9 +207,9 @@ and its rules are checked against what ran where and when. That's all that cover
 - That no time is charged without being run, that a stall is put down to the innermost dry quota,
   which periods are dry, and how much time is stranded.
 - That queued groups fetch nothing at a hand-back, and which core goes next after one.
-- That no group starves on a core if no two groups under one quota have requests on the same core,
-  and all quotas are often refilled together. Nor does one if all quotas share a period with room
-  for every turn, with its grace, twice over.
+- That a group gets to run again on a core if no two groups under one quota have requests on the
+  same core, and all quotas are often refilled together. So does one if all quotas share a period
+  with room for every turn, with its grace, twice over. Neither says how long it then runs.
 
 Everything that's printed is only tested too. On random scenarios, the tables, the average use, the
 shares of slow time, `--what-if` and `--csv` are worked out again from the plain version, and the

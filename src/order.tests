@@ -349,7 +349,45 @@ test "nothing is handed back as the run ends, or from a slice that a refill has 
   expect summary.summarize(scenario).ledger.account(0).handed_back == 0
 }
 
-// The last two are the cases that README.md warns of.
+// The rest are the cases that README.md warns of.
+fn beside_three_busy_groups(duration: Str, settings: Str) -> Text {
+  listed("""
+    cores 2
+    duration {duration}
+    {settings}
+    group x
+    group y
+    group z
+    burst a work={duration} cores=0
+    burst x work={duration} cores=1
+    burst y work={duration} cores=1
+    burst z work={duration} cores=1
+    burst a work=5ms cores=1
+    """)
+}
+
+test "a group on a busy core may get only what's left over of its quota in each period" {
+  expect beside_three_busy_groups("1s", "group a quota=5.01ms") == """
+    a,0,0,1000000,50000,950000,0,0,false
+    a,1,0,1000000,100,927450,72450,0,false
+    x,1,0,1000000,333900,0,666100,0,false
+    y,1,0,1000000,333000,0,667000,0,false
+    z,1,0,1000000,333000,0,667000,0,false
+    """
+}
+
+test "whole slices or smaller ones help such a group, and keep doesn't" {
+  (settings, latency) = each(
+    ("group a quota=5.01ms", 49_907_000),
+    ("group a quota=5.01ms\nkeep 0ms", 49_907_000),
+    ("group a quota=5.01ms\nslice 1ms", 407_000),
+    ("group a quota=5ms", 122_000),
+    ("group a quota=10ms", 23_000),
+  )
+
+  expect beside_three_busy_groups("60s", settings).starts_with("a,1,0,{latency},5000,")
+}
+
 test "a group can still starve if a sibling spends its core's slice before each of its turns" {
   requests = listed("""
     cores 1

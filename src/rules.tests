@@ -209,7 +209,7 @@ test "nobody is served ahead of a group that wakes then and has been in line lon
 // With one period that has room for every group's turn twice over, the group at the front of the
 // line can lose a period to each level above it, and no more. Nobody may wait longer than it takes
 // for everyone to have been at the front.
-test "no group starves on a core, however busy the others are" (seed: Int) {
+test "a parked group gets to run again, however busy the others are" (seed: Int) {
   var scenario = samples.sample(seed, 0)
   runs_over = each(false, true)
   period = 2 * scenario.groups.size * (scenario.turn + if runs_over { scenario.grace } else { 0 })
@@ -263,7 +263,7 @@ fn with_longest_turns(take scenario: Scenario) -> Scenario {
 // Whoever is first in line has its slices once all its quotas are refilled together, and runs
 // within one round of its core's queue. So nobody may go without running for longer than that takes
 // for everyone.
-test "no group that has its slices to itself starves, however long its core's queue" (seed: Int) {
+test "a group that has its slices to itself runs again, however long its core's queue" (seed: Int) {
   var scenario = without_shared_slices(samples.crowded(seed, 0))
   has_one_period = each(true, false)
   cycle = 1 + seed.floor_mod(20)
