@@ -1,9 +1,7 @@
 # Notes
 
 ## Open questions
-- The ticket for `grace` says that a request that's nearly done runs to its end "without a break".
-  That clashes with rule 1 when its quota, or an ancestor's, runs dry first. Rule 1 is kept, so the
-  request is parked like any other. Is that what was meant?
+None.
 
 ## Rules that must always hold
 1. A task runs only while its group and every ancestor have time left, so no group uses more than
