@@ -5,7 +5,7 @@ import ./account { Account }
 import ./events { Event, Period, Request, Run, Stall, Stranding }
 import ./lane { Lane }
 import ./ledger { Ledger, is_dry, is_untouched, is_within }
-import ./scenario { Burst, Group, Scenario }
+import ./scenario { Burst, Group, Scenario, requests_sent, sent_by }
 import ./spenders { Seat, Spenders, can_be_spent }
 import ./timers { Timers }
 import ./units { Micros, Span }

@@ -193,20 +193,7 @@ spec fn Kernel.is_first_in_line(self, id: Size) -> Bool {
 
 spec fn waiting_in(lanes: [Lane]) -> Int { lanes.sum(lane => lane.waiting()) }
 
-// How many requests a burst sends before `end`, if it next arrives at `at`.
-spec fn sent_by(burst: Burst, at: Int, end: Int) -> Int {
-  decreases max(end - at, 0)
-
-  if at >= end { return 0 }
-  interval = burst.repeat else return burst.requests
-  burst.requests + sent_by(burst, at + interval, end)
-}
-
-spec fn requests_sent(scenario: Scenario) -> Int {
-  scenario.bursts.sum(burst => sent_by(burst, burst.at, scenario.duration))
-}
-
-// The same, if `times` has each burst's next arrival.
+// How many requests are still to be sent, if `times` has each burst's next arrival.
 spec fn sent_from(scenario: Scenario, times: [Int]) -> Int {
   range_list(0, scenario.bursts.size)
     .sum(id => sent_by(scenario.bursts[id], times.get(id) else timers.unset, scenario.duration))

@@ -3,9 +3,14 @@
 import cli
 import io
 import system
+import ./kernel
 import ./parser
 import ./report
 import ./request_list
+import ./scenario { requests_sent }
+
+// No scenario that would send more than this many requests is ever started, with any option.
+claim before kernel.run(started, _) { requests_sent(started) <= 1_000_000_000 }
 
 // Simulates nested processor quotas, and explains why requests were slow.
 data Options {

@@ -32,3 +32,16 @@ pub data Burst {
   first_core: Size,
   last_core: Size,
 } where first_core <= last_core
+
+// How many requests a burst sends before `end`, if it next arrives at `at`.
+pub spec fn sent_by(burst: Burst, at: Int, end: Int) -> Int {
+  decreases max(end - at, 0)
+
+  if at >= end { return 0 }
+  interval = burst.repeat else return burst.requests
+  burst.requests + sent_by(burst, at + interval, end)
+}
+
+pub spec fn requests_sent(scenario: Scenario) -> Int {
+  scenario.bursts.sum(burst => sent_by(burst, burst.at, scenario.duration))
+}
