@@ -26,10 +26,15 @@ None.
 11. Whenever time passes, no group is parked by a quota that has time for its core.
 12. No turn is longer than `turn` and `grace` together.
 13. Without `grace`, or with `grace 0ms`, no turn runs over, and the two give the same answers.
+14. No scenario that would send more than 1000000000 requests is started, and no other is refused
+    for how many it sends.
+15. The report never calls time expired that ACCOUNTS counts as held.
 
 ## Other rules that a user would notice
 - A group is throttled a core at a time. Other cores finish the slices that they hold.
 - Each `burst` line deals from its own first core, and carries on from where it was when it repeats.
+- A `requests` of over 9223372036854775807 is refused as not being a count, even in a burst that
+  never arrives.
 - Requests stay on the core that they're dealt to.
 - A task pays as it starts to run, up to the end of its work, its turn, a slice or a period. That
   time is spoken for, so a group that wakes on the same core meanwhile can't count on it.

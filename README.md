@@ -57,6 +57,11 @@ microseconds, up to 1000000s.
 Each `burst` line deals from its own first core. So several lines of one request each all land on
 the same core, unless `cores` says otherwise.
 
+A scenario may send at most 1000000000 requests, counting every `burst` line each time that it
+arrives before the run ends. One that would send more is a mistake, and the message names the first
+line that takes the total over the limit. Other mistakes are reported first. A scenario within the
+limit can still need more memory than you have (see Time and memory).
+
 ## Reading the report
 Each period, a group's pool is refilled to its quota, and what was left expires. To run a task, a
 core needs a slice from the task's group and from each ancestor that has a quota. If it has none and
@@ -97,11 +102,17 @@ run has the same `grace`.
   that it had taken by then, which can flatter them. So a `--what-if` cell also says how many that
   run left unfinished, if any, as in `5ms (0, 6 unfinished)`.
 
+## Time and memory
 A report on 13 million requests to 100 services on 256 cores takes about 10 seconds and 390 MB,
 when many of them back up (the busy machine in test/large.sh, run for 270s). With `keep 1ms` it
-takes about 2.5 times as long. It keeps 8 bytes for each request that has ended, and `--csv` keeps
-none. Each quota takes 8 bytes for every core, so a service on each of 8192 cores needs about
-540 MB, or twice that if any is slow.
+takes about 2.5 times as long.
+
+- **A waiting request takes about 110 bytes,** even with `--csv`, so 10 million of them take 1.1 GB.
+  Those that one burst brings to a core at the same moment share those bytes.
+- The report keeps 8 bytes for each request that has ended, and up to as much again to sort them. So
+  it needs 8 to 16 GB at the limit of 1000000000. `--csv` keeps none.
+- Each quota takes 8 bytes for every core, so a service on each of 8192 cores needs about 540 MB, or
+  twice that if any is slow.
 
 ## When a group can starve
 Where all quotas share a period, and no two groups under one quota have requests on the same core,
@@ -141,6 +152,11 @@ In other scenarios a group may not get to run at all, in two ways:
 The proofs cover every scenario, but don't show that a run ends, or that it can't panic. Below, a
 group's quotas are its own and its ancestors'. A quota is dry on a core when both its pool and that
 core's slice are empty, though other cores may still hold slices.
+
+**The limit on requests** (src/main.stet and src/scenario.stet):
+- No scenario that would send more than 1000000000 requests is started, with any option.
+- The check refuses just those scenarios, and picks the first burst that takes the total over. That
+  the message names that burst's line, and comes after other mistakes, is only tested.
 
 **The accounting** (src/account.stet and src/ledger.stet):
 - Time granted always equals time used, time still held and time expired.

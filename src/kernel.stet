@@ -291,10 +291,8 @@ fn lay_out_lanes(scenario: Scenario) -> (List<Lane>, List<Dealer>) {
 
 // How many of a burst's cores, counting from its first, are dealt a request before the run ends.
 fn cores_reached(burst: Burst, duration: Span) -> Int {
-  if burst.at >= duration { return 0 }
-  arrivals = (duration - burst.at).ceil_div(burst.repeat else duration)
   width = burst.last_core - burst.first_core + 1
-  min(arrivals * min(burst.requests, width), width)
+  min(burst.arrivals(duration) * min(burst.requests, width), width)
 }
 
 // No lane is served until every pool that's due has been refilled, since it may need several of

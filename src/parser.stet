@@ -1,5 +1,5 @@
 // Reads a scenario file, whose format is in README.md.
-import ./scenario { Burst, Group, RequestCount, Scenario }
+import ./scenario { Burst, Group, RequestCount, Scenario, max_requests, requests_sent }
 import ./units { CoreCount, Limit, Micros, Span }
 
 // These are Linux's defaults.
@@ -16,6 +16,8 @@ pub data Mistake { line: Int?, message: Text }
 type Line { number: Int, keyword: Str, subject: Str, options: Map<Text, Text> }
 
 pub fn parse(text: Str) -> Scenario {
+  claim if succeeds { requests_sent(result) <= 1_000_000_000 }
+
   lines = split_lines(text)
 
   // Settings are read first, so that they can be anywhere in the file.
@@ -28,6 +30,15 @@ pub fn parse(text: Str) -> Scenario {
     } else if line.keyword == "burst" {
       scenario.bursts.push(read_burst(line, positions, scenario.cores))
     }
+  }
+
+  // This comes last, so that any other mistake is reported first.
+  if scenario.first_over_limit() is some(id) {
+    fail lines
+      .filter(line => line.keyword == "burst")[id]
+      .mistake(
+        "a scenario can send at most {max_requests} requests, and this burst takes it over that"
+      )
   }
 
   scenario

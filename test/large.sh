@@ -89,6 +89,16 @@ burst huge work=1us every=2us
 END
 expect_line "huge 1000000s per 0.002ms <1% 0 of 10000000 0ms 9999999999990s 10000000 20000000"
 
+# The most requests are started, and one more is refused. The list is cut off at its first request.
+printf 'cores 1\nduration 200ms\ngroup a\nburst a requests=1000000000 work=1ms\n' > most
+test "$("$PROGRAM" --csv most 2> error | sed -n '2{p;q;}')" = "a,0,0,1000,1000,0,0,0,true"
+echo "burst a work=1ms" >> most
+code=0
+"$PROGRAM" most > report 2> error || code=$?
+test "$code" -eq 1
+test ! -s report
+grep -q "line 5: .* 1000000000 " error
+
 # Output that can't be written isn't reported as success.
 if [ -w /dev/full ]; then
   code=0
