@@ -1,0 +1,36 @@
+#!/bin/sh
+# However many slow services share a quota, explaining them takes a few times as long as --csv.
+set -eu
+
+# Prints how many milliseconds the program took on the scenario.
+time_of() {
+  start=$(date +%s%N)
+  "$PROGRAM" "$@" scenario > report
+  echo $((($(date +%s%N) - start) / 1000000))
+}
+
+# Puts a service on each core, inside `p`. The last argument is awk for the options of its burst.
+check() {
+  awk -v cores="$1" -v duration="$2" 'BEGIN {
+    print "cores " cores
+    print "duration " duration
+    print "group p quota=" cores * 2.5 "ms"
+    light = "work=1ms every=100ms"
+    for (core = 0; core < cores; core++) {
+      print "group p/g" core
+      print "burst p/g" core " cores=" core " " ('"$3"')
+    }
+  }' > scenario
+  listing=$(time_of --csv)
+  explaining=$(time_of)
+  test "$(grep -c '^WHY' report)" -ge $(($1 / 2))
+  test "$explaining" -le $((8 * listing + 2000)) || {
+    echo "the report took ${explaining}ms and --csv ${listing}ms, for: $*"
+    exit 1
+  }
+}
+
+check 4096 60s 'core % 2 ? light : "work=10s"'
+grep -q "and 2,036 more cores" report
+check 8192 1s 'light'
+grep -q "cores 0-4095 .* 4ms stranded each" report
