@@ -107,6 +107,51 @@ test "a picture shows what the service did on each core, and marks just the requ
   }
 }
 
+// What each core stranded at the refills that a request waited for.
+fn plain_stranded(events: [Event], request: Request, cores: Size) -> List<Int> {
+  var refills = Set<(Size, Int)>(), times = List.filled(cores, 0)
+  for event in events {
+    if event is :stalled(stall)
+        and stall.group == request.group
+        and stall.core == request.core
+        and not stall.ended_early
+        and max(stall.from, request.arrived) < min(stall.until, request.ended) {
+      _ = refills.add((stall.by, stall.until))
+    }
+
+    if event is :stranded(slice) and refills.has((slice.group, slice.at)) {
+      times[slice.core] += slice.time
+    }
+  }
+
+  times
+}
+
+test "a picture gives what each core stranded, however many services waited" (seed: Int) {
+  scenario = samples.sharing(seed)
+  events = samples.events_of(scenario)
+  for closeup in closeups_of(scenario) {
+    stranded = plain_stranded(events, closeup.request, scenario.cores)
+    var is_shown = stranded.map(_ => false), hidden = 0
+    for line in closeup.picture().lines() {
+      words = line.words().list()
+      if words is ["and", count, ..] { hidden = count.to_int() else panic("it's a count") }
+      ["core" | "cores", range, ..] = words else continue
+      ends = range.split('-').map(number => number.to_int() else panic("it's a core's number"))
+      for core in ends[0]..=ends[ends.size - 1] {
+        is_shown[core] = true
+        expect stranded[core]
+          == if line.contains("stranded") { units.parse_time(words[3]) } else { 0 }
+      }
+    }
+
+    left_out = List.filled_by(scenario.cores, core => core).filter(core => not is_shown[core])
+    expect hidden == left_out.count(core => {
+      stranded[core] > 0 or plain_bar(events, closeup.request, core) != ".".repeat(48)
+    })
+  }
+}
+
 test "the request's core has its own line, though its neighbors look the same" {
   scenario = parser.parse("""
     cores 3

@@ -60,6 +60,32 @@ pub fn crowded(seed: Int, index: Int) -> Scenario {
   scenario
 }
 
+// Many services under one quota, some inside a second, on more cores than a picture has room for.
+pub fn sharing(seed: Int) -> Scenario {
+  var rng = random.new(seed), scenario = Scenario { ..sample(seed, 0), groups: [], bursts: [] }
+  scenario.cores = rng.between(10, 40)
+  for id in 0..2 {
+    limit = Limit { quota: rng.between(20, 90), period: rng.between(4, 12) }
+    scenario.groups.push(Group { name: "p{id}", parent: Size.of(id - 1), limit, slow: 0 })
+  }
+
+  for group in 2..rng.between(8, 24) {
+    scenario.groups.push(Group { name: "g{group}", parent: rng.below(2), limit: none, slow: 0 })
+    first_core = rng.below(scenario.cores)
+    scenario.bursts.push(Burst {
+      group,
+      requests: rng.between(1, 6),
+      work: if rng.chance(0.5) { 1 } else { rng.between(1, 60) },
+      at: rng.below(20),
+      repeat: rng.between(5, 20),
+      first_core,
+      last_core: min(first_core + rng.below(6), scenario.cores - 1),
+    })
+  }
+
+  scenario
+}
+
 // One request that outlasts any run.
 pub fn endless(group: Size, core: Size, at: Micros) -> Burst {
   Burst {

@@ -34,3 +34,13 @@ check 4096 60s 'core % 2 ? light : "work=10s"'
 grep -q "and 2,036 more cores" report
 check 8192 1s 'light'
 grep -q "cores 0-4095 .* 4ms stranded each" report
+
+# Each slowest request waits for its own stretch of refills, and each core strands its own amount.
+check 4096 30s 'core % 2 ? "every=100ms work=" 500 + core % 997 "us" \
+  : "at=" core * 7919 % 10000 "ms work=" 200 + core % 499 "ms"'
+
+# Neighboring cores strand time in different periods, and only look alike once it's added up.
+check 4096 30s 'core < 2048 ? "work=1ms every=200ms at=" core % 2 * 100 "ms" : "work=10s"'
+
+# Light services arrive all through the period, so that few wait for the same refills.
+check 4096 30s '"work=" 2 + core % 2 "ms every=" 90 + core % 23 "ms at=" core * 7919 % 100000 "us"'
