@@ -105,7 +105,8 @@ run has the same `grace`.
 ## Time and memory
 A report on 13 million requests to 100 services on 256 cores takes about 10 seconds and 390 MB,
 when many of them back up (the busy machine in test/large.sh, run for 270s). With `keep 1ms` it
-takes about 2.5 times as long.
+takes about 2.5 times as long. A report on 4096 slow services under one quota, each on its own core
+for 60s, takes 1 to 3 seconds and 40 to 100 MB.
 
 - **A waiting request takes about 110 bytes,** even with `--csv`, so 10 million of them take 1.1 GB.
   Those that one burst brings to a core at the same moment share those bytes.
@@ -229,8 +230,9 @@ and its rules are checked against what ran where and when. That's all that cover
 
 Everything that's printed is only tested too. On random scenarios, the tables, the average use, the
 shares of slow time, `--what-if` and `--csv` are worked out again from the plain version, and the
-picture from the kernel's events. Reading scenarios and the exit codes are tested by examples. A
-script checks that hand-backs stay quick when thousands of groups are parked or queued.
+picture from the kernel's events. Reading scenarios and the exit codes are tested by examples.
+Scripts check that hand-backs stay quick when thousands of groups are parked or queued, and that the
+report does when thousands of slow services share a quota.
 
 Indexes and arithmetic that aren't proved safe are checked at run time, as is that no charge is made
 while a refill is overdue, that a parked group doesn't run, and that no share is printed as over

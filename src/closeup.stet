@@ -2,6 +2,7 @@
 import ./events { Request, Run, Stall }
 import ./kernel
 import ./scenario { Scenario }
+import ./strandings { Stranded, Strandings }
 import ./units { Micros, time_text }
 import ./wording { paragraph }
 
@@ -10,45 +11,56 @@ const max_other_rows = 12
 
 pub type Closeup {
   request: Request,
-  rows: Map<Size, Row> = Map(),  // only for the cores that have something to show
+  bars: Map<Size, Bar> = Map(),  // only for the cores that have something to show
   throttled_by: Map<Size, Int> = Map(),
+  stranded: List<Stranded> = [],  // in the order of the cores
 }
 
-data Row { ran: u64 = 0, throttled: u64 = 0, stranded: i128 = 0 }
+data Bar { ran: u64 = 0, throttled: u64 = 0 }
+data Row { core: Size, bar: Bar = Bar {}, stranded: i128 = 0 }
 
 // `slowest` has an entry for each group. Those requests are only known once a run has ended, so
-// this runs the scenario again, which needs far less memory than keeping its events.
-pub fn watch(scenario: Scenario, slowest: [Request?]) -> List<Closeup?> {
+// this runs the scenario again, which needs far less memory than keeping its events. The close-ups
+// are shown one at a time, in the order of the groups, since each may list every core.
+pub fn watch(scenario: Scenario, slowest: [Request?], show: fn(Size, Closeup)) {
   var closeups = slowest.map(entry => entry.map(request => Closeup { request }))
-  if closeups.all(entry => entry is none) { return closeups }
+  if closeups.all(entry => entry is none) { return }
 
-  // The services whose watched request waited for the period that's now ending.
-  var waiting = List<Size>()
+  // The services whose watched request waited for the period that's now ending, and what it
+  // strands.
+  var waiting = List<Size>(), slices = List<Stranded>()
+  var strandings = Strandings(closeups.size, scenario.cores)
   _ = kernel.run(scenario, event => match event {
     :ran(run) => if edit closeups[run.group] is some(closeup) { closeup.add_run(run) }
     :stalled(stall) => if edit closeups[stall.group] is some(closeup) {
       if closeup.add_stall(stall) and not stall.ended_early { waiting.push(stall.group) }
     }
-    :stranded(slice) => for group in waiting {
-      edit closeup = closeups[group] else panic("only a watched service waits")
-      closeup.rows.get_or_insert(slice.core, Row {}).stranded += slice.time
+    :stranded(slice) => if not waiting.is_empty() {
+      slices.push(Stranded { core: slice.core, time: slice.time })
     }
-    :period(_) => waiting.clear()
+    :period(_) => if not waiting.is_empty() {
+      strandings.add(waiting, slices)
+      waiting.clear()
+      slices.clear()
+    }
     :request(_) => {}
   })
 
-  closeups
+  for id, entry in take closeups {
+    closeup = entry else continue
+    show(id, Closeup { ..closeup, stranded: strandings.total(id) })
+  }
 }
 
 fn Closeup.add_run(edit self, run: Run) {
   touched = @columns_of(run.from, run.until)
-  if touched != 0 { @rows.get_or_insert(run.core, Row {}).ran |= touched }
+  if touched != 0 { @bars.get_or_insert(run.core, Bar {}).ran |= touched }
 }
 
 // Returns whether the stall held up the watched request.
 fn Closeup.add_stall(edit self, stall: Stall) -> Bool {
   touched = @columns_of(stall.from, stall.until)
-  if touched != 0 { @rows.get_or_insert(stall.core, Row {}).throttled |= touched }
+  if touched != 0 { @bars.get_or_insert(stall.core, Bar {}).throttled |= touched }
   overlap = min(stall.until, @request.ended) - max(stall.from, @request.arrived)
   if stall.core != @request.core or overlap <= 0 { return false }
   @throttled_by.get_or_insert(stall.by, 0) += overlap
@@ -87,31 +99,56 @@ fn Closeup.story(self, scenario: Scenario) -> Text {
   text
 }
 
+// The request's core, and each other that has something to show, in order.
+fn Closeup.rows(self) -> List<Row> {
+  var cores = @bars.keys()
+  _ = cores.push_unique(@request.core)
+  cores.sort()
+
+  var rows = List<Row>(), next = 0
+  for slice in @stranded {
+    while cores.get(next) is some(core) and core <= slice.core {
+      rows.push(Row { core, bar: @bars.get(core) else Bar {} })
+      next += 1
+    }
+
+    if rows.last()?.core != slice.core { rows.push(Row { core: slice.core }) }
+    rows[rows.size - 1].stranded = slice.time
+  }
+
+  for core in cores[next..] { rows.push(Row { core, bar: @bars.get(core) else Bar {} }) }
+  rows
+}
+
 // Neighboring cores that look alike share a line, and those with nothing to show are left out.
 fn Closeup.picture(self) -> Text {
   from = time_text(@request.arrived)
   var text = picture_line("", from + time_text(@request.ended).pad_start(columns - from.size), "")
   var alike = 0, other_rows = 0, hidden_cores = 0
-  var cores = @rows.keys()
-  _ = cores.push_unique(@request.core)
-  for core in cores.sorted() {
-    row = @rows.get(core) else Row {}
+  rows = @rows()
+  for at, row in rows {
+    core = row.core
     is_watched = core == @request.core
-    if not is_watched and core + 1 != @request.core and @rows.get(core + 1) == row {
+    if not is_watched and other_rows == max_other_rows {
+      hidden_cores += 1
+      continue
+    }
+
+    if not is_watched
+        and core + 1 != @request.core
+        and rows.get(at + 1) == Row { ..row, core: core + 1 } {
       alike += 1
       continue
     }
 
     label = if alike == 0 { "core {core}" } else { "cores {core - alike}-{core}" }
     if is_watched {
-      text += picture_line(label, row.bar(), "<- the request")
-    } else if other_rows < max_other_rows {
+      text += picture_line(label, row.bar.symbols(), "<- the request")
+    } else {
       each = if alike == 0 { "" } else { " each" }
       note = if row.stranded > 0 { "{time_text(row.stranded)} stranded{each}" } else { "" }
-      text += picture_line(label, row.bar(), note)
+      text += picture_line(label, row.bar.symbols(), note)
       other_rows += 1
-    } else {
-      hidden_cores += alike + 1
     }
 
     alike = 0
@@ -136,7 +173,7 @@ table symbol(ran: Bool, throttled: Bool) -> Str {
   false | false => "."
 }
 
-fn Row.bar(self) -> Text {
+fn Bar.symbols(self) -> Text {
   var bar = ""
   for column in 0..columns {
     bar.add(symbol(((@ran >> column) & 1) == 1, ((@throttled >> column) & 1) == 1))

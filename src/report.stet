@@ -27,10 +27,9 @@ fn first_line(scenario: Scenario) -> Text {
 
 fn explanations(scenario: Scenario, totals: Summary) -> Text {
   var text = ""
-  for id, entry in closeup.watch(scenario, totals.services.map(service => service.slowest)) {
-    slowest = entry else continue
+  closeup.watch(scenario, totals.services.map(service => service.slowest), (id, slowest) => {
     text += explanation.explain(scenario, totals, id) + slowest.describe(scenario)
-  }
+  })
 
   text
 }
