@@ -624,3 +624,47 @@ test "services that share a quota each show what was stranded while they waited"
     expect run_command("-", input: input) == CommandResult { stdout }
   })
 }
+
+test "groups that nested quotas park by turns are all served, with keep 0ms" with scenarios {
+  input = """
+    cores 20
+    duration 200ms
+    keep 0ms
+    group p quota=16ms
+    group p/a quota=1ms
+    group p/b quota=6ms
+    group p/c quota=10ms
+    burst p/a requests=40 work=10us every=50ms at=1ms
+    burst p/b requests=40 work=50us every=50ms
+    burst p/c requests=20 work=170us every=50ms
+    """
+
+  stdout = """
+    20 cores for 200ms, with slices of 5ms, of which an idle core keeps up to 0ms
+
+    QUOTAS
+      group           limit  average use  dry periods  stranded  handed back  charges  pool trips
+      p      16ms per 100ms          73%       0 of 2       0ms     559.22ms      404         330
+      p/a     1ms per 100ms          80%       0 of 2       0ms       47.2ms      160         160
+      p/b     6ms per 100ms          67%       0 of 2       0ms     222.52ms      162         162
+      p/c    10ms per 100ms          68%       0 of 2       0ms     280.14ms       82         162
+
+    REQUESTS
+      group  requests  unfinished  slow     p50     p99     max
+      p/a         160           0     0   0.5ms  1.95ms  1.95ms
+      p/b         160           0     0  0.78ms     3ms     3ms
+      p/c          80           0     0  1.12ms  2.83ms  2.83ms
+
+    ACCOUNTS
+      group  granted  = used  + held  + expired
+      p         32ms  23.2ms   4.4ms      4.4ms
+      p/a        2ms   1.6ms   0.2ms      0.2ms
+      p/b       12ms     8ms     2ms        2ms
+      p/c       20ms  13.6ms   3.2ms      3.2ms
+
+    """
+
+  with_tool(() => {
+    expect run_command("-", input: input) == CommandResult { stdout }
+  })
+}

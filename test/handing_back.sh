@@ -1,5 +1,6 @@
 #!/bin/sh
-# A hand-back takes about as long however many groups are parked or queued.
+# A hand-back takes about as long however many groups are parked or queued, and each group that it
+# wakes adds little.
 set -eu
 
 # Prints how many milliseconds the report took, on the scenario with one more line.
@@ -9,12 +10,13 @@ time_with() {
   echo $((($(date +%s%N) - start) / 1000000))
 }
 
-# Checks the time that `keep` adds, and a line of the report, whatever its spacing.
+# Takes a `keep`, how many times as long the report may take with it, and a line of that report,
+# whatever its spacing.
 check() {
   without=$(time_with "")
-  with=$(time_with "keep 1ms")
-  tr -s ' ' < report | grep -qxF -- " $1" || { echo "expected '$1' in:"; cat report; exit 1; }
-  test "$with" -le $((6 * without + 2000)) || {
+  with=$(time_with "keep $1")
+  tr -s ' ' < report | grep -qxF -- " $3" || { echo "expected '$3' in:"; cat report; exit 1; }
+  test "$with" -le $(($2 * without + 2000)) || {
     echo "it took ${with}ms with keep, and ${without}ms without"
     exit 1
   }
@@ -27,7 +29,7 @@ duration 20s
 group a quota=20s slow=1s
 burst a requests=8192 work=1ms every=100ms
 END
-check "a 1638400 0 0 2ms 3ms 3ms"
+check 1ms 6 "a 1638400 0 0 2ms 3ms 3ms"
 
 # Thousands of groups leave one core's queue, and none shares a quota with those behind it.
 awk 'BEGIN {
@@ -38,4 +40,19 @@ awk 'BEGIN {
     print "burst g" id " work=10us every=100ms"
   }
 }' > scenario
-check "g8191 20ms per 100ms <1% 0 of 200 0ms 798ms 200 400"
+check 1ms 6 "g8191 20ms per 100ms <1% 0 of 200 0ms 798ms 200 400"
+
+# A group's quota and its parent's are dry by turns, so each hand-back wakes hundreds of groups that
+# the other quota parks again.
+cat > scenario <<END
+cores 2000
+duration 10s
+group p quota=1600ms
+group p/a quota=100ms
+group p/b quota=600ms
+group p/c quota=1000ms
+burst p/a requests=4000 work=10us every=50ms at=1ms
+burst p/b requests=4000 work=50us every=50ms
+burst p/c requests=2000 work=170us every=50ms
+END
+check 0ms 10 "p/a 800000 0 0 1.38ms 3.43ms 3.5ms"
