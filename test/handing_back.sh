@@ -56,3 +56,18 @@ burst p/b requests=4000 work=50us every=50ms
 burst p/c requests=2000 work=170us every=50ms
 END
 check 0ms 10 "p/a 800000 0 0 1.38ms 3.43ms 3.5ms"
+
+# The same with three levels, so that groups move among three waitlists.
+cat > scenario <<END
+cores 2000
+duration 10s
+group p quota=1600ms
+group p/b quota=600ms
+group p/q quota=1100ms
+group p/q/a quota=100ms
+group p/q/c quota=1000ms
+burst p/q/a requests=4000 work=10us every=50ms at=1ms
+burst p/b requests=4000 work=50us every=50ms
+burst p/q/c requests=2000 work=170us every=50ms
+END
+check 0ms 10 "p/q/a 800000 0 0 1.68ms 4.45ms 4.52ms"
