@@ -105,7 +105,7 @@ run has the same `grace`.
 ## Time and memory
 A report on 13 million requests to 100 services on 256 cores takes about 10 seconds and 390 MB,
 when many of them back up (the busy machine in test/large.sh, run for 270s). With `keep 1ms` it
-takes about 2.5 times as long. A report on 4096 slow services under one quota, each on its own core
+takes about twice as long. A report on 4096 slow services under one quota, each on its own core
 for 60s, takes 1 to 3 seconds and 40 to 100 MB.
 
 - **A waiting request takes about 110 bytes,** even with `--csv`, so 10 million of them take 1.1 GB.
@@ -113,7 +113,29 @@ for 60s, takes 1 to 3 seconds and 40 to 100 MB.
 - The report keeps 8 bytes for each request that has ended, and up to as much again to sort them. So
   it needs 8 to 16 GB at the limit of 1000000000. `--csv` keeps none.
 - Each quota takes 8 bytes for every core, so a service on each of 8192 cores needs about 540 MB, or
-  twice that if any is slow.
+  twice that if any is slow. With `keep`, a quota can take half as much again.
+
+**Hand-backs are slow when a group's quota and an ancestor's are dry by turns,** with many cores
+parked, as is likeliest with `keep 0ms`. A hand-back to either quota can then wake everyone that it
+parked, only for the other to park them again. Each of those moves is simulated, since it decides
+which quota a stall is put down to. The machine can be perfectly healthy, as this one is:
+
+    cores 2000
+    duration 60s
+    keep 0ms
+    group p quota=1600ms
+    group p/a quota=100ms
+    group p/b quota=600ms
+    group p/c quota=1000ms
+    burst p/a requests=4000 work=10us every=50ms at=1ms
+    burst p/b requests=4000 work=50us every=50ms
+    burst p/c requests=2000 work=170us every=50ms
+
+It makes 20 such moves for each request, and takes about 17 seconds. That's over 3 times as long as
+with `keep 1ms` (5 seconds), and 5 times as long as without `keep`. It's worse if each core's
+requests need different work, and then the time grows with the square of the cores: about 5 times
+as long as with `keep 1ms` on 2000 cores, and 13 times on 8000. To get an answer sooner, shorten the
+run, or divide the cores, quotas and requests by the same number.
 
 ## When a group can starve
 Where all quotas share a period, and no two groups under one quota have requests on the same core,
@@ -231,8 +253,8 @@ and its rules are checked against what ran where and when. That's all that cover
 Everything that's printed is only tested too. On random scenarios, the tables, the average use, the
 shares of slow time, `--what-if` and `--csv` are worked out again from the plain version, and the
 picture from the kernel's events. Reading scenarios and the exit codes are tested by examples.
-Scripts check that hand-backs stay quick when thousands of groups are parked or queued, and that the
-report does when thousands of slow services share a quota.
+Scripts check the time that hand-backs add when thousands of groups are parked or queued, under one
+quota or nested ones, and that the report stays quick when thousands of slow services share a quota.
 
 Indexes and arithmetic that aren't proved safe are checked at run time, as is that no charge is made
 while a refill is overdue, that a parked group doesn't run, and that no share is printed as over

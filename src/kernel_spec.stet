@@ -21,7 +21,9 @@ spec fn holds(waiting: Waitlist, lanes: [Lane], spots: [Spot], group: Size) -> B
   })
     and every id, lane in lanes {
       if spots.get(id) == :parked(group) {
-        lane.place is some(place) and waiting.has(Waiter { place, core: lane.core, lane: id })
+        lane.place is some(place)
+          and place < timers.unset
+          and waiting.has(Waiter { place, core: lane.core, lane: id })
       }
     }
 }

@@ -65,6 +65,33 @@ pub fn Timers.set(edit self, id: Size, at: Int) {
   @times = proof_only(@times.with_item_at(id, at))
 }
 
+// Sets a timer, unless it goes off sooner already. This is quicker than `set`, since it stops at
+// the first node that holds an earlier time.
+pub fn Timers.bring_forward(edit self, id: Size, at: Int) {
+  require id < @count
+  claim @times == (old @times).with_item_at(id, min((old @times)[id], at))
+
+  var node = @first_leaf + id
+  entry = (i128(at) << 64) + id
+  if @nodes[node] <= entry { return }
+  @nodes[node] = entry
+  while node > 1 and entry < @nodes[node / 2] {
+    invariant 1 <= node < @nodes.size and @nodes[node] == entry
+    invariant every other in 1..@first_leaf {
+      other == node / 2 or holds_earlier_child(@nodes, other)
+    }
+
+    invariant if node > 1 {
+      min(entry, @nodes[node / 2]) == min(@nodes[node / 2 * 2], @nodes[node / 2 * 2 + 1])
+    }
+
+    node /= 2
+    @nodes[node] = entry
+  }
+
+  @times = proof_only(@times.with_item_at(id, at))
+}
+
 pub fn Timers.cancel(edit self, id: Size) {
   require id < @count
   claim @times == (old @times).with_item_at(id, unset)
