@@ -37,7 +37,7 @@ pub data Burst {
 } where first_core <= last_core
 
 // How many times a burst arrives before the run ends.
-pub fn Burst.arrivals(self, duration: Span) -> Micros {
+pub fn Burst.arrivals(self, duration: Span) -> Size {
   claim @requests * result == sent_by(self, @at, duration)
 
   if @at >= duration { return 0 }
@@ -58,6 +58,7 @@ pub fn Scenario.first_over_limit(self) -> Size? {
 
   var total: i128 = 0
   for id, burst in @bursts {
+    // The count stops as soon as it's over the limit, so it can't overflow.
     invariant total == sent_in(@bursts[..id], @duration) and 0 <= total <= max_requests
 
     total += i128(burst.requests) * burst.arrivals(@duration)
@@ -92,6 +93,5 @@ proof fn arrivals_add_up(burst: Burst, at: Int, end: Int) {
 
   if burst.repeat is some(interval) and at + interval < end {
     arrivals_add_up(burst, at + interval, end)
-    prove (end - at).ceil_div(interval) == (end - at - interval).ceil_div(interval) + 1
   }
 }

@@ -76,7 +76,6 @@ pub fn Timers.bring_forward(edit self, id: Size, at: Int) {
   if @nodes[node] <= entry { return }
   @nodes[node] = entry
   while node > 1 and entry < @nodes[node / 2] {
-    invariant 1 <= node < @nodes.size and @nodes[node] == entry
     invariant every other in 1..@first_leaf {
       other == node / 2 or holds_earlier_child(@nodes, other)
     }

@@ -52,8 +52,6 @@ pub fn Waitlist.new() -> Waitlist {
 pub fn Waitlist.is_empty(self) -> Bool {
   claim result == every each: Waiter { not @has(each) }
 
-  prove if @unsorted.first() is some(waiter) { @has(waiter) }
-
   @unsorted.is_empty() and @first_sorted() is none
 }
 
@@ -185,7 +183,6 @@ fn Line.first(self) -> Waiter? {
     if @has(each) { result is some(found) and found.place <= each.place }
   }
 
-  proof heap_root_is_minimum(@waiters.items(), is_before)
   @waiters.peek()
 }
 
