@@ -178,8 +178,9 @@ core's slice are empty, though other cores may still hold slices.
 
 **The limit on requests** (src/main.stet and src/scenario.stet):
 - No scenario that would send more than 1000000000 requests is started, with any option.
-- The check refuses just those scenarios, and picks the first burst that takes the total over. That
-  the message names that burst's line, and comes after other mistakes, is only tested.
+- The count finds the first burst that takes the total over, and finds none if the total is within
+  the limit. That the command refuses nothing else for its size, names that burst's line and reports
+  other mistakes first is only tested.
 
 **The accounting** (src/account.stet and src/ledger.stet):
 - Time granted always equals time used, time still held and time expired.
