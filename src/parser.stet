@@ -34,11 +34,10 @@ pub fn parse(text: Str) -> Scenario {
 
   // This comes last, so that any other mistake is reported first.
   if scenario.first_over_limit() is some(id) {
-    fail lines
-      .filter(line => line.keyword == "burst")[id]
-      .mistake(
-        "a scenario can send at most {max_requests} requests, and this burst takes it over that"
-      )
+    burst_lines = lines.filter(line => line.keyword == "burst")
+    fail burst_lines[id].mistake(
+      "a scenario can send at most {max_requests} requests, and this burst takes it over that"
+    )
   }
 
   scenario
