@@ -1,38 +1,124 @@
 # explain-quota
 
-Enforces nested processor quotas on simulated cores, and shows why a service stalls even though its
-average use is below its limit.
+A service can freeze for most of a tenth of a second, again and again, while its average use of the
+processor is far below its limit. This command shows its operators why. You describe your cores,
+your quotas and your bursts of requests, and it simulates a kernel that enforces those quotas. Its
+report says which requests were slow, which quota held them up, and where the time went.
+
+## Why a service stalls
+A service runs in a **group**, and groups can be nested. A group's **quota** is the processor time
+that it may use in each **period**, added up over all cores. That time waits in the group's
+**pool**. Each period, the pool is refilled to the quota, and what was left expires.
+
+A core doesn't go to the pool for every task. It borrows a **slice** of time, and spends that. To
+run a task, it needs a slice from the task's group and from each ancestor that has a quota. If it
+lacks one and that pool is empty, the quota is **dry** on that core. The group is then
+**throttled**, which means that it's **parked** on that core until the refill. Other cores can still
+finish the slices that they hold.
+
+So a burst of short requests can spread a whole quota over many cores, each of which uses little of
+its slice. The rest is **stranded**: it sits unused on those cores, while a request on another core
+waits for the refill.
+
+## Getting a report
+The scenario in [examples/api.txt](examples/api.txt) sends five requests of 1ms to a group that may
+use 20ms in every 100ms:
+
+    cores 5
+    duration 200ms
+    group api quota=20ms
+    burst api requests=5 work=1ms
+
+Build the command and run it, from the top of this project:
 
     stet build -o tmp/explain-quota
-    tmp/explain-quota examples/shop.txt            # the report
-    tmp/explain-quota --what-if examples/shop.txt  # and a comparison with other settings
-    tmp/explain-quota --csv examples/shop.txt      # one line for each request
+    tmp/explain-quota examples/api.txt
 
-This is part of that report, all of which is in [examples/shop.report](examples/shop.report):
+It prints this report:
 
-    WHY shop/api WAS SLOW
-      20 of 100 requests took more than 50ms. That time was 2% running, 98%
-      throttled and 0% queued for a core. Throttling held up 20, of which 20 waited
-      for a refill while slices were stranded on other cores.
-      shop/api used 25% of its limit on average, and ran dry in 10 of 20 periods.
-      When it did, it used 40% of the period's 40ms, and 60% was stranded in slices
-      that went unused.
+    5 cores for 200ms, with slices of 5ms
 
-      The slowest reached core 10 at 10ms and took 92ms: 2ms running, 90ms throttled
-      by shop/api and 0ms queued. While it was parked, 24ms went unused on other
-      cores.
+    QUOTAS
+      group           limit  average use  dry periods  stranded  charges  pool trips
+      api    20ms per 100ms          13%       1 of 2      16ms        5           5
 
-                      10ms                                       102ms
-      cores 2-9       ##..............................................  3ms stranded each
-      core 10         xxxxxxxxxxxxxxxxxxxxxxxxxxxxxxxxxxxxxxxxxxxxxx+#  <- the request
-      core 11         xxxxxxxxxxxxxxxxxxxxxxxxxxxxxxxxxxxxxxxxxxxxxx+#
+    REQUESTS
+      group  requests  unfinished  slow  p50    p99    max
+      api           5           0     1  1ms  101ms  101ms
+
+    WHY api WAS SLOW
+      1 of 5 requests took more than 50ms. That time was 1% running, 99% throttled
+      and 0% queued for a core. Throttling held up 1, of which 1 waited for a refill
+      while slices were stranded on other cores.
+      api used 13% of its limit on average, and ran dry in 1 of 2 periods. When it
+      did, it used 20% of the period's 20ms, and 80% was stranded in slices that
+      went unused.
+
+      The slowest reached core 4 at 0ms and took 101ms: 1ms running, 100ms throttled
+      by api and 0ms queued. While it was parked, 16ms went unused on other cores.
+
+                      0ms                                        101ms
+      cores 0-3       #...............................................  4ms stranded each
+      core 4          xxxxxxxxxxxxxxxxxxxxxxxxxxxxxxxxxxxxxxxxxxxxxxx+  <- the request
                       # running   x throttled   + both   . neither
 
-It exits with 1 for a mistake in the scenario, 2 for a wrong option or a file that can't be read,
-and 3 if output was lost.
+    ACCOUNTS
+      group  granted  = used  + held  + expired
+      api       40ms     5ms    19ms       16ms
 
-## Scenarios
-A scenario is a file, or standard input if it's named `-`. `#` starts a comment.
+The first four cores each borrowed a slice of 5ms, which emptied the pool, and each used only 1ms.
+The fifth request had to wait 100ms for the refill, though the group used just 13% of its limit.
+
+There are two options, which can't be used together:
+
+- `--what-if` adds a table that compares other settings. It runs the same requests again with one
+  thing changed: with `keep 1ms`, if there's no `keep` and the slice is over 1ms, then with a fifth
+  of the slice, and then with no quotas. Each run has the same `grace`. Those settings are described
+  under [Writing a scenario](#writing-a-scenario).
+- `--csv` prints one line for each request, in place of the report.
+
+[examples/shop.txt](examples/shop.txt) is a larger scenario, with nested groups. Its report with
+`--what-if` is in [examples/shop.report](examples/shop.report).
+
+The command exits with 1 for a mistake in the scenario, with 2 for a wrong option or a file that
+can't be read, and with 3 if output was lost.
+
+## Reading the report
+**QUOTAS** has a row for each group that has a quota.
+- **Average use** is the time used divided by the time granted, as ACCOUNTS gives them. A last
+  period that's cut short counts with its whole quota, so a short run can look idler than it was.
+- A **dry period** is one that ends with a group still parked by that quota.
+- **Stranded** time sat in other cores' slices to the end of a dry period. No other period strands
+  time, and nor does one that the end of the run cuts short. If that one was dry, the explanation
+  says how much was still in slices, so that the shares of the quota add up.
+- **Handed back** is the total that cores returned to the pool, and is only shown with `keep`. The
+  same time can be lent and returned again, so it can be more than was granted.
+- A **charge** is one stretch of running, paid from a core's slice. A **pool trip** fetches a slice,
+  or hands time back.
+
+**REQUESTS** has a row for each group that was sent any. Half of its requests took no longer than
+**p50**, and 99% took no longer than **p99**. A request that's **unfinished** when the run ends
+counts in p50, p99, max and slow with the time that it had taken by then, which can flatter them. So
+a `--what-if` cell also says how many that run left unfinished, if any, as in
+`5ms (0, 6 unfinished)`.
+
+**WHY … WAS SLOW** explains each group that had a slow request. **Throttled** time was spent parked,
+and **queued** time was spent behind other requests. The picture shows what the group did on each
+core while its slowest request was in progress. A request's stranded time is for the refills that it
+waited for, so requests that waited together show the same time.
+
+**ACCOUNTS** shows that all the time that was granted has been used, is still held in the pool or in
+slices, or has expired. Stranded time expires at the refill, but nothing is refilled as the run
+ends. So time stranded by a period that ends just as the run does is still held.
+
+**A parent that's as dry as its child shows no dry periods, and isn't in the explanation.** If
+several quotas are dry, a stall is put down to the innermost, until that one wakes the group. With
+`pod` and `pod/a` both at `quota=20ms`, a request of 50ms takes 210ms, and still does when only
+`pod/a` is raised.
+
+## Writing a scenario
+A scenario is a file, or standard input if it's named `-`. A `#` starts a comment. Here is one with
+a nested group and a burst that repeats:
 
     cores 8
     duration 1s
@@ -54,53 +140,37 @@ A scenario is a file, or standard input if it's named `-`. `#` starts a comment.
 Defaults are in parentheses. A time is written as `250us`, `2.5ms` or `1s`, and is a whole number of
 microseconds, up to 1000000s.
 
-Each `burst` line deals from its own first core. So several lines of one request each all land on
-the same core, unless `cores` says otherwise.
+Each `burst` line deals from its own first core, and carries on from where it was when it repeats.
+So several lines of one request each all land on the same core, unless `cores` says otherwise.
+Requests stay on the core that they're dealt to.
 
 A scenario may send at most 1000000000 requests, counting every `burst` line each time that it
 arrives before the run ends. One that would send more is a mistake, and the message names the first
 line that takes the total over the limit. Other mistakes are reported first. A scenario within the
 limit can still need more memory than you have (see Time and memory).
 
-## Reading the report
-Each period, a group's pool is refilled to its quota, and what was left expires. To run a task, a
-core needs a slice from the task's group and from each ancestor that has a quota. If it has none and
-the pool is dry, the group is parked on that core until the refill. It takes a place in line, which
-it keeps until it has run there. Each refill serves the groups under it in that order, both those
-that wake and those that are still waiting for their core. NOTES.md has the finer rules.
+## How groups share cores and time
+Groups that have requests on the same core wait in its **queue**, and take turns. A group that's
+parked also takes a place in **line**, which decides who is served first when there's time again.
+[NOTES.md](NOTES.md) has the finer rules.
 
+### Handing time back with `keep`
 Without `keep`, an idle core keeps its whole slice. With it, a core hands back all above `keep` once
-no group in its queue can spend that slice, and parked groups wake at once to use it, in the order
-of their places.
+no group in its queue can spend that slice, and parked groups wake at once to use it. `keep 1ms` is
+closest to Linux, which waits a few milliseconds before waking anyone.
 
-`keep 1ms` is closest to Linux, which waits a few milliseconds before waking anyone.
-
+### Finishing a request with `grace`
 A request of 3.2ms that shares a core with four busy groups takes 15.2ms, since its last 0.2ms waits
-for its group's next turn. With `grace 0.5ms` it takes 3.2ms. A turn runs over whether or not others
-are waiting, and ends with that request, so it's never longer than `turn` and `grace` together. A
-request that hasn't begun gets no grace. The time past the turn is running time like any other, and
-begins a new charge. So **grace gives no time beyond a quota**: if that runs dry, a request is
-parked however little it has left.
+for its group's next turn. With `grace 0.5ms` it takes 3.2ms. A request that hasn't begun gets no
+grace.
 
-`--what-if` runs the same requests again with one thing changed: with `keep 1ms`, if there's no
-`keep` and the slice is over 1ms, then with a fifth of the slice, and then with no quotas. Each
-run has the same `grace`.
+The turn runs over whether or not others are waiting. It ends with that request, and the group's
+next turn is of the usual length. The time past the turn is running time like any other. It begins a
+new charge, which only the end of the work, a slice, a period or the run cuts short.
 
-- **Average use** is the time used divided by the time granted, as ACCOUNTS gives them. A last
-  period that's cut short counts with its whole quota, so a short run can look idler than it was.
-- **Throttled** time is spent parked, and **queued** time behind other requests.
-- A **dry period** is one that ends with something still parked by the group's empty pool.
-- **Stranded** time sat in other cores' slices to the end of a dry period. A request's figure is for
-  the refills that it waited for, so requests that waited together show the same time. It expires at
-  the refill, but nothing is refilled as the run ends. So time stranded by a period that ends just
-  as the run does is still held in ACCOUNTS.
-- **Handed back** is the total that returned to the pool, and is only shown with `keep`. The same
-  time can be lent and returned again, so it can be more than was granted.
-- A **charge** is one stretch of running, paid from a core's slice. A **pool trip** fetches a slice,
-  or hands time back.
-- A request that's **unfinished** when the run ends counts in p50, p99, max and slow with the time
-  that it had taken by then, which can flatter them. So a `--what-if` cell also says how many that
-  run left unfinished, if any, as in `5ms (0, 6 unfinished)`.
+So **grace gives no time beyond a quota**. A group that finds none is parked at once, however little
+its request has left, and even just as its turn is up. That ends the turn, and when the group wakes,
+it joins the back of the queue like any other.
 
 ## Time and memory
 A report on 13 million requests to 100 services on 256 cores takes about 10 seconds and 390 MB,
@@ -114,6 +184,9 @@ for 60s, takes 1 to 3 seconds and 40 to 100 MB.
   it needs 8 to 16 GB at the limit of 1000000000. `--csv` keeps none.
 - Each quota takes 8 bytes for every core, so a service on each of 8192 cores needs about 540 MB, or
   twice that if any is slow. With `keep`, a quota can take half as much again.
+
+**A long run is slow however few its requests,** since every turn is simulated. One request that's
+busy throughout on each of 64 cores took 18 seconds for `duration 8640s`.
 
 **Hand-backs are slow when a group's quota and an ancestor's are dry by turns,** with many cores
 parked, as is likeliest with `keep 0ms`. A hand-back to either quota can then wake everyone that it
@@ -172,9 +245,10 @@ In other scenarios a group may not get to run at all, in two ways:
   they're refilled at the same moment, which for 100ms and 101ms is once in 10.1s.
 
 ## What's proved
-The proofs cover every scenario, but don't show that a run ends, or that it can't panic. Below, a
-group's quotas are its own and its ancestors'. A quota is dry on a core when both its pool and that
-core's slice are empty, though other cores may still hold slices.
+`stet prove` checks the statements below. The proofs cover every scenario, but don't show that a run
+ends, or that it can't panic. Here, a group's quotas are its own and its ancestors'. A quota is dry
+on a core when both its pool and that core's slice are empty, though other cores may still hold
+slices.
 
 **The limit on requests** (src/main.stet and src/scenario.stet):
 - No scenario that would send more than 1000000000 requests is started, with any option.
@@ -236,8 +310,9 @@ and a rule about where things stand holds once they're all done.
   of the slice (rounded up), or no quotas.
 
 ## What's only tested
-On random scenarios, the kernel is compared with a plain version that goes a microsecond at a time,
-and its rules are checked against what ran where and when. That's all that covers these:
+`stet test --scripts` runs the tests. On random scenarios, the kernel is compared with a plain
+version that goes a microsecond at a time, and its rules are checked against what ran where and
+when. That's all that covers these:
 
 - That each request is dealt to the right group and core, at the right time and with the right work,
   is served there in order, and reaches the report with the right latency. The proof counts requests
