@@ -8,8 +8,21 @@ const stranding = """
   burst api requests=3 work=1ms every=145ms
   """
 
-fn with_tool(scene: fn()) {
-  scenarios.run(main, autostart: false, files: [("in", stranding)], scene)
+// Runs the command on a machine that has these files.
+pub fn run_tool(arguments: Str, input: [u8] = [], files: [(Str, [u8])] = []) -> CommandResult {
+  var result = CommandResult {}
+  scenarios.run(main, autostart: false, files: files, () => {
+    result = run_command(arguments, input: input)
+  })
+
+  result
+}
+
+// What the command prints for a scenario that it has no complaint about.
+pub fn printed(input: Str, option: Str = "") -> Text {
+  result = run_tool("{option} -", input)
+  expect result.exit_code == 0 and result.stderr == ""
+  result.stdout
 }
 
 test "requests are listed as they end, from a file or standard input" with scenarios {
@@ -24,51 +37,39 @@ test "requests are listed as they end, from a file or standard input" with scena
 
     """
 
-  with_tool(() => {
-    expect run_command("in --csv") == CommandResult { stdout }
-    expect run_command("--csv -", input: stranding) == CommandResult { stdout }
-  })
+  expect run_tool("in --csv", files: [("in", stranding)]) == CommandResult { stdout }
+  expect run_tool("--csv -", input: stranding) == CommandResult { stdout }
 }
 
 test "each kind of failure has its message and exit code" with scenarios {
-  with_tool(() => {
-    expect run_command("-", input: "cores 2\nduration 0s") == CommandResult {
-      exit_code: 1,
-      stderr: "explain-quota: line 2: `0s` has to be more than 0\n",
-    }
+  expect run_tool("-", input: "cores 2\nduration 0s")
+    == CommandResult { exit_code: 1, stderr: "explain-quota: line 2: `0s` has to be more than 0\n" }
 
-    expect run_command("-", input: "") == CommandResult {
-      exit_code: 1,
-      stderr: "explain-quota: a line such as `cores 8` is missing\n",
-    }
+  expect run_tool("-", input: "") == CommandResult {
+    exit_code: 1,
+    stderr: "explain-quota: a line such as `cores 8` is missing\n",
+  }
 
-    expect run_command("-", input: "cores 2\nduration 1s\nkeep 1ms\nkeep 0ms\n")
-      == CommandResult { exit_code: 1, stderr: "explain-quota: line 4: `keep` is given twice\n" }
-    expect run_command("-", input: "cores 2\nduration 1s\ngrace 1ms\ngrace 0ms\n")
-      == CommandResult { exit_code: 1, stderr: "explain-quota: line 4: `grace` is given twice\n" }
-    expect run_command("x")
-      == CommandResult { exit_code: 2, stderr: "explain-quota: \"x\": no such file or folder\n" }
-    expect run_command("").exit_code == 2
-    expect run_command("in --csv --what-if").exit_code == 2
-  })
+  expect run_tool("-", input: "cores 2\nduration 1s\nkeep 1ms\nkeep 0ms\n")
+    == CommandResult { exit_code: 1, stderr: "explain-quota: line 4: `keep` is given twice\n" }
+  expect run_tool("-", input: "cores 2\nduration 1s\ngrace 1ms\ngrace 0ms\n")
+    == CommandResult { exit_code: 1, stderr: "explain-quota: line 4: `grace` is given twice\n" }
+  expect run_tool("x")
+    == CommandResult { exit_code: 2, stderr: "explain-quota: \"x\": no such file or folder\n" }
+  expect run_tool("").exit_code == 2
+  expect run_tool("in --csv --what-if", files: [("in", stranding)]).exit_code == 2
 }
 
 const shop: [u8] = embed "../examples/shop.txt"
 const shop_report: [u8] = embed "../examples/shop.report"
 
 test "the example's report" with scenarios {
-  with_tool(() => {
-    expect run_command("--what-if -", input: shop)
-      == CommandResult { stdout: shop_report.utf8_lossy() }
-  })
+  expect run_tool("--what-if -", input: shop) == CommandResult { stdout: shop_report.utf8_lossy() }
 }
 
 test "a scenario with nothing in it says so" with scenarios {
-  with_tool(() => {
-    expect run_command("-", input: "cores 1\nduration 1us") == CommandResult {
-      stdout: "1 core for 0.001ms, with slices of 5ms\n\nNo requests arrived.\n",
-    }
-  })
+  expect run_tool("-", input: "cores 1\nduration 1us")
+    == CommandResult { stdout: "1 core for 0.001ms, with slices of 5ms\n\nNo requests arrived.\n" }
 }
 
 test "average use counts the whole quota of a period that's cut short" with scenarios {
@@ -79,7 +80,7 @@ test "average use counts the whole quota of a period that's cut short" with scen
     burst a requests=8 work=10ms
     """
 
-  stdout = """
+  expect printed(input) == """
     8 cores for 50ms, with slices of 5ms
 
     QUOTAS
@@ -95,10 +96,6 @@ test "average use counts the whole quota of a period that's cut short" with scen
       a        100ms    80ms    20ms        0ms
 
     """
-
-  with_tool(() => {
-    expect run_command("-", input: input) == CommandResult { stdout }
-  })
 }
 
 test "--what-if counts the requests that each run left unfinished" with scenarios {
@@ -109,7 +106,7 @@ test "--what-if counts the requests that each run left unfinished" with scenario
     burst a requests=8 work=1ms at=45ms
     """
 
-  stdout = """
+  expect printed(input, "--what-if") == """
     8 cores for 50ms, with slices of 5ms
 
     QUOTAS
@@ -130,10 +127,6 @@ test "--what-if counts the requests that each run left unfinished" with scenario
       a         10ms     2ms     8ms        0ms
 
     """
-
-  with_tool(() => {
-    expect run_command("--what-if -", input: input) == CommandResult { stdout }
-  })
 }
 
 test "an unfinished request that's slow counts as both, in every run" with scenarios {
@@ -144,7 +137,7 @@ test "an unfinished request that's slow counts as both, in every run" with scena
     burst a work=1s
     """
 
-  stdout = """
+  expect printed(input, "--what-if") == """
     1 core for 150ms, with slices of 5ms
 
     QUOTAS
@@ -179,10 +172,6 @@ test "an unfinished request that's slow counts as both, in every run" with scena
       a         40ms    40ms     0ms        0ms
 
     """
-
-  with_tool(() => {
-    expect run_command("--what-if -", input: input) == CommandResult { stdout }
-  })
 }
 
 test "a quota whose stalls all ended early has no dry period" with scenarios {
@@ -194,7 +183,7 @@ test "a quota whose stalls all ended early has no dry period" with scenarios {
     burst a requests=10 work=2ms at=10ms
     """
 
-  stdout = """
+  expect printed(input, "--what-if") == """
     10 cores for 100ms, with slices of 5ms, of which an idle core keeps up to 1ms
 
     QUOTAS
@@ -231,10 +220,6 @@ test "a quota whose stalls all ended early has no dry period" with scenarios {
       a         40ms    20ms    20ms        0ms
 
     """
-
-  with_tool(() => {
-    expect run_command("--what-if -", input: input) == CommandResult { stdout }
-  })
 }
 
 test "a group that wakes early can be parked by another quota until its refill" with scenarios {
@@ -251,7 +236,7 @@ test "a group that wakes early can be parked by another quota until its refill" 
     burst p/a work=1ms cores=1
     """
 
-  stdout = """
+  expect printed(input) == """
     3 cores for 200ms, with slices of 5ms, of which an idle core keeps up to 1ms
 
     QUOTAS
@@ -289,10 +274,6 @@ test "a group that wakes early can be parked by another quota until its refill" 
       p/a       10ms     3ms     4ms        3ms
 
     """
-
-  with_tool(() => {
-    expect run_command("-", input: input) == CommandResult { stdout }
-  })
 }
 
 test "what idle cores keep can still be stranded" with scenarios {
@@ -304,7 +285,7 @@ test "what idle cores keep can still be stranded" with scenarios {
     burst a requests=6 work=2ms
     """
 
-  stdout = """
+  expect printed(input) == """
     6 cores for 200ms, with slices of 5ms, of which an idle core keeps up to 1ms
 
     QUOTAS
@@ -338,10 +319,6 @@ test "what idle cores keep can still be stranded" with scenarios {
       a         20ms    12ms     6ms        2ms
 
     """
-
-  with_tool(() => {
-    expect run_command("-", input: input) == CommandResult { stdout }
-  })
 }
 
 test "--what-if shows what handing back would do" with scenarios {
@@ -352,7 +329,7 @@ test "--what-if shows what handing back would do" with scenarios {
     burst a requests=64 work=1ms every=100ms
     """
 
-  stdout = """
+  expect printed(input, "--what-if") == """
     64 cores for 1s, with slices of 5ms
 
     QUOTAS
@@ -373,10 +350,6 @@ test "--what-if shows what handing back would do" with scenarios {
       a           2s   616ms   136ms     1.248s
 
     """
-
-  with_tool(() => {
-    expect run_command("--what-if -", input: input) == CommandResult { stdout }
-  })
 }
 
 test "time past a turn is a new charge, and --what-if keeps the grace" with scenarios {
@@ -391,7 +364,7 @@ test "time past a turn is a new charge, and --what-if keeps the grace" with scen
     burst b work=4ms
     """
 
-  stdout = """
+  expect printed(input, "--what-if") == """
     1 core for 100ms, with slices of 5ms
 
     QUOTAS
@@ -416,10 +389,6 @@ test "time past a turn is a new charge, and --what-if keeps the grace" with scen
       p/a       40ms   5.5ms  34.5ms        0ms
 
     """
-
-  with_tool(() => {
-    expect run_command("--what-if -", input: input) == CommandResult { stdout }
-  })
 }
 
 test "time that's stranded just as the run ends went unused, and is still held" with scenarios {
@@ -430,7 +399,7 @@ test "time that's stranded just as the run ends went unused, and is still held" 
     burst a requests=2 work=1ms
     """
 
-  stdout = """
+  expect printed(input) == """
     2 cores for 100ms, with slices of 5ms
 
     QUOTAS
@@ -463,10 +432,6 @@ test "time that's stranded just as the run ends went unused, and is still held" 
       a          5ms     1ms     4ms        0ms
 
     """
-
-  with_tool(() => {
-    expect run_command("-", input: input) == CommandResult { stdout }
-  })
 }
 
 fn too_many_from(line: Int) -> CommandResult {
@@ -489,10 +454,8 @@ test "a scenario that would send too many requests is refused, with any option" 
     """
 
   command = each("-", "--csv -", "--what-if -")
-  with_tool(() => {
-    expect run_command(command, input: at_once) == too_many_from(line: 4)
-    expect run_command(command, input: by_one) == too_many_from(line: 4)
-  })
+  expect run_tool(command, input: at_once) == too_many_from(line: 4)
+  expect run_tool(command, input: by_one) == too_many_from(line: 4)
 }
 
 test "a burst that comes too late counts for nothing, however large it is" with scenarios {
@@ -504,16 +467,12 @@ test "a burst that comes too late counts for nothing, however large it is" with 
     burst a work=1ms every=100ms
     """
 
-  stdout = """
+  expect printed(input, "--csv") == """
     group,core,arrived_us,latency_us,running_us,throttled_us,queued_us,stranded_us,finished
     a,0,0,1000,1000,0,0,0,true
     a,0,100000,1000,1000,0,0,0,true
 
     """
-
-  with_tool(() => {
-    expect run_command("--csv -", input: input) == CommandResult { stdout }
-  })
 }
 
 test "services that share a quota each show what was stranded while they waited" with scenarios {
@@ -531,7 +490,7 @@ test "services that share a quota each show what was stranded while they waited"
     burst p/g3 cores=3 work=1ms every=100ms
     """
 
-  stdout = """
+  expect printed(input) == """
     4 cores for 500ms, with slices of 5ms
 
     QUOTAS
@@ -619,10 +578,6 @@ test "services that share a quota each show what was stranded while they waited"
       p         50ms    34ms     3ms       13ms
 
     """
-
-  with_tool(() => {
-    expect run_command("-", input: input) == CommandResult { stdout }
-  })
 }
 
 test "groups that nested quotas park by turns are all served, with keep 0ms" with scenarios {
@@ -639,7 +594,7 @@ test "groups that nested quotas park by turns are all served, with keep 0ms" wit
     burst p/c requests=20 work=170us every=50ms
     """
 
-  stdout = """
+  expect printed(input) == """
     20 cores for 200ms, with slices of 5ms, of which an idle core keeps up to 0ms
 
     QUOTAS
@@ -663,8 +618,4 @@ test "groups that nested quotas park by turns are all served, with keep 0ms" wit
       p/c       20ms  13.6ms   3.2ms      3.2ms
 
     """
-
-  with_tool(() => {
-    expect run_command("-", input: input) == CommandResult { stdout }
-  })
 }
