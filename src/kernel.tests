@@ -1,15 +1,8 @@
-import ./events { Request }
+import ./events { Request, requests_in }
 import ./parser
 import ./samples
 
-fn requests_of(text: Str) -> List<Request> {
-  var requests = List<Request>()
-  _ = run(parser.parse(text), event => {
-    if event is :request(request) { requests.push(request) }
-  })
-
-  requests
-}
+fn requests_of(text: Str) -> List<Request> { requests_in(samples.events_of(parser.parse(text))) }
 
 // Each request's running, throttled and queued time, in milliseconds and in the order they ended.
 fn times_of(text: Str) -> List<(Int, Int, Int)> {
@@ -91,11 +84,8 @@ test "a service on each core needs a lane each, and not one for every core" {
 test "there's a lane for just each group and core that's dealt a request" (seed: Int) {
   for index in 0..4 {
     scenario = samples.sample(seed, index)
-    var dealt = Set<(Size, Size)>()
-    _ = run(scenario, event => {
-      if event is :request(request) { _ = dealt.add((request.group, request.core)) }
-    })
-
+    requests = requests_in(samples.events_of(scenario))
+    dealt = Set.of(requests.map(request => (request.group, request.core)))
     expect Kernel(scenario).lanes.map(lane => (lane.group, lane.core)).sorted()
       == dealt.keys().sorted()
   }

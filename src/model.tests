@@ -1,6 +1,6 @@
 // A plain version of the kernel, which goes one microsecond at a time and keeps one list of all
 // requests. It shares no code with the real one.
-import ./events { Request }
+import ./events { Event, Request, requests_in }
 import ./kernel
 import ./samples
 import ./scenario { Scenario }
@@ -292,13 +292,13 @@ test "the kernel agrees with the plain version on every request and account" (se
   for sample in samples.several(seed) {
     scenario = Scenario { ..sample, keep }
     model = run_model(scenario)
-    var requests = List<Request>(), trips = List.filled(scenario.groups.size, 0)
-    ledger = kernel.run(scenario, event => {
-      if event is :request(request) { requests.push(request) }
+    var events = List<Event>(), trips = List.filled(scenario.groups.size, 0)
+    ledger = kernel.run(scenario, event => events.push(event))
+    for event in events {
       if event is :period(period) { trips[period.group] += period.trips }
-    })
+    }
 
-    expect by_lane(requests) == by_lane(model.ended)
+    expect by_lane(requests_in(events)) == by_lane(model.ended)
     for group, books in model.books {
       account = ledger.account(group)
       expect account.granted == books.granted and account.used == books.used

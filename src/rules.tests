@@ -1,25 +1,10 @@
 // The rules in NOTES.md, checked from outside: against what ran where and when, and not against
 // the kernel's own books.
-import ./events { Event, Request, Run, Stall }
+import ./events { Event, Run, Stall, requests_in, runs_in, stalls_in, use_of }
 import ./kernel
 import ./samples
 import ./scenario { Burst, Group, Scenario }
 import ./units { Micros }
-
-fn runs_in(events: [Event]) -> List<Run> {
-  events.filter_map(event => if event is :ran(run) { run } else { none })
-}
-
-fn stalls_in(events: [Event]) -> List<Stall> {
-  events.filter_map(event => if event is :stalled(stall) { stall } else { none })
-}
-
-// The processor time that a group and its descendants had between two moments.
-fn use_of(scenario: Scenario, runs: [Run], group: Size, from: Int, until: Int) -> Int {
-  runs
-    .filter(run => samples.lineage(scenario, run.group).has(group))
-    .sum(run => max(min(run.until, until) - max(run.from, from), 0))
-}
 
 test "no group runs for more than its quota in a period, and its books say what ran" (seed: Int) {
   scenario = samples.sample(seed, 0)
@@ -292,8 +277,7 @@ test "a group that has its slices to itself runs again, however long its core's 
 
 test "a request waits only while its own group is parked or its core is in use" (seed: Int) {
   events = samples.events_of(samples.sample(seed, 0))
-  for event in events {
-    :request(request) = event else continue
+  for request in requests_in(events) {
     runs = runs_in(events).filter(run => run.core == request.core)
     stalls =
       stalls_in(events).filter(each => each.core == request.core and each.group == request.group)
@@ -313,7 +297,7 @@ test "a request waits only while its own group is parked or its core is in use" 
 test "no group keeps a core from others for longer than `turn` and `grace` together" (seed: Int) {
   for scenario in samples.several(seed) {
     events = samples.events_of(scenario)
-    requests = requests_in(scenario)
+    requests = requests_in(events)
     for core, runs in runs_in(events).group_by(run => run.core) {
       stalls = stalls_in(events).filter(stall => stall.core == core)
       var holder: Size? = none, stopped = 0, held = 0
@@ -369,15 +353,9 @@ test "every request is reported once, and all that ran belongs to one" (seed: In
     }
   }
 
-  requests = events.filter_map(event => if event is :request(request) { request } else { none })
+  requests = requests_in(events)
   expect requests.size == sent
   expect requests.sum(each => each.running) == runs_in(events).sum(run => run.until - run.from)
-}
-
-fn requests_in(scenario: Scenario) -> List<Request> {
-  samples.events_of(scenario).filter_map(event => {
-    if event is :request(request) { request } else { none }
-  })
 }
 
 // Whether a group that has this quota, or is under it, was in a core's queue for a microsecond.
@@ -455,5 +433,6 @@ test "groups fare just the same beside unrelated ones on other cores" (seed: Int
     })
   }
 
-  expect requests_in(both).filter(request => request.core < alone.cores) == requests_in(alone)
+  beside = requests_in(samples.events_of(both)).filter(request => request.core < alone.cores)
+  expect beside == requests_in(samples.events_of(alone))
 }

@@ -1,0 +1,22 @@
+// Ways to read a run's events, for the tests of any subject.
+import ./samples
+import ./scenario { Scenario }
+
+pub fn runs_in(events: [Event]) -> List<Run> {
+  events.filter_map(event => if event is :ran(run) { run } else { none })
+}
+
+pub fn stalls_in(events: [Event]) -> List<Stall> {
+  events.filter_map(event => if event is :stalled(stall) { stall } else { none })
+}
+
+pub fn requests_in(events: [Event]) -> List<Request> {
+  events.filter_map(event => if event is :request(request) { request } else { none })
+}
+
+// The processor time that a group and its descendants had between two moments.
+pub fn use_of(scenario: Scenario, runs: [Run], group: Size, from: Int, until: Int) -> Int {
+  runs
+    .filter(run => samples.lineage(scenario, run.group).has(group))
+    .sum(run => max(min(run.until, until) - max(run.from, from), 0))
+}
