@@ -20,3 +20,20 @@ pub fn use_of(scenario: Scenario, runs: [Run], group: Size, from: Int, until: In
     .filter(run => samples.lineage(scenario, run.group).has(group))
     .sum(run => max(min(run.until, until) - max(run.from, from), 0))
 }
+
+// A stall, and when its group was first parked on that core since it last ran there. `event` is
+// its position among the events.
+pub data Wait { stall: Stall, since: Int, event: Size }
+
+pub fn waits_in(events: [Event]) -> List<Wait> {
+  var line = Map<(Size, Size), Int>(), waits = List<Wait>()
+  for at, event in events {
+    if event is :ran(run) { _ = line.swap_remove((run.group, run.core)) }
+    if event is :stalled(stall) {
+      since = line.get_or_insert((stall.group, stall.core), stall.from)
+      waits.push(Wait { stall, since, event: at })
+    }
+  }
+
+  waits
+}

@@ -1,6 +1,10 @@
-// How `grace` lets a turn run over, on scenarios whose whole answer is known.
-import ./order { listed }
+// How `grace` lets a turn run over, and how long a turn can be.
+import server/scenarios
+import ./events { Run, requests_in, runs_in, stalls_in }
+import ./main { printed }
 import ./parser
+import ./request_list { listed }
+import ./samples
 import ./summary
 
 test "a request that's nearly done when its turn is up doesn't wait behind four busy groups" {
@@ -198,4 +202,92 @@ test "a request that finds no time just as its turn is up is parked at once" {
     b,0,0,4000,1000,0,3000,0,true
     a,0,0,100500,3500,97000,0,0,true
     """
+}
+
+test "time past a turn is a new charge, and --what-if keeps the grace" with scenarios {
+  input = """
+    cores 1
+    duration 100ms
+    grace 3ms
+    group p quota=80ms
+    group p/a quota=40ms
+    group b
+    burst p/a work=5.5ms
+    burst b work=4ms
+    """
+
+  expect printed(input, "--what-if") == """
+    1 core for 100ms, with slices of 5ms
+
+    QUOTAS
+      group           limit  average use  dry periods  stranded  charges  pool trips
+      p      80ms per 100ms           7%       0 of 1       0ms        3           2
+      p/a    40ms per 100ms          14%       0 of 1       0ms        3           2
+
+    REQUESTS
+      group  requests  unfinished  slow    p50    p99    max
+      p/a           1           0     0  5.5ms  5.5ms  5.5ms
+      b             1           0     0  9.5ms  9.5ms  9.5ms
+
+    WHAT IF (p99, and slow requests)
+      group        as given   keep 1ms  1ms slices  no quotas
+      p/a         5.5ms (0)  5.5ms (0)   5.5ms (0)  5.5ms (0)
+      b           9.5ms (0)  9.5ms (0)   9.5ms (0)  9.5ms (0)
+      pool trips          4          6          12          0
+
+    ACCOUNTS
+      group  granted  = used  + held  + expired
+      p         80ms   5.5ms  74.5ms        0ms
+      p/a       40ms   5.5ms  34.5ms        0ms
+
+    """
+}
+
+test "no group keeps a core from others for longer than `turn` and `grace` together" (seed: Int) {
+  for scenario in samples.several(seed) {
+    events = samples.events_of(scenario)
+    requests = requests_in(events)
+    for core, runs in runs_in(events).group_by(run => run.core) {
+      stalls = stalls_in(events).filter(stall => stall.core == core)
+      var holder: Size? = none, stopped = 0, held = 0
+      for run in runs {
+        // Whoever is parked has had its turn, even if it wakes at the same moment.
+        if holder != run.group or stalls.any(stall => stall.from == stopped) { held = 0 }
+        holder = run.group
+        stopped = run.until
+        for now in run.from..run.until {
+          is_wanted = requests.any(other => {
+            other.core == core
+              and other.group != run.group
+              and other.arrived <= now < other.ended
+              and not stalls.any(
+                each => each.group == other.group and each.from <= now < each.until
+              )
+          })
+
+          held = if is_wanted { held + 1 } else { 0 }
+          expect held <= scenario.turn + scenario.grace
+        }
+      }
+    }
+  }
+}
+
+test "only throttling breaks off a request that has begun and is nearly done" (seed: Int) {
+  for scenario in samples.several(seed) {
+    events = samples.events_of(scenario)
+    stalls = Set.of(stalls_in(events).map(stall => (stall.group, stall.core, stall.from)))
+    var runs = Map<(Size, Size), List<Run>>()  // those of each group's first request on each core
+    for event in events {
+      if event is :ran(run) { runs.get_or_insert((run.group, run.core), []).push(run) }
+      :request(request) = event else continue
+      if not request.is_finished { continue }
+      own = runs.swap_remove((request.group, request.core)) else panic("it ran")
+      for next in 1..own.size {
+        if own[next..].sum(run => run.until - run.from) > scenario.grace { continue }
+        stopped = own[next - 1].until
+        expect own[next].from == stopped or stalls.has((request.group, request.core, stopped))
+      }
+    }
+  }
 }

@@ -56,19 +56,6 @@ test "groups take turns on a core" {
     == [(4, 0, 6), (7, 0, 4)]
 }
 
-test "a refill serves the cores that were parked first, even a busy one" {
-  requests = requests_of("""
-    cores 3
-    duration 300ms
-    group a quota=5ms
-    group hog
-    burst hog work=1s cores=2
-    burst a requests=3 work=1s
-    """)
-
-  expect requests.filter(each => each.group == 0).map(each => each.running) == [5000, 5000, 5000]
-}
-
 test "a request that ends with the run has finished, and those behind it are still reported" {
   requests = requests_of("cores 1\nduration 10ms\ngroup a\nburst a requests=3 work=10ms")
   expect requests.map(each => (each.is_finished, each.running, each.latency()))

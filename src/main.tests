@@ -174,153 +174,6 @@ test "an unfinished request that's slow counts as both, in every run" with scena
     """
 }
 
-test "a quota whose stalls all ended early has no dry period" with scenarios {
-  input = """
-    cores 10
-    duration 100ms
-    keep 1ms
-    group a quota=40ms slow=3ms
-    burst a requests=10 work=2ms at=10ms
-    """
-
-  expect printed(input, "--what-if") == """
-    10 cores for 100ms, with slices of 5ms, of which an idle core keeps up to 1ms
-
-    QUOTAS
-      group           limit  average use  dry periods  stranded  handed back  charges  pool trips
-      a      40ms per 100ms          50%       0 of 1       0ms         16ms       10          18
-
-    REQUESTS
-      group  requests  unfinished  slow  p50  p99  max
-      a            10           0     2  2ms  4ms  4ms
-
-    WHY a WAS SLOW
-      2 of 10 requests took more than 3ms. That time was 50% running, 50% throttled
-      and 0% queued for a core. Throttling held up 2, of which none waited for a
-      refill while slices were stranded on other cores.
-      a used 50% of its limit on average. Each time that it ran out, a core handed
-      time back before the refill.
-
-      The slowest reached core 8 at 10ms and took 4ms: 2ms running, 2ms throttled by
-      a and 0ms queued.
-
-                      10ms                                        14ms
-      cores 0-7       ########################........................
-      core 8          xxxxxxxxxxxxxxxxxxxxxxxx########################  <- the request
-      core 9          xxxxxxxxxxxxxxxxxxxxxxxx########################
-                      # running   x throttled   + both   . neither
-
-    WHAT IF (p99, and slow requests)
-      group       as given  1ms slices  no quotas
-      a            4ms (2)     2ms (0)    2ms (0)
-      pool trips        18          20          0
-
-    ACCOUNTS
-      group  granted  = used  + held  + expired
-      a         40ms    20ms    20ms        0ms
-
-    """
-}
-
-test "a group that wakes early can be parked by another quota until its refill" with scenarios {
-  input = """
-    cores 3
-    duration 200ms
-    keep 1ms
-    group p quota=10ms
-    group p/a quota=5ms
-    group p/b
-    burst p/b work=5ms cores=2
-    burst p/a work=2ms cores=0
-    burst p/b work=2ms cores=0
-    burst p/a work=1ms cores=1
-    """
-
-  expect printed(input) == """
-    3 cores for 200ms, with slices of 5ms, of which an idle core keeps up to 1ms
-
-    QUOTAS
-      group           limit  average use  dry periods  stranded  handed back  charges  pool trips
-      p      10ms per 100ms          50%       1 of 2       1ms          3ms        5           4
-      p/a     5ms per 100ms          30%       0 of 2       0ms          5ms        2           4
-
-    REQUESTS
-      group  requests  unfinished  slow  p50    p99    max
-      p/a           2           0     1  2ms  101ms  101ms
-      p/b           2           0     0  4ms    5ms    5ms
-
-    WHY p/a WAS SLOW
-      1 of 2 requests took more than 50ms. That time was 1% running, 99% throttled
-      and 0% queued for a core. Throttling held up 1, of which 1 waited for a refill
-      while slices were stranded on other cores.
-      p used 50% of its limit on average, and ran dry in 1 of 2 periods. When it
-      did, it used 90% of the period's 10ms, and 10% was stranded in slices that
-      went unused.
-      p/a used 30% of its limit on average. Each time that it ran out, a core handed
-      time back before the refill.
-
-      The slowest reached core 1 at 0ms and took 101ms: 1ms running, 2ms throttled
-      by p/a, 98ms throttled by p and 0ms queued. While it was parked, 1ms went
-      unused on other cores.
-
-                      0ms                                        101ms
-      core 0          #...............................................  1ms stranded
-      core 1          xxxxxxxxxxxxxxxxxxxxxxxxxxxxxxxxxxxxxxxxxxxxxxx+  <- the request
-                      # running   x throttled   + both   . neither
-
-    ACCOUNTS
-      group  granted  = used  + held  + expired
-      p         20ms    10ms     9ms        1ms
-      p/a       10ms     3ms     4ms        3ms
-
-    """
-}
-
-test "what idle cores keep can still be stranded" with scenarios {
-  input = """
-    cores 6
-    duration 200ms
-    keep 1ms
-    group a quota=10ms
-    burst a requests=6 work=2ms
-    """
-
-  expect printed(input) == """
-    6 cores for 200ms, with slices of 5ms, of which an idle core keeps up to 1ms
-
-    QUOTAS
-      group           limit  average use  dry periods  stranded  handed back  charges  pool trips
-      a      10ms per 100ms          60%       1 of 2       2ms          8ms        6          10
-
-    REQUESTS
-      group  requests  unfinished  slow  p50    p99    max
-      a             6           0     2  4ms  102ms  102ms
-
-    WHY a WAS SLOW
-      2 of 6 requests took more than 50ms. That time was 2% running, 98% throttled
-      and 0% queued for a core. Throttling held up 2, of which 2 waited for a refill
-      while slices were stranded on other cores.
-      a used 60% of its limit on average, and ran dry in 1 of 2 periods. When it
-      did, it used 80% of the period's 10ms, and 20% was stranded in slices that
-      went unused.
-
-      The slowest reached core 4 at 0ms and took 102ms: 2ms running, 100ms throttled
-      by a and 0ms queued. While it was parked, 2ms went unused on other cores.
-
-                      0ms                                        102ms
-      cores 0-1       #...............................................  1ms stranded each
-      cores 2-3       +#..............................................
-      core 4          xxxxxxxxxxxxxxxxxxxxxxxxxxxxxxxxxxxxxxxxxxxxxxx+  <- the request
-      core 5          xxxxxxxxxxxxxxxxxxxxxxxxxxxxxxxxxxxxxxxxxxxxxxx+
-                      # running   x throttled   + both   . neither
-
-    ACCOUNTS
-      group  granted  = used  + held  + expired
-      a         20ms    12ms     6ms        2ms
-
-    """
-}
-
 test "--what-if shows what handing back would do" with scenarios {
   input = """
     cores 64
@@ -348,45 +201,6 @@ test "--what-if shows what handing back would do" with scenarios {
     ACCOUNTS
       group  granted  = used  + held  + expired
       a           2s   616ms   136ms     1.248s
-
-    """
-}
-
-test "time past a turn is a new charge, and --what-if keeps the grace" with scenarios {
-  input = """
-    cores 1
-    duration 100ms
-    grace 3ms
-    group p quota=80ms
-    group p/a quota=40ms
-    group b
-    burst p/a work=5.5ms
-    burst b work=4ms
-    """
-
-  expect printed(input, "--what-if") == """
-    1 core for 100ms, with slices of 5ms
-
-    QUOTAS
-      group           limit  average use  dry periods  stranded  charges  pool trips
-      p      80ms per 100ms           7%       0 of 1       0ms        3           2
-      p/a    40ms per 100ms          14%       0 of 1       0ms        3           2
-
-    REQUESTS
-      group  requests  unfinished  slow    p50    p99    max
-      p/a           1           0     0  5.5ms  5.5ms  5.5ms
-      b             1           0     0  9.5ms  9.5ms  9.5ms
-
-    WHAT IF (p99, and slow requests)
-      group        as given   keep 1ms  1ms slices  no quotas
-      p/a         5.5ms (0)  5.5ms (0)   5.5ms (0)  5.5ms (0)
-      b           9.5ms (0)  9.5ms (0)   9.5ms (0)  9.5ms (0)
-      pool trips          4          6          12          0
-
-    ACCOUNTS
-      group  granted  = used  + held  + expired
-      p         80ms   5.5ms  74.5ms        0ms
-      p/a       40ms   5.5ms  34.5ms        0ms
 
     """
 }
@@ -576,46 +390,6 @@ test "services that share a quota each show what was stranded while they waited"
     ACCOUNTS
       group  granted  = used  + held  + expired
       p         50ms    34ms     3ms       13ms
-
-    """
-}
-
-test "groups that nested quotas park by turns are all served, with keep 0ms" with scenarios {
-  input = """
-    cores 20
-    duration 200ms
-    keep 0ms
-    group p quota=16ms
-    group p/a quota=1ms
-    group p/b quota=6ms
-    group p/c quota=10ms
-    burst p/a requests=40 work=10us every=50ms at=1ms
-    burst p/b requests=40 work=50us every=50ms
-    burst p/c requests=20 work=170us every=50ms
-    """
-
-  expect printed(input) == """
-    20 cores for 200ms, with slices of 5ms, of which an idle core keeps up to 0ms
-
-    QUOTAS
-      group           limit  average use  dry periods  stranded  handed back  charges  pool trips
-      p      16ms per 100ms          73%       0 of 2       0ms     559.22ms      404         330
-      p/a     1ms per 100ms          80%       0 of 2       0ms       47.2ms      160         160
-      p/b     6ms per 100ms          67%       0 of 2       0ms     222.52ms      162         162
-      p/c    10ms per 100ms          68%       0 of 2       0ms     280.14ms       82         162
-
-    REQUESTS
-      group  requests  unfinished  slow     p50     p99     max
-      p/a         160           0     0   0.5ms  1.95ms  1.95ms
-      p/b         160           0     0  0.78ms     3ms     3ms
-      p/c          80           0     0  1.12ms  2.83ms  2.83ms
-
-    ACCOUNTS
-      group  granted  = used  + held  + expired
-      p         32ms  23.2ms   4.4ms      4.4ms
-      p/a        2ms   1.6ms   0.2ms      0.2ms
-      p/b       12ms     8ms     2ms        2ms
-      p/c       20ms  13.6ms   3.2ms      3.2ms
 
     """
 }

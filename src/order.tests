@@ -1,15 +1,10 @@
-// The order in which refills and hand-backs serve the groups in line, on scenarios whose whole
-// answer is known.
+// The order in which refills serve the groups in line.
+import ./events { Event, Stall, Wait, requests_in, runs_in, stalls_in, use_of, waits_in }
 import ./parser
-import ./request_list
+import ./request_list { listed }
+import ./samples
+import ./scenario { Scenario }
 import ./summary
-
-// The lines that --csv prints, without its header.
-pub fn listed(text: Str) -> Text {
-  var bytes = List<u8>()
-  request_list.write(parser.parse(text), line => bytes.extend(line))
-  bytes.utf8_lossy().lines()[1..].join("\n")
-}
 
 test "a service keeps up on all 16 cores, though a sibling drains their parent's quota" {
   scenario = parser.parse("""
@@ -273,148 +268,122 @@ test "queued groups fetch at their parent's refills, behind a stranger with anot
     """
 }
 
-test "a group that's parked at its turn hands back its parent's slice" {
-  requests = listed("""
-    cores 2
-    duration 200ms
-    keep 1ms
-    group p quota=5ms
-    group p/a quota=2ms
-    group p/b
-    burst p/a work=3ms cores=0
-    burst p/b work=2ms cores=1
-    """)
-
-  expect requests == """
-    p/b,1,0,4000,2000,2000,0,0,true
-    p/a,0,0,101000,3000,98000,0,0,true
-    """
-}
-
-test "a slice stays on its core while a sibling in the queue can spend it" {
-  requests = listed("""
-    cores 2
-    duration 200ms
-    keep 1ms
-    slice 10ms
-    group p quota=10ms
-    group p/a quota=20ms
-    group p/b
-    burst p/a work=1ms cores=0
-    burst p/b work=2ms cores=0
-    burst p/a work=1ms cores=1
-    """)
-
-  expect requests == """
-    p/a,0,0,1000,1000,0,0,0,true
-    p/b,0,0,3000,2000,0,1000,0,true
-    p/a,1,0,4000,1000,3000,0,0,true
-    """
-}
-
-test "a hand-back wakes the first in line, and then only the groups that share its core" {
-  requests = listed("""
-    cores 4
-    duration 200ms
-    keep 0ms
-    slice 10ms
-    group p quota=10ms
-    group p/a
-    group p/b
-    burst p/a work=4ms cores=1
-    burst p/a work=1ms at=1ms cores=3
-    burst p/a work=2ms at=2ms cores=0
-    burst p/b work=1ms at=3ms cores=3
-    burst p/b work=5ms at=5ms cores=2
-    """)
-
-  expect requests == """
-    p/a,1,0,4000,4000,0,0,0,true
-    p/a,3,1000,4000,1000,3000,0,0,true
-    p/b,3,3000,3000,1000,1000,1000,0,true
-    p/a,0,2000,6000,2000,4000,0,0,true
-    p/b,2,5000,98000,5000,93000,0,0,true
-    """
-}
-
-test "nothing is handed back as the run ends, or from a slice that a refill has just expired" {
+test "a refill serves the cores that were parked first, even a busy one" {
   scenario = parser.parse("""
-    cores 2
-    duration 200ms
-    keep 1ms
+    cores 3
+    duration 300ms
     group a quota=5ms
-    burst a work=1ms at=99ms every=100ms cores=0
-    """)
-
-  expect summary.summarize(scenario).ledger.account(0).handed_back == 0
-}
-
-// The rest are the cases that README.md warns of.
-fn beside_three_busy_groups(duration: Str, settings: Str) -> Text {
-  listed("""
-    cores 2
-    duration {duration}
-    {settings}
-    group x
-    group y
-    group z
-    burst a work={duration} cores=0
-    burst x work={duration} cores=1
-    burst y work={duration} cores=1
-    burst z work={duration} cores=1
-    burst a work=5ms cores=1
-    """)
-}
-
-test "a group on a busy core may get only what's left over of its quota in each period" {
-  expect beside_three_busy_groups("1s", "group a quota=5.01ms") == """
-    a,0,0,1000000,50000,950000,0,0,false
-    a,1,0,1000000,100,927450,72450,0,false
-    x,1,0,1000000,333900,0,666100,0,false
-    y,1,0,1000000,333000,0,667000,0,false
-    z,1,0,1000000,333000,0,667000,0,false
-    """
-}
-
-test "whole slices or smaller ones help such a group, and keep doesn't" {
-  (settings, latency) = each(
-    ("group a quota=5.01ms", 49_907_000),
-    ("group a quota=5.01ms\nkeep 0ms", 49_907_000),
-    ("group a quota=5.01ms\nslice 1ms", 407_000),
-    ("group a quota=5ms", 122_000),
-    ("group a quota=10ms", 23_000),
-  )
-
-  expect beside_three_busy_groups("60s", settings).starts_with("a,1,0,{latency},5000,")
-}
-
-test "a group can still starve if a sibling spends its core's slice before each of its turns" {
-  requests = listed("""
-    cores 1
-    duration 60s
-    turn 10ms
-    group pod quota=5ms period=10ms
-    group pod/a
-    group pod/b
     group hog
-    burst hog work=60s
-    burst pod/b work=60s
-    burst pod/a work=1ms
+    burst hog work=1s cores=2
+    burst a requests=3 work=1s
     """)
 
-  expect requests.lines().has("pod/a,0,0,60000000,0,15000000,45000000,0,false")
+  requests = requests_in(samples.events_of(scenario))
+  expect requests.filter(each => each.group == 0).map(each => each.running) == [5000, 5000, 5000]
 }
 
-test "a group can find each of two quotas dry in turn, until they're refilled together" {
-  scenario = parser.parse("""
-    cores 2
-    duration 11s
-    group pod quota=5ms period=101ms
-    group pod/a quota=5ms period=100ms
-    burst pod/a work=1us every=500us cores=1
-    burst pod/a work=1ms at=1ms cores=0
-    """)
+fn at_refills(waits: [Wait]) -> List<Wait> { waits.filter(wait => not wait.stall.ended_early) }
 
-  slowest = summary.summarize(scenario).services[1].slowest else panic("a request is slow")
-  expect slowest.core == 0 and slowest.ended == 10_101_000 and slowest.is_finished
+// The stall that follows this one at once, if the group woke and found no time.
+fn refusal_after(stalls: [Stall], stall: Stall) -> Stall? {
+  stalls.first_where(next => {
+    next.group == stall.group and next.core == stall.core and next.from == stall.until
+  })
+}
+
+// When a group that woke from this stall reached the front of its core's queue, if it ever did.
+fn turn_after(events: [Event], wait: Wait) -> Int? {
+  for event in events[wait.event + 1..] {
+    (group, core, from) = match event {
+      :ran(run) => (run.group, run.core, run.from)
+      :stalled(next) => (next.group, next.core, next.from)
+      else => continue
+    }
+
+    if group == wait.stall.group and core == wait.stall.core { return from }
+  }
+
+  none
+}
+
+fn is_refilled_at(scenario: Scenario, group: Size, now: Int) -> Bool {
+  scenario.groups[group].limit is some(limit) and now % limit.period == 0
+}
+
+// Those that woke before this moment, are still waiting for their turn, and are under a quota
+// that's refilled now.
+fn queued_at(scenario: Scenario, events: [Event], now: Int) -> List<Wait> {
+  waits_in(events).filter(wait => {
+    levels = samples.lineage(scenario, wait.stall.group)
+    wait.stall.until < now
+      and levels.any(level => is_refilled_at(scenario, level, now))
+      and now <= (turn_after(events, wait) else scenario.duration)
+  })
+}
+
+// If all of a queued group's pools were refilled, and it finds one dry when its turn comes, then
+// either its slice was spent on its own core, or those ahead of it in line emptied a pool.
+test "a queued group only misses a refill that went to those who were in line longer" (seed: Int) {
+  for scenario in samples.several(seed) {
+    events = samples.events_of(scenario)
+    waits = waits_in(events)
+    for refused in waits {
+      Stall { group, core, by, from, .. } = refused.stall
+      limit = scenario.groups[by].limit else panic("a group with no quota ran dry")
+      refill = from - from % limit.period
+      quotas = samples.quotas_over(scenario, group)
+      if refused.since >= refill
+          or quotas.any(level => not is_refilled_at(scenario, level, refill)) {
+        continue
+      }
+
+      on_core = runs_in(events).filter(run => run.core == core)
+      if use_of(scenario, on_core, by, refill, from + 1) > 0 { continue }
+
+      woken = at_refills(waits).filter(wait => wait.stall.until == refill)
+      line = woken + queued_at(scenario, events, refill)
+      ahead = line.filter(wait => wait.since <= refused.since and wait.stall.core != core)
+      expect quotas.any(level => {
+        takers = ahead.filter(wait => samples.lineage(scenario, wait.stall.group).has(level))
+        slices = Set.of(takers.map(wait => wait.stall.core)).size
+        scenario.groups[level].limit is some(own) and slices * scenario.slice >= own.quota
+      })
+    }
+  }
+}
+
+test "nobody is served ahead of a group that wakes then and has been in line longer" (seed: Int) {
+  for scenario in samples.several(seed) {
+    events = samples.events_of(scenario)
+    stalls = stalls_in(events)
+    waits = at_refills(waits_in(events)).filter(wait => wait.stall.until < scenario.duration)
+    for now, woken in waits.group_by(wait => wait.stall.until) {
+      served = woken.filter(wait => refusal_after(stalls, wait.stall) is none)
+
+      // A fresh pool that ran out went to cores on which someone had waited at least as long,
+      // whether it woke now or was already in that core's queue.
+      line = served + queued_at(scenario, events, now)
+      for wait in woken {
+        refusal = refusal_after(stalls, wait.stall) else continue
+        limit = scenario.groups[refusal.by].limit else panic("a group with no quota ran dry")
+        if now % limit.period != 0 { continue }
+        takers = line.filter(each => samples.lineage(scenario, each.stall.group).has(refusal.by))
+        for taker in takers.filter(each => each.stall.until == now) {
+          expect takers.any(
+            each => each.stall.core == taker.stall.core and each.since <= wait.since
+          )
+        }
+      }
+
+      // On each core, the turns come in the order of the line.
+      for later in served {
+        turn = turn_after(events, later) else continue
+        for earlier in served {
+          if earlier.stall.core == later.stall.core and earlier.since < later.since {
+            expect turn_after(events, earlier) is some(first) and first <= turn
+          }
+        }
+      }
+    }
+  }
 }
