@@ -1,3 +1,5 @@
+import server/scenarios
+import ./main { printed }
 import ./parser
 import ./report
 import ./samples
@@ -81,4 +83,30 @@ test "an explanation leaves out none of the slow time, or of a quota that ran dr
       }
     }
   }
+}
+
+test "average use counts the whole quota of a period that's cut short" with scenarios {
+  input = """
+    cores 8
+    duration 50ms
+    group a quota=100ms
+    burst a requests=8 work=10ms
+    """
+
+  expect printed(input) == """
+    8 cores for 50ms, with slices of 5ms
+
+    QUOTAS
+      group            limit  average use  dry periods  stranded  charges  pool trips
+      a      100ms per 100ms          80%       0 of 1       0ms       40          16
+
+    REQUESTS
+      group  requests  unfinished  slow   p50   p99   max
+      a             8           0     0  10ms  10ms  10ms
+
+    ACCOUNTS
+      group  granted  = used  + held  + expired
+      a        100ms    80ms    20ms        0ms
+
+    """
 }

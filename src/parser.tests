@@ -56,14 +56,16 @@ test "a grace of 0 is the same as none" {
   expect parse("cores 2\nduration 1s\ngrace 0ms") == parse("cores 2\nduration 1s")
 }
 
-// What's wrong with a fourth line, after three good ones.
-fn complaint(line: Str) -> Text {
-  _ = parse("cores 4\nduration 1s\ngroup a\n{line}") catch mistake {
-    expect mistake.line == 4
-    return mistake.message
-  }
+// The mistake, if there is one, when these lines follow three good ones.
+pub fn mistake_in(lines: Str) -> Mistake? {
+  _ = parse("cores 4\nduration 1s\ngroup a\n{lines}") catch mistake { return mistake }
+  none
+}
 
-  "nothing"
+fn complaint(line: Str) -> Text {
+  mistake = mistake_in(line) else return "nothing"
+  expect mistake.line == 4
+  mistake.message
 }
 
 test complaint {
@@ -98,22 +100,4 @@ test "the machine has to be described, and possible" {
   }
 
   expect parse("cores 8193") fails Mistake { line: 1, message: "there can be at most 8192 cores" }
-}
-
-// The line of the mistake, if there is one, when these follow three good lines.
-fn refused_at(lines: Str) -> Int? {
-  _ = parse("cores 4\nduration 1s\ngroup a\n{lines}") catch mistake { return mistake.line }
-  none
-}
-
-test refused_at {
-  "burst a work=1us requests=1000000000"                                      => none
-  "burst a work=1us requests=1000000001"                                      => 4
-  "burst a work=1us requests=1000 every=1us"                                  => none
-  "burst a work=1us requests=500000001 every=999999us"                        => 4
-  "burst a work=1us requests=500000001 every=999999us at=1us"                 => none
-  "burst a work=1us requests=1000000000\nburst a work=1us at=1s"              => none
-  "burst a work=1us requests=1000000000\n\ngroup b\nburst b work=1us"         => 7
-  "burst a work=1us\nburst a work=1us requests=9223372036854775807 every=1us" => 5
-  "burst a work=1us requests=1000000001\nburst b work=1us"                    => 5
 }

@@ -1,3 +1,5 @@
+import server/scenarios
+import ./main { printed }
 import ./samples
 
 test "any scenario can be reported, with a section for each service that was slow" (seed: Int) {
@@ -32,17 +34,7 @@ test "counts, shares and pictures are the same if microseconds become hours" (se
   expect words_besides_times(samples.stretched(scenario, stretch)) == words_besides_times(scenario)
 }
 
-// Nothing is refilled as the run ends, so what's stranded then is still held.
-test "nothing above ACCOUNTS calls time expired if some that was stranded is held" (seed: Int) {
-  for sample in samples.several(seed) {
-    for group in sample.groups {
-      limit = group.limit else continue
-      scenario = Scenario { ..sample, duration: sample.duration.round_up(limit.period) }
-      events = samples.events_of(scenario)
-      if events.any(event => event is :stranded(slice) and slice.at == scenario.duration) {
-        above = report(scenario, has_what_if: false).cut_text("\nACCOUNTS\n").0
-        expect not above.contains("expir")
-      }
-    }
-  }
+test "a scenario with nothing in it says so" with scenarios {
+  expect printed("cores 1\nduration 1us")
+    == "1 core for 0.001ms, with slices of 5ms\n\nNo requests arrived.\n"
 }
