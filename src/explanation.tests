@@ -110,3 +110,52 @@ test "average use counts the whole quota of a period that's cut short" with scen
 
     """
 }
+
+test "a parent that's as dry as its child has no dry periods, and isn't blamed" with scenarios {
+  input = """
+    cores 1
+    duration 1s
+    group pod quota=20ms
+    group pod/a quota=20ms
+    burst pod/a work=50ms
+    """
+
+  expect printed(input) == """
+    1 core for 1s, with slices of 5ms
+
+    QUOTAS
+      group           limit  average use  dry periods  stranded  charges  pool trips
+      pod    20ms per 100ms          25%      0 of 10       0ms       23          10
+      pod/a  20ms per 100ms          25%      2 of 10       0ms       23          10
+
+    REQUESTS
+      group  requests  unfinished  slow    p50    p99    max
+      pod/a         1           0     1  210ms  210ms  210ms
+
+    WHY pod/a WAS SLOW
+      1 of 1 request took more than 50ms. That time was 24% running, 76% throttled
+      and 0% queued for a core. Throttling held up 1, of which none waited for a
+      refill while slices were stranded on other cores.
+      pod/a used 25% of its limit on average, and ran dry in 2 of 10 periods. When
+      it did, it used 100% of the period's 20ms, and none was stranded.
+
+      The slowest reached core 0 at 0ms and took 210ms: 50ms running, 160ms
+      throttled by pod/a and 0ms queued.
+
+                      0ms                                        210ms
+      core 0          ####+xxxxxxxxxxxxxxxxx+####+xxxxxxxxxxxxxxxxx+##  <- the request
+                      # running   x throttled   + both   . neither
+
+    ACCOUNTS
+      group  granted  = used  + held  + expired
+      pod      200ms    50ms    20ms      130ms
+      pod/a    200ms    50ms    20ms      130ms
+
+    """
+}
+
+test "raising only that child's quota leaves the request as slow" with scenarios {
+  input =
+    "cores 1\nduration 1s\ngroup pod quota=20ms\ngroup pod/a quota=200ms\nburst pod/a work=50ms"
+  expect printed(input).contains("took 210ms")
+}

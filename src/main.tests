@@ -42,6 +42,36 @@ test "requests are listed as they end, from a file or standard input" with scena
   expect run_tool("--csv -", input: stranding) == CommandResult { stdout }
 }
 
+test "a file in a folder may have Windows line ends, and its settings last" with scenarios {
+  text = """
+    # Settings may come last.
+
+    group web-1.x  # no quota
+    burst web-1.x requests=2 work=1500us every=30ms cores=0-2
+    burst web-1.x work=0.5ms at=30ms
+    duration 0.1s
+    cores 3
+
+    """
+
+  stdout = """
+    group,core,arrived_us,latency_us,running_us,throttled_us,queued_us,stranded_us,finished
+    web-1.x,0,0,1500,1500,0,0,0,true
+    web-1.x,1,0,1500,1500,0,0,0,true
+    web-1.x,0,30000,1500,1500,0,0,0,true
+    web-1.x,2,30000,1500,1500,0,0,0,true
+    web-1.x,0,30000,2000,500,0,1500,0,true
+    web-1.x,1,60000,1500,1500,0,0,0,true
+    web-1.x,2,60000,1500,1500,0,0,0,true
+    web-1.x,0,90000,1500,1500,0,0,0,true
+    web-1.x,1,90000,1500,1500,0,0,0,true
+
+    """
+
+  expect run_tool("hosts/web.txt --csv", files: [("hosts/web.txt", text.replace("\n", "\r\n"))])
+    == CommandResult { stdout }
+}
+
 test "each kind of failure has its message and exit code" with scenarios {
   expect run_tool("-", input: "cores 2\nduration 0s")
     == CommandResult { exit_code: 1, stderr: "explain-quota: line 2: `0s` has to be more than 0\n" }
@@ -61,9 +91,28 @@ test "each kind of failure has its message and exit code" with scenarios {
   expect run_tool("in --csv --what-if", files: [("in", stranding)]).exit_code == 2
 }
 
+test "a missing file and a clash of options are each named" with scenarios {
+  (arguments, named) = each(("missing.txt", "missing.txt"), ("--csv --what-if -", "--what-if"))
+  result = run_tool(arguments, input: "cores 1\nduration 1s\n")
+  expect result.exit_code == 2 and result.stdout == "" and result.stderr.contains(named)
+}
+
+const readme: [u8] = embed "../README.md"
+const api: [u8] = embed "../examples/api.txt"
+
+// As README.md shows a block of text.
+fn indented(text: Str) -> Text {
+  text.lines().map(line => if line.is_empty() { "" } else { "    {line}" }).join("\n")
+}
+
+test "README.md shows its example and that report as they are" with scenarios {
+  input = api.utf8_lossy()
+  for text in [input, printed(input)] { expect readme.contains("\n\n{indented(text)}\n\n") }
+}
+
 const shop: [u8] = embed "../examples/shop.txt"
 const shop_report: [u8] = embed "../examples/shop.report"
 
-test "the example's report" with scenarios {
+test "the larger example's report" with scenarios {
   expect run_tool("--what-if -", input: shop) == CommandResult { stdout: shop_report.utf8_lossy() }
 }

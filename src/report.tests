@@ -38,3 +38,27 @@ test "a scenario with nothing in it says so" with scenarios {
   expect printed("cores 1\nduration 1us")
     == "1 core for 0.001ms, with slices of 5ms\n\nNo requests arrived.\n"
 }
+
+test "a quota is still accounted for if no request arrives" with scenarios {
+  input = """
+    cores 2
+    duration 250ms
+    group a quota=10ms
+    burst a work=1ms at=250ms
+    """
+
+  expect printed(input) == """
+    2 cores for 250ms, with slices of 5ms
+
+    QUOTAS
+      group           limit  average use  dry periods  stranded  charges  pool trips
+      a      10ms per 100ms           0%       0 of 3       0ms        0           0
+
+    No requests arrived.
+
+    ACCOUNTS
+      group  granted  = used  + held  + expired
+      a         30ms     0ms    10ms       20ms
+
+    """
+}

@@ -41,6 +41,14 @@ test "a scenario that would send too many requests is refused, with any option" 
   expect run_tool(command, input: by_one) == too_many_from(line: 4)
 }
 
+test "another mistake is reported first, even on a later line" with scenarios {
+  input = "cores 1\nduration 1s\ngroup a\nburst a requests=1000000001 work=1ms\nburst b work=1ms\n"
+  expect run_tool("-", input: input) == CommandResult {
+    exit_code: 1,
+    stderr: "explain-quota: line 5: group `b` isn't declared above this line\n",
+  }
+}
+
 test "a burst that comes too late counts for nothing, however large it is" with scenarios {
   input = """
     cores 1

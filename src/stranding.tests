@@ -167,3 +167,113 @@ test "services that share a quota each show what was stranded while they waited"
 
     """
 }
+
+test "a dry period that the run cuts short strands nothing" with scenarios {
+  input = """
+    cores 3
+    duration 200ms
+    group a quota=10ms period=300ms
+    burst a requests=3 work=1ms
+    """
+
+  expect printed(input) == """
+    3 cores for 200ms, with slices of 5ms
+
+    QUOTAS
+      group           limit  average use  dry periods  stranded  charges  pool trips
+      a      10ms per 300ms          20%       1 of 1       0ms        2           2
+
+    REQUESTS
+      group  requests  unfinished  slow  p50    p99    max
+      a             3           1     1  1ms  200ms  200ms
+
+    WHY a WAS SLOW
+      1 of 3 requests took more than 50ms. That time was 0% running, 100% throttled
+      and 0% queued for a core. Throttling held up 1, of which none waited for a
+      refill while slices were stranded on other cores.
+      a used 20% of its limit on average, and ran dry in 1 of 1 period. When it did,
+      it used 20% of the period's 10ms, and none was stranded. The other 80% was
+      still in other cores' slices when the run ended.
+
+      The slowest reached core 2 at 0ms and was still unfinished after 200ms: 0ms
+      running, 200ms throttled by a and 0ms queued.
+
+                      0ms                                        200ms
+      cores 0-1       #...............................................
+      core 2          xxxxxxxxxxxxxxxxxxxxxxxxxxxxxxxxxxxxxxxxxxxxxxxx  <- the request
+                      # running   x throttled   + both   . neither
+
+    ACCOUNTS
+      group  granted  = used  + held  + expired
+      a         10ms     2ms     8ms        0ms
+
+    """
+}
+
+test "five services that wait together each show the first 12 cores that stranded" with scenarios {
+  lenders = List.filled_by(14, core => "burst p/a work={250 * (core + 1)}us cores={core}")
+  services = List.filled_by(5, id => "group p/s{id}\nburst p/s{id} work=1ms cores={14 + id}")
+  input = """
+    cores 19
+    duration 200ms
+    group p quota=70ms
+    group p/a
+    {lenders.join("\n")}
+    {services.join("\n")}
+    """
+
+  explanations = List.filled_by(5, id => """
+    WHY p/s{id} WAS SLOW
+      1 of 1 request took more than 50ms. That time was 1% running, 99% throttled
+      and 0% queued for a core. Throttling held up 1, of which 1 waited for a refill
+      while slices were stranded on other cores.
+      p used 22% of its limit on average, and ran dry in 1 of 2 periods. When it
+      did, it used 38% of the period's 70ms, and 63% was stranded in slices that
+      went unused.
+
+      The slowest reached core {14 + id} at 0ms and took 101ms: 1ms running, 100ms
+      throttled by p and 0ms queued. While it was parked, 43.75ms went unused on
+      other cores.
+
+                      0ms                                        101ms
+      core 0          ................................................  4.75ms stranded
+      core 1          ................................................  4.5ms stranded
+      core 2          ................................................  4.25ms stranded
+      core 3          ................................................  4ms stranded
+      core 4          ................................................  3.75ms stranded
+      core 5          ................................................  3.5ms stranded
+      core 6          ................................................  3.25ms stranded
+      core 7          ................................................  3ms stranded
+      core 8          ................................................  2.75ms stranded
+      core 9          ................................................  2.5ms stranded
+      core 10         ................................................  2.25ms stranded
+      core 11         ................................................  2ms stranded
+      core {14 + id}         xxxxxxxxxxxxxxxxxxxxxxxxxxxxxxxxxxxxxxxxxxxxxxx+  <- the request
+                      and 2 more cores
+                      # running   x throttled   + both   . neither
+    """)
+
+  expect printed(input) == """
+    19 cores for 200ms, with slices of 5ms
+
+    QUOTAS
+      group           limit  average use  dry periods  stranded  charges  pool trips
+      p      70ms per 100ms          22%       1 of 2   43.75ms       21          19
+
+    REQUESTS
+      group  requests  unfinished  slow     p50    p99    max
+      p/a          14           0     0  1.75ms  3.5ms  3.5ms
+      p/s0          1           0     1   101ms  101ms  101ms
+      p/s1          1           0     1   101ms  101ms  101ms
+      p/s2          1           0     1   101ms  101ms  101ms
+      p/s3          1           0     1   101ms  101ms  101ms
+      p/s4          1           0     1   101ms  101ms  101ms
+
+    {explanations.join("\n\n")}
+
+    ACCOUNTS
+      group  granted   = used  + held  + expired
+      p        140ms  31.25ms    65ms    43.75ms
+
+    """
+}
