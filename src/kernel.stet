@@ -4,10 +4,11 @@
 import ./account { Account }
 import ./events { Event, Period, Request, Run, Stall, Stranding }
 import ./lane { Lane }
-import ./ledger { Ledger, is_dry, is_untouched, is_within }
+import ./ledger { Ledger, is_dry, is_untouched }
 import ./scenario { Burst, Group, Scenario, requests_sent, sent_by }
 import ./spenders { Seat, Spenders, can_be_spent }
 import ./timers { Timers }
+import ./tree { Tree, is_still_to_visit, is_within }
 import ./units { Micros, Span }
 import ./waitlist { Waiter, Waitlist }
 
@@ -119,7 +120,7 @@ type Kernel {
 
   // Until the run ends, no core holds more than `keep` of a quota that no group in its queue can
   // spend, once it has handed back. Without `keep`, nothing is ever handed back.
-  claim @spenders.parents == @ledger.parents and @spenders.seats.size == @lanes.size
+  claim @spenders.tree == @ledger.tree and @spenders.seats.size == @lanes.size
   claim every id, lane in @lanes {
     is_counted = @scenario.keep is not none and @spots[id] is :ready(_)
     @spenders.seats[id]
@@ -133,7 +134,7 @@ type Kernel {
             or can_be_spent(@spenders, level, core)
             or (@handing is :owed(seat)
               and seat.core == core
-              and is_within(@ledger.parents, seat.group, level))
+              and is_within(@ledger.tree, seat.group, level))
         }
       }
     }
@@ -172,7 +173,7 @@ type Kernel {
   claim every id, lane in @lanes {
     match @listings[id] {
       :unlisted => not @is_queued_in_line(id)
-      :listed(group) => is_refilled_first(@ledger.parents, @refill_timers.times, lane.group, group)
+      :listed(group) => is_refilled_first(@ledger.tree, @refill_timers.times, lane.group, group)
       :released => @is_queued_in_line(id)
     }
   }
@@ -246,7 +247,7 @@ fn Kernel.new(scenario: Scenario) -> Kernel {
   (lanes, dealers) = lay_out_lanes(scenario)
   Kernel {
     scenario,
-    spenders: Spenders(ledger.parents, lanes.size),
+    spenders: Spenders(ledger.tree, lanes.size),
     ledger,
     cores: List.filled(scenario.cores, Core {}),
     spots: proof_only(lanes.map(_ => Spot.empty)),
@@ -777,7 +778,7 @@ fn Kernel.hand_back<E>(edit self, seat: Seat, observe: fn(Event) fails E) {
     Seat { group, core } == seat
       and kept == (old @scenario).keep
       and queued.seats == (old @spenders).seats
-      and queued.parents == (old @ledger).parents
+      and queued.tree == (old @ledger).tree
   }
 
   if @scenario.keep is some(keep) {
@@ -821,20 +822,20 @@ fn next_to_wake(edit parked: [Waitlist], books: Ledger, group: Size) -> (Size, W
     }
 
     invariant every each in 0..parked.size {
-      if ledger.is_ahead(books.parents, next, each) { is_within(books.parents, group, each) }
+      if is_still_to_visit(books.tree, next, each) { is_within(books.tree, group, each) }
     }
 
     invariant if first is some((by, ahead)) { can_wake(old parked, books, group, by, ahead) }
     invariant every by in 0..parked.size {
       every each: Waiter {
         if can_wake(old parked, books, group, by, each)
-            and not ledger.is_ahead(books.parents, next, by) {
+            and not is_still_to_visit(books.tree, next, by) {
           first is some((_, ahead)) and ahead.place <= each.place
         }
       }
     }
 
-    next = books.parents[level]
+    next = books.tree.parents[level]
     account = books.accounts[level] else continue
     edit waiting = parked[level]
     if waiting.is_empty() { continue }

@@ -30,14 +30,14 @@ spec fn holds(waiting: Waitlist, lanes: [Lane], spots: [Spot], group: Size) -> B
 
 spec fn has_groups(ledger: Ledger, groups: [Group]) -> Bool {
   ledger.accounts.size == groups.size and every id, group in groups {
-    ledger.parents[id] == group.parent and ledger.accounts[id]?.limit == group.limit
+    ledger.tree.parents[id] == group.parent and ledger.accounts[id]?.limit == group.limit
   }
 }
 
 // Whether `level` is the group or an ancestor, and has no time for this core.
 spec fn is_held_by(ledger: Ledger, group: Size, core: Size, level: Size) -> Bool {
   level < ledger.accounts.size
-    and is_within(ledger.parents, group, level)
+    and is_within(ledger.tree, group, level)
     and is_dry(ledger.accounts[level], core)
 }
 
@@ -45,8 +45,8 @@ spec fn is_held_by(ledger: Ledger, group: Size, core: Size, level: Size) -> Bool
 // got back is either in its pool, for one fetch to take, or has been fetched by the lane's core.
 spec fn is_offered_to(ledger: Ledger, lane: Lane, leaver: Size, level: Size) -> Bool {
   level < ledger.accounts.size
-    and is_within(ledger.parents, lane.group, level)
-    and is_within(ledger.parents, leaver, level)
+    and is_within(ledger.tree, lane.group, level)
+    and is_within(ledger.tree, leaver, level)
     and ledger.accounts[level] is some(account)
     and if account.pool > 0 {
       account.pool <= account.slice_size and account.slices.get(lane.core) == 0
@@ -66,7 +66,7 @@ spec fn can_wake(
 ) -> Bool {
   level < parked.size
     and parked[level].has(waiter)
-    and is_within(ledger.parents, group, level)
+    and is_within(ledger.tree, group, level)
     and ledger.accounts.get(level) is some(some(account))
     and not is_dry(account, waiter.core)
     and (account.pool > 0 or account.last_borrower == waiter.core)
@@ -107,9 +107,9 @@ spec fn Kernel.stall_end(self, group: Size) -> Int {
 }
 
 // Whether `level` is the group or an ancestor, and its refill timer goes off before the others'.
-spec fn is_refilled_first(parents: [Size?], times: [Int], group: Size, level: Size) -> Bool {
-  level < times.size and is_within(parents, group, level) and every other, time in times {
-    if is_within(parents, group, other) {
+spec fn is_refilled_first(tree: Tree, times: [Int], group: Size, level: Size) -> Bool {
+  level < times.size and is_within(tree, group, level) and every other, time in times {
+    if is_within(tree, group, other) {
       times[level] < time or (times[level] == time and level <= other)
     }
   }
@@ -117,9 +117,7 @@ spec fn is_refilled_first(parents: [Size?], times: [Int], group: Size, level: Si
 
 // Whether the group's own quota or an ancestor's is due for a refill.
 spec fn Kernel.is_under_a_refill(self, group: Size) -> Bool {
-  any level, time in @refill_timers.times {
-    time == @now and is_within(@ledger.parents, group, level)
-  }
+  any level, time in @refill_timers.times { time == @now and is_within(@ledger.tree, group, level) }
 }
 
 spec fn Kernel.is_queued_in_line(self, id: Int) -> Bool {
@@ -182,6 +180,7 @@ spec fn have_own_places(lanes: [Lane]) -> Bool {
   }
 }
 
+// Whether both lanes are in line, and this one is earlier.
 spec fn is_ahead(lane: Lane, other: Lane) -> Bool {
   lane.place is some(place) and other.place is some(later) and place < later
 }

@@ -1,19 +1,17 @@
 // The accounts of a tree of groups. All processor time is handed out here, by `Ledger.charge`.
 import ./account { Account }
 import ./spenders { Spenders, can_be_spent }
+import ./tree { Tree, is_still_to_visit, is_within }
 import ./units { CoreCount, Limit, Micros, Span }
 
-// Groups are numbered in the order they were added. One without a quota has no account.
+// A group without a quota has no account.
 pub type Ledger {
   pub readonly cores: CoreCount,
   pub readonly slice_size: Span,
-  pub readonly parents: List<Size?> = [],
+  pub readonly tree: Tree = Tree(),
   pub readonly accounts: List<Account?> = [],
 }
-  claim @accounts.size == @parents.size
-  claim every group, parent in @parents {
-    if parent is some(above) { above < group }
-  }
+  claim @accounts.size == @tree.parents.size
   claim every entry in @accounts {
     if entry is some(account) {
       account.slices.size == @cores and account.slice_size == @slice_size
@@ -23,16 +21,6 @@ pub type Ledger {
 
 // Either how long a task may run, or the group that has no time for it.
 pub type Answer = run_for(Micros) | dry(Size)
-
-// Whether `ancestor` is the group itself, its parent, its parent's parent and so on.
-pub spec fn is_within(parents: [Size?], group: Int, ancestor: Int) -> Bool {
-  claim if result { ancestor <= group }
-  decreases max(group, 0)
-
-  if group == ancestor { return true }
-  if not 0 <= group < parents.size { return false }
-  parents[group] is some(parent) and parent < group and is_within(parents, parent, ancestor)
-}
 
 // Whether a group has a quota, and none of it is left in its pool or on this core.
 pub spec fn is_dry(entry: Account?, core: Int) -> Bool {
@@ -48,14 +36,13 @@ pub spec fn is_untouched(entry: Account?) -> Bool {
 pub fn Ledger.new(cores: CoreCount, slice_size: Span) -> Ledger { Ledger { cores, slice_size } }
 
 pub fn Ledger.add_group(edit self, parent: Size?, limit: Limit?) {
-  require if parent is some(above) { above < @parents.size }
-  claim @parents == old @parents + [parent]
+  claim @tree.parents == old @tree.parents + [parent]
   claim @accounts[..old @accounts.size] == old @accounts
   claim @accounts[old @accounts.size]?.limit == limit
   claim @accounts[old @accounts.size]?.refill_at == limit?.period
   claim is_untouched(@accounts[old @accounts.size])
 
-  @parents.push(parent)
+  @tree.add(parent)
   @accounts.push(limit.map(given => Account(given, @slice_size, @cores)))
 }
 
@@ -69,17 +56,17 @@ pub fn Ledger.charge(edit self, group: Size, core: Size, now: Micros, wanted: Mi
 
   // A task is refused exactly when its own group or an ancestor is dry, and then nothing changes.
   claim (result is :dry(_)) == any level in 0..@accounts.size {
-    is_within(@parents, group, level) and is_dry((old @accounts)[level], core)
+    is_within(@tree, group, level) and is_dry((old @accounts)[level], core)
   }
 
   claim if result is :dry(level) {
-    is_within(@parents, group, level) and is_dry(@accounts[level], core) and self == old self
+    is_within(@tree, group, level) and is_dry(@accounts[level], core) and self == old self
   }
 
   // Every level had all the time that's given, in its current period, and is charged for it.
   claim if result is :run_for(time) {
     every level in 0..@accounts.size {
-      if is_within(@parents, group, level) {
+      if is_within(@tree, group, level) {
         was_charged((old @accounts)[level], @accounts[level], core, now, time)
       }
     }
@@ -90,16 +77,16 @@ pub fn Ledger.charge(edit self, group: Size, core: Size, now: Micros, wanted: Mi
   // At each level, the core goes to the pool only if its slice is empty.
   claim if result is :run_for(time) {
     every level in 0..@accounts.size {
-      if is_within(@parents, group, level) {
+      if is_within(@tree, group, level) {
         borrowed_sparingly((old @accounts)[level], @accounts[level], core, time)
       }
     }
   }
 
   // No other group is touched.
-  claim @parents == old @parents
+  claim @tree == old @tree
   claim every level in 0..@accounts.size {
-    is_within(@parents, group, level) or @accounts[level] == (old @accounts)[level]
+    is_within(@tree, group, level) or @accounts[level] == (old @accounts)[level]
   }
 
   answer = @allowance(group, core, now, wanted)
@@ -108,11 +95,11 @@ pub fn Ledger.charge(edit self, group: Size, core: Size, now: Micros, wanted: Mi
   var next: Size? = group
   while next is some(level) {
     invariant every each in 0..@accounts.size {
-      if is_ahead(@parents, next, each) { is_within(@parents, group, each) }
+      if is_still_to_visit(@tree, next, each) { is_within(@tree, group, each) }
     }
 
     invariant every each in 0..@accounts.size {
-      if is_within(@parents, group, each) and not is_ahead(@parents, next, each) {
+      if is_within(@tree, group, each) and not is_still_to_visit(@tree, next, each) {
         was_charged((old @accounts)[each], @accounts[each], core, now, time)
           and borrowed_sparingly((old @accounts)[each], @accounts[each], core, time)
       } else {
@@ -121,7 +108,7 @@ pub fn Ledger.charge(edit self, group: Size, core: Size, now: Micros, wanted: Mi
     }
 
     if edit @accounts[level] is some(account) { account.spend(core, time) }
-    next = @parents[level]
+    next = @tree.parents[level]
   }
 
   answer
@@ -161,32 +148,27 @@ spec fn can_give(entry: Account?, core: Int, now: Int, time: Int) -> Bool {
   available > 0 and time <= available and now + time <= account.refill_at
 }
 
-// Whether a walk up the tree that has got to `next` has yet to visit `level`.
-pub spec fn is_ahead(parents: [Size?], next: Size?, level: Int) -> Bool {
-  next is some(at) and is_within(parents, at, level)
-}
-
 // Finds the longest time that every level can give, or else the innermost level that's dry.
 fn Ledger.allowance(self, group: Size, core: Size, now: Micros, wanted: Micros) -> Answer {
   require group < @accounts.size, core < @cores
   claim if result is :dry(level) {
-    level < @accounts.size and is_within(@parents, group, level) and is_dry(@accounts[level], core)
+    level < @accounts.size and is_within(@tree, group, level) and is_dry(@accounts[level], core)
   }
 
   claim if result is :run_for(time) {
     min(wanted, 1) <= time <= wanted and every level in 0..@accounts.size {
-      if is_within(@parents, group, level) { can_give(@accounts[level], core, now, time) }
+      if is_within(@tree, group, level) { can_give(@accounts[level], core, now, time) }
     }
   }
 
   var time = wanted, next: Size? = group
   while next is some(level) {
     invariant every each in 0..@accounts.size {
-      if is_ahead(@parents, next, each) { is_within(@parents, group, each) }
+      if is_still_to_visit(@tree, next, each) { is_within(@tree, group, each) }
     }
 
     invariant every each in 0..@accounts.size {
-      if is_within(@parents, group, each) and not is_ahead(@parents, next, each) {
+      if is_within(@tree, group, each) and not is_still_to_visit(@tree, next, each) {
         can_give(@accounts[each], core, now, time)
       }
     }
@@ -198,7 +180,7 @@ fn Ledger.allowance(self, group: Size, core: Size, now: Micros, wanted: Micros) 
       time = min(min(time, available), account.refill_at - now)
     }
 
-    next = @parents[level]
+    next = @tree.parents[level]
   }
 
   :run_for(time)
@@ -208,9 +190,9 @@ fn Ledger.allowance(self, group: Size, core: Size, now: Micros, wanted: Micros) 
 // except those that a group in its queue could still spend.
 pub fn Ledger.hand_back(edit self, group: Size, core: Size, keep: Micros, spenders: Spenders) {
   require group < @accounts.size, core < @cores
-  claim @parents == old @parents
+  claim @tree == old @tree
   claim every level in 0..@accounts.size {
-    if is_within(@parents, group, level) and not can_be_spent(spenders, level, core) {
+    if is_within(@tree, group, level) and not can_be_spent(spenders, level, core) {
       was_handed_back((old @accounts)[level], @accounts[level], core, keep)
     } else {
       @accounts[level] == (old @accounts)[level]
@@ -220,11 +202,11 @@ pub fn Ledger.hand_back(edit self, group: Size, core: Size, keep: Micros, spende
   var next: Size? = group
   while next is some(level) {
     invariant every each in 0..@accounts.size {
-      if is_ahead(@parents, next, each) { is_within(@parents, group, each) }
+      if is_still_to_visit(@tree, next, each) { is_within(@tree, group, each) }
     }
 
     invariant every each in 0..@accounts.size {
-      is_done = is_within(@parents, group, each) and not is_ahead(@parents, next, each)
+      is_done = is_within(@tree, group, each) and not is_still_to_visit(@tree, next, each)
       if is_done and not can_be_spent(spenders, each, core) {
         was_handed_back((old @accounts)[each], @accounts[each], core, keep)
       } else {
@@ -236,7 +218,7 @@ pub fn Ledger.hand_back(edit self, group: Size, core: Size, keep: Micros, spende
       account.hand_back(core, keep)
     }
 
-    next = @parents[level]
+    next = @tree.parents[level]
   }
 }
 
@@ -270,9 +252,9 @@ pub fn Ledger.account(self, group: Size) -> read Account {
 // since pools that are due together are refilled in the order of their numbers.
 pub fn Ledger.first_refilled(self, group: Size) -> Size {
   require group < @accounts.size
-  claim result < @accounts.size and is_within(@parents, group, result)
+  claim result < @accounts.size and is_within(@tree, group, result)
   claim @accounts[result] is some(own) and every level, entry in @accounts {
-    if is_within(@parents, group, level) and entry is some(other) {
+    if is_within(@tree, group, level) and entry is some(other) {
       own.refill_at < other.refill_at or (own.refill_at == other.refill_at and result <= level)
     }
   }
@@ -280,20 +262,20 @@ pub fn Ledger.first_refilled(self, group: Size) -> Size {
   var first: Size? = none, soonest = Int.max_value(), next: Size? = group
   while next is some(level) {
     invariant every each in 0..@accounts.size {
-      if is_ahead(@parents, next, each) { is_within(@parents, group, each) }
+      if is_still_to_visit(@tree, next, each) { is_within(@tree, group, each) }
     }
 
     invariant if first is some(best) {
       best < @accounts.size
-        and is_within(@parents, group, best)
+        and is_within(@tree, group, best)
         and @accounts[best]?.refill_at == soonest
     } else {
       soonest == Int.max_value()
     }
 
     invariant every each, entry in @accounts {
-      if is_within(@parents, group, each)
-          and not is_ahead(@parents, next, each)
+      if is_within(@tree, group, each)
+          and not is_still_to_visit(@tree, next, each)
           and entry is some(other) {
         first is some(best)
           and (next is none or (next is some(at) and at < each))
@@ -306,7 +288,7 @@ pub fn Ledger.first_refilled(self, group: Size) -> Size {
       soonest = account.refill_at
     }
 
-    next = @parents[level]
+    next = @tree.parents[level]
   }
 
   first else panic("no quota limits the group")
@@ -317,7 +299,7 @@ pub fn Ledger.refill(edit self, group: Size) {
   claim was_refilled((old @accounts)[group], @accounts[group])
 
   // No other group is touched.
-  claim @parents == old @parents
+  claim @tree == old @tree
   claim every other in 0..@accounts.size {
     other == group or @accounts[other] == (old @accounts)[other]
   }

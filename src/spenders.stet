@@ -1,52 +1,45 @@
 // Which slices a group in each core's queue could still spend. It keeps counts, so that a group
 // can leave a long queue without a look at all the others.
-import ./ledger { is_ahead, is_within }
+import ./tree { Tree, is_still_to_visit, is_within }
 
 // A group in a core's queue.
 pub data Seat { group: Size, core: Size }
 
 pub type Spenders {
-  pub readonly parents: List<Size?>,
+  pub readonly tree: Tree,
   // one for each lane, which is none unless it's queued
   pub readonly seats: ProofOnly<List<Seat?>>,
   counts: Map<(Size, Size), Int> = Map(),  // by level and core
 }
-  claim every group, parent in @parents {
-    if parent is some(above) { above < group }
-  }
   claim every level: Size {
     every core: Size {
-      count_at(@counts, level, core) == under(@parents, @seats, level, core)
+      count_at(@counts, level, core) == under(@tree, @seats, level, core)
     }
   }
-  claim every method { @parents == old @parents }
+  claim every method { @tree == old @tree }
 
 spec fn count_at(counts: Map<(Size, Size), Int>, level: Size, core: Size) -> Int {
   counts.get((level, core)) else 0
 }
 
-spec fn under(parents: [Size?], seats: [Seat?], level: Size, core: Size) -> Int {
-  seats.count(entry => is_under(parents, entry, level, core))
+spec fn under(tree: Tree, seats: [Seat?], level: Size, core: Size) -> Int {
+  seats.count(entry => is_under(tree, entry, level, core))
 }
 
-spec fn is_under(parents: [Size?], entry: Seat?, level: Size, core: Size) -> Bool {
-  entry is some(seat) and seat.core == core and is_within(parents, seat.group, level)
+spec fn is_under(tree: Tree, entry: Seat?, level: Size, core: Size) -> Bool {
+  entry is some(seat) and seat.core == core and is_within(tree, seat.group, level)
 }
 
 // Whether a group in this core's queue is `level` or is under it.
 pub spec fn can_be_spent(spenders: Spenders, level: Size, core: Size) -> Bool {
-  any seat in spenders.seats { is_under(spenders.parents, seat, level, core) }
+  any seat in spenders.seats { is_under(spenders.tree, seat, level, core) }
 }
 
-pub fn Spenders.new(parents: [Size?], lanes: Size) -> Spenders {
-  proved require every group, parent in parents {
-    if parent is some(above) { above < group }
-  }
-
-  claim result.parents == parents and result.seats.size == lanes
+pub fn Spenders.new(tree: Tree, lanes: Size) -> Spenders {
+  claim result.tree == tree and result.seats.size == lanes
   claim every seat in result.seats { seat is none }
 
-  Spenders { parents, seats: proof_only(range_list(0, lanes).map(_ => none)) }
+  Spenders { tree, seats: proof_only(range_list(0, lanes).map(_ => none)) }
 }
 
 pub fn Spenders.has(self, level: Size, core: Size) -> Bool {
@@ -59,7 +52,7 @@ pub fn Spenders.join(edit self, lane: Size, seat: Seat) {
   proved require lane < @seats.size and @seats[lane] is none
   claim @seats == (old @seats).with_item_at(lane, seat)
 
-  add_to_each_level(edit @counts, @parents, seat, 1)
+  add_to_each_level(edit @counts, @tree, seat, 1)
   @seats = proof_only(@seats.with_item_at(lane, seat))
 }
 
@@ -67,32 +60,28 @@ pub fn Spenders.leave(edit self, lane: Size, seat: Seat) {
   proved require lane < @seats.size and @seats[lane] == seat
   claim @seats == (old @seats).with_item_at(lane, none)
 
-  add_to_each_level(edit @counts, @parents, seat, -1)
+  add_to_each_level(edit @counts, @tree, seat, -1)
   @seats = proof_only(@seats.with_item_at(lane, none))
 }
 
-fn add_to_each_level(edit counts: Map<(Size, Size), Int>, parents: [Size?], seat: Seat, step: Int) {
-  proved require every group, parent in parents {
-    if parent is some(above) { above < group }
-  }
-
+fn add_to_each_level(edit counts: Map<(Size, Size), Int>, tree: Tree, seat: Seat, step: Int) {
   claim every level: Size {
     every core: Size {
       count_at(counts, level, core)
         == count_at(old counts, level, core)
-          + if is_under(parents, seat, level, core) { step } else { 0 }
+          + if is_under(tree, seat, level, core) { step } else { 0 }
     }
   }
 
   var next: Size? = seat.group
   while next is some(level) {
     invariant every each: Size {
-      if is_ahead(parents, next, each) { is_within(parents, seat.group, each) }
+      if is_still_to_visit(tree, next, each) { is_within(tree, seat.group, each) }
     }
 
     invariant every each: Size {
       every core: Size {
-        is_done = is_under(parents, seat, each, core) and not is_ahead(parents, next, each)
+        is_done = is_under(tree, seat, each, core) and not is_still_to_visit(tree, next, each)
         count_at(counts, each, core)
           == count_at(old counts, each, core) + if is_done { step } else { 0 }
       }
@@ -101,6 +90,6 @@ fn add_to_each_level(edit counts: Map<(Size, Size), Int>, parents: [Size?], seat
     edit count = counts.get_or_insert((level, seat.core), 0)
     count += step
     if count == 0 { _ = counts.swap_remove((level, seat.core)) }
-    next = parents[level]
+    next = tree.parents[level]
   }
 }

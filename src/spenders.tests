@@ -1,5 +1,5 @@
 // Group 0 holds 1 and 2, 1 holds 3, and 4 stands alone.
-const tree: List<Size?> = [none, 0, 0, 1, none]
+const parents: List<Size?> = [none, 0, 0, 1, none]
 const lineages: List<List<Size>> = [[0], [1, 0], [2, 0], [3, 1, 0], [4]]
 
 type LaneId = Int where 0 <= it < 10
@@ -7,6 +7,8 @@ type LaneId = Int where 0 <= it < 10
 fn seat_of(lane: Size) -> Seat { Seat { group: lane / 2, core: lane % 2 } }
 
 test "the counts agree with a look at every queued group" (moves: List<LaneId>) {
+  var tree = Tree()
+  for parent in parents { tree.add(parent) }
   var spenders = Spenders(tree, 10), queued = Set<Size>()
   for lane in moves {
     if queued.add(lane) {
