@@ -54,8 +54,8 @@ type Kernel {
 
   // A lane that holds a place in a core's queue is listed under the first of its quotas to be
   // refilled. It stays listed until then, even if it runs or is parked meanwhile.
-  queued: List<List<Size>>,
-  listings: List<Listing>,  // one for each lane
+  listed: List<List<Size>>,  // the lanes that are listed under each group
+  listings: List<Listing>,   // one for each lane
   released: List<Released> = [],
   back_of_line: Int = 0,  // later than every lane's place
   spenders: Spenders,     // Nobody is counted unless there's a `keep`.
@@ -65,7 +65,7 @@ type Kernel {
   core_timers: Timers,
 }
   claim @spots.size == @lanes.size and @parked.size == @ledger.accounts.size
-  claim @listings.size == @lanes.size and @queued.size == @ledger.accounts.size
+  claim @listings.size == @lanes.size and @listed.size == @ledger.accounts.size
   claim @cores.size == @scenario.cores and @core_timers.count == @cores.size
   claim @now <= @scenario.duration
 
@@ -82,7 +82,7 @@ type Kernel {
   // Each queue has just the lanes that are in that spot, once each.
   claim every number, core in @cores { lists(core.ready.items(), @spots, :ready(number)) }
   claim every group, waiting in @parked { holds(waiting, @lanes, @spots, group) }
-  claim every group, waiting in @queued { lists(waiting, @listings, :listed(group)) }
+  claim every group, waiting in @listed { lists(waiting, @listings, :listed(group)) }
 
   // The ledger has the scenario's tree and limits.
   claim @ledger.cores == @scenario.cores and @ledger.slice_size == @scenario.slice
@@ -255,7 +255,7 @@ fn Kernel.new(scenario: Scenario) -> Kernel {
     lanes,
     dealers,
     parked: List.filled(scenario.groups.size, Waitlist()),
-    queued: List.filled(scenario.groups.size, List<Size>()),
+    listed: List.filled(scenario.groups.size, List<Size>()),
     refill_timers,
     burst_timers,
     core_timers: Timers(scenario.cores),
@@ -332,7 +332,7 @@ fn Kernel.refill_pools<E>(edit self, observe: fn(Event) fails E) {
         }
     }
 
-    @release_queued(group)
+    @release_listed(group)
     @end_period(group, observe)
     @ledger.refill(group)
     @refill_timers.set(group, @ledger.account(group).refill_at)
@@ -340,20 +340,20 @@ fn Kernel.refill_pools<E>(edit self, observe: fn(Event) fails E) {
 }
 
 // This comes before any of these lanes can be unparked, so none is released twice.
-fn Kernel.release_queued(edit self, group: Size) {
-  proved require @are_released(@released) and @wakers_are_unlisted() and group < @queued.size
+fn Kernel.release_listed(edit self, group: Size) {
+  proved require @are_released(@released) and @wakers_are_unlisted() and group < @listed.size
   claim @are_released(@released)
   claim every id, had in old @listings {
     if had == :listed(group) { @listings[id] is not :listed(_) } else { @listings[id] == had }
   }
 
-  while @queued[group].last() is some(id) {
+  while @listed[group].last() is some(id) {
     invariant every other, had in old @listings {
       @listings[other] == had or (had == :listed(group) and @listings[other] is not :listed(_))
     }
 
-    proof last_can_leave(@queued[group], @listings, :listed(group), :unlisted)
-    _ = @queued[group].pop()
+    proof last_can_leave(@listed[group], @listings, :listed(group), :unlisted)
+    _ = @listed[group].pop()
     lane = @lanes[id]
     if lane.parked_at is none and lane.place is some(place) {
       @released.push(Released { lane: id, place, is_queued: true })
@@ -440,16 +440,28 @@ fn Kernel.fetch_in_queue(edit self, id: Size) {
   claim identical(self, Kernel {
     ..old self,
     ledger: @ledger,
-    queued: @queued,
+    listed: @listed,
     listings: @listings,
   })
 
   claim @listings == (old @listings).with_item_at(id, @listings[id]) and @listings[id] is :listed(_)
 
   _ = @ledger.charge(@lanes[id].group, @lanes[id].core, @now, 0)
-  group = @ledger.first_refilled(@lanes[id].group)
-  @queued[group].push(id)
-  @listings[id] = :listed(group)
+  list_for_refill(edit @listed, edit @listings, @ledger, id, @lanes[id].group)
+}
+
+// Lists a group's lane under the first of its quotas to be refilled. It takes just these fields,
+// since the kernel's claims may not hold until the lane is listed.
+fn list_for_refill(
+  edit listed: [List<Size>],
+  edit listings: [Listing],
+  books: Ledger,
+  id: Size,
+  group: Size,
+) {
+  level = books.first_refilled(group)
+  listed[level].push(id)
+  listings[id] = :listed(level)
 }
 
 fn Kernel.deal_bursts(edit self) {
@@ -543,9 +555,7 @@ inline fn Kernel.wake(edit self, id: Size) {
 
   // One that wakes early may still be listed from before it was parked.
   if @lanes[id].place is not none and @listings[id] is :unlisted {
-    group = @ledger.first_refilled(@lanes[id].group)
-    @queued[group].push(id)
-    @listings[id] = :listed(group)
+    list_for_refill(edit @listed, edit @listings, @ledger, id, seat.group)
   }
 
   if @cores[core].state is :idle {
