@@ -58,7 +58,7 @@ type Kernel {
   listings: List<Listing>,   // one for each lane
   released: List<Released> = [],
   back_of_line: Int = 0,  // later than every lane's place
-  spenders: Spenders,     // Nobody is counted unless there's a `keep`.
+  spenders: Spenders,
   handing: ProofOnly<HandBack> = proof_only(:done),
   refill_timers: Timers,
   burst_timers: Timers,
@@ -121,10 +121,14 @@ type Kernel {
   // Until the run ends, no core holds more than `keep` of a quota that no group in its queue can
   // spend, once it has handed back. Without `keep`, nothing is ever handed back.
   claim @spenders.tree == @ledger.tree and @spenders.seats.size == @lanes.size
+  claim @spenders.is_counting == (@scenario.keep is not none)
   claim every id, lane in @lanes {
-    is_counted = @scenario.keep is not none and @spots[id] is :ready(_)
     @spenders.seats[id]
-      == if is_counted { some(Seat { group: lane.group, core: lane.core }) } else { none }
+      == if @spots[id] is :ready(_) {
+        some(Seat { group: lane.group, core: lane.core })
+      } else {
+        none
+      }
   }
   claim if @scenario.keep is some(keep) and @now < @scenario.duration {
     every level, entry in @ledger.accounts {
@@ -247,7 +251,7 @@ fn Kernel.new(scenario: Scenario) -> Kernel {
   (lanes, dealers) = lay_out_lanes(scenario)
   Kernel {
     scenario,
-    spenders: Spenders(ledger.tree, lanes.size),
+    spenders: Spenders(ledger.tree, lanes.size, is_counting: scenario.keep is not none),
     ledger,
     cores: List.filled(scenario.cores, Core {}),
     spots: proof_only(lanes.map(_ => Spot.empty)),
@@ -551,7 +555,7 @@ inline fn Kernel.wake(edit self, id: Size) {
 
   @cores[core].ready.push_back(id)
   @spots = proof_only(@spots.with_item_at(id, :ready(core)))
-  if @scenario.keep is not none { @spenders.join(id, seat) }
+  @spenders.join(id, seat)
 
   // One that wakes early may still be listed from before it was parked.
   if @lanes[id].place is not none and @listings[id] is :unlisted {
@@ -706,7 +710,7 @@ fn Kernel.park_at_turn(edit self, core: Size, dry_group: Size) -> Seat {
   proof first_can_leave(@cores[core].ready.items(), @spots, core, :waking)
   @cores[core].end_turn()
   @spots = proof_only(@spots.with_item_at(id, :waking))
-  if @scenario.keep is not none { @spenders.leave(id, seat) }
+  @spenders.leave(id, seat)
   @handing = proof_only(:owed(seat))
   @park(id, dry_group)
   seat
@@ -767,7 +771,7 @@ inline fn Kernel.end_run<E>(edit self, core_id: Size, observe: fn(Event) fails E
   proof first_can_leave(core.ready.items(), @spots, core_id, :empty)
   core.end_turn()
   @spots = proof_only(@spots.with_item_at(id, :empty))
-  if @scenario.keep is not none { @spenders.leave(id, seat) }
+  @spenders.leave(id, seat)
   @handing = proof_only(:owed(seat))
   report_request(request, observe)
   seat

@@ -190,6 +190,7 @@ fn Ledger.allowance(self, group: Size, core: Size, now: Micros, wanted: Micros) 
 // except those that a group in its queue could still spend.
 pub fn Ledger.hand_back(edit self, group: Size, core: Size, keep: Micros, spenders: Spenders) {
   require group < @accounts.size, core < @cores
+  proved require spenders.is_counting
   claim @tree == old @tree
   claim every level in 0..@accounts.size {
     if is_within(@tree, group, level) and not can_be_spent(spenders, level, core) {

@@ -49,7 +49,7 @@ test "a dry ancestor stops a group that has time, until its refill, and nothing 
 }
 
 test "a core hands back each level's slice, unless a group in its queue could spend it" {
-  var ledger = small_tree(), spenders = Spenders(ledger.tree, 2)
+  var ledger = small_tree(), spenders = Spenders(ledger.tree, 2, is_counting: true)
   for group in [api, search, other] { expect ledger.charge(group, 0, 0, 1) == :run_for(1) }
   spenders.join(0, Seat { group: search, core: 0 })
   spenders.join(1, Seat { group: api, core: 1 })

@@ -7,16 +7,23 @@ pub data Seat { group: Size, core: Size }
 
 pub type Spenders {
   pub readonly tree: Tree,
+
+  // Only a hand-back asks who can spend a slice, so a run without `keep` needn't pay for the
+  // counts.
+  pub readonly is_counting: Bool,
+
   // one for each lane, which is none unless it's queued
   pub readonly seats: ProofOnly<List<Seat?>>,
   counts: Map<(Size, Size), Int> = Map(),  // by level and core
 }
-  claim every level: Size {
-    every core: Size {
-      count_at(@counts, level, core) == under(@tree, @seats, level, core)
+  claim if @is_counting {
+    every level: Size {
+      every core: Size {
+        count_at(@counts, level, core) == under(@tree, @seats, level, core)
+      }
     }
   }
-  claim every method { @tree == old @tree }
+  claim every method { @tree == old @tree and @is_counting == old @is_counting }
 
 spec fn count_at(counts: Map<(Size, Size), Int>, level: Size, core: Size) -> Int {
   counts.get((level, core)) else 0
@@ -35,14 +42,15 @@ pub spec fn can_be_spent(spenders: Spenders, level: Size, core: Size) -> Bool {
   any seat in spenders.seats { is_under(spenders.tree, seat, level, core) }
 }
 
-pub fn Spenders.new(tree: Tree, lanes: Size) -> Spenders {
-  claim result.tree == tree and result.seats.size == lanes
+pub fn Spenders.new(tree: Tree, lanes: Size, is_counting: Bool) -> Spenders {
+  claim result.tree == tree and result.seats.size == lanes and result.is_counting == is_counting
   claim every seat in result.seats { seat is none }
 
-  Spenders { tree, seats: proof_only(range_list(0, lanes).map(_ => none)) }
+  Spenders { tree, is_counting, seats: proof_only(range_list(0, lanes).map(_ => none)) }
 }
 
 pub fn Spenders.has(self, level: Size, core: Size) -> Bool {
+  proved require @is_counting
   claim result == can_be_spent(self, level, core)
 
   (@counts.get((level, core)) else 0) > 0
@@ -52,7 +60,7 @@ pub fn Spenders.join(edit self, lane: Size, seat: Seat) {
   proved require lane < @seats.size and @seats[lane] is none
   claim @seats == (old @seats).with_item_at(lane, seat)
 
-  add_to_each_level(edit @counts, @tree, seat, 1)
+  if @is_counting { add_to_each_level(edit @counts, @tree, seat, 1) }
   @seats = proof_only(@seats.with_item_at(lane, seat))
 }
 
@@ -60,7 +68,7 @@ pub fn Spenders.leave(edit self, lane: Size, seat: Seat) {
   proved require lane < @seats.size and @seats[lane] == seat
   claim @seats == (old @seats).with_item_at(lane, none)
 
-  add_to_each_level(edit @counts, @tree, seat, -1)
+  if @is_counting { add_to_each_level(edit @counts, @tree, seat, -1) }
   @seats = proof_only(@seats.with_item_at(lane, none))
 }
 

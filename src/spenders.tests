@@ -9,7 +9,7 @@ fn seat_of(lane: Size) -> Seat { Seat { group: lane / 2, core: lane % 2 } }
 test "the counts agree with a look at every queued group" (moves: List<LaneId>) {
   var tree = Tree()
   for parent in parents { tree.add(parent) }
-  var spenders = Spenders(tree, 10), queued = Set<Size>()
+  var spenders = Spenders(tree, 10, is_counting: true), queued = Set<Size>()
   for lane in moves {
     if queued.add(lane) {
       spenders.join(lane, seat_of(lane))
