@@ -187,9 +187,15 @@ type Kernel {
   claim every method except [run_cores] { @now == old @now }
   claim every method except [refill_pools] { @refill_timers.times == old @refill_timers.times }
   claim every method except [deal_bursts] { @burst_timers.times == old @burst_timers.times }
-  claim every method except [run_cores, choose, start_run, park_at_turn, end_run, shut_down] {
-    same_turns(@cores, old @cores)
-  }
+  claim every method except [
+    run_cores,
+    choose,
+    start_run,
+    park_at_turn,
+    leave_queue,
+    end_run,
+    shut_down,
+  ] { same_turns(@cores, old @cores) }
 
 // Runs a scenario to its end, and returns the accounts as they stand then.
 pub fn run<E>(scenario: Scenario, observe: fn(Event) fails E) -> Ledger {
@@ -706,13 +712,34 @@ fn Kernel.park_at_turn(edit self, core: Size, dry_group: Size) -> Seat {
   claim @handing == :owed(result) and @cores[core].state is :choosing
 
   id = @cores[core].ready[0]
+  seat = @leave_queue(core)
+  @park(id, dry_group)
+  seat
+}
+
+// Takes the first lane out of a core's queue, and returns the seat that it left. The core then owes
+// a hand-back, and the caller has to park the lane or take its last request.
+fn Kernel.leave_queue(edit self, core: Size) -> Seat {
+  proved require @is_settled() and @handing is not :offered(_)
+  proved require @handing is :done or @now == @scenario.duration
+  proved require core < @cores.size and not @cores[core].ready.is_empty()
+  proved require @core_timers.times[core] == @now
+
+  spec had = (old @cores)[core].ready.items()
+  claim result == (old self).seat_of(had[0]) and @handing == :owed(result)
+  claim @spots == (old @spots).with_item_at(had[0], :waking)
+  claim @cores == (old @cores).with_item_at(core, @cores[core])
+  claim @cores[core].ready.items() == had[1..] and @cores[core].turn_used == 0
+  claim @cores[core].state is :choosing
+
+  id = @cores[core].ready[0]
   seat = @seat_of(id)
   proof first_can_leave(@cores[core].ready.items(), @spots, core, :waking)
   @cores[core].end_turn()
+  @cores[core].state = :choosing
   @spots = proof_only(@spots.with_item_at(id, :waking))
   @spenders.leave(id, seat)
   @handing = proof_only(:owed(seat))
-  @park(id, dry_group)
   seat
 }
 
@@ -753,26 +780,24 @@ inline fn Kernel.end_run<E>(edit self, core_id: Size, observe: fn(Event) fails E
   edit core = @cores[core_id]
   id = core.ready[0]
   edit lane = @lanes[id]
-  core.state = :choosing
   if lane.work_left() > 0 {
+    core.state = :choosing
+
     // This request has just run, so it has begun. If it's nearly done, it keeps the core.
     if lane.work_left() > @scenario.grace { core.rotate_after(@scenario.turn) }
     return none
   }
 
-  request = lane.take_first(@now)
-  if not lane.is_empty() {
+  if not lane.has_one_request() {
+    core.state = :choosing
     core.rotate_after(@scenario.turn)
-    report_request(request, observe)
+    report_request(lane.take_first(@now), observe)
     return none
   }
 
-  seat = Seat { group: lane.group, core: core_id }
-  proof first_can_leave(core.ready.items(), @spots, core_id, :empty)
-  core.end_turn()
+  seat = @leave_queue(core_id)
+  request = @lanes[id].take_first(@now)
   @spots = proof_only(@spots.with_item_at(id, :empty))
-  @spenders.leave(id, seat)
-  @handing = proof_only(:owed(seat))
   report_request(request, observe)
   seat
 }

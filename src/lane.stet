@@ -99,6 +99,8 @@ pub fn Lane.new(group: Size, core: Size) -> Lane { Lane { group, core } }
 
 pub fn Lane.is_empty(self) -> Bool { @first is none }
 
+pub fn Lane.has_one_request(self) -> Bool { @first?.count == 1 and @later.is_empty() }
+
 pub fn Lane.add(edit self, count: Int, work: Span, now: Micros) {
   require count > 0
   proved require @is_current_at(now)
@@ -172,6 +174,7 @@ pub fn Lane.take_first(edit self, now: Micros) -> Request {
   require @parked_at is none
   proved require not @is_empty() and @booked_until <= now
   claim @waiting() == (old self).waiting() - 1
+  claim @is_empty() == (old self).has_one_request()
 
   // Its times always add up, so the check in Request's type can't fail.
   claim never panics
