@@ -271,8 +271,8 @@ slices.
   group's quotas that no group in that core's queue can spend. Each pool that gets time counts one
   trip. Nothing is granted, used or lost, and no other account changes.
 
-**The scheduler** (src/kernel.stet and the modules that it uses). One moment can have several steps,
-and a rule about where things stand holds once they're all done.
+**The scheduler** (src/kernel.stet, its parts and the modules that it uses). One moment can have
+several steps, and a rule about where things stand holds once they're all done.
 - It uses the scenario's groups and quotas, and no refill is early or late.
 - A task runs for just the time that its group was charged on that core.
 - No turn is longer than `turn` and `grace` together, by the core's own count, which includes every
