@@ -55,7 +55,7 @@ type Kernel {
 
   // A lane that holds a place in a core's queue is listed under the first of its quotas to be
   // refilled. It stays listed until then, even if it runs or is parked meanwhile.
-  listed: List<List<Size>>,  // the lanes that are listed under each group
+  listed: List<List<Size>>,  // one for each group
   listings: List<Listing>,   // one for each lane
   released: List<Released> = [],
   back_of_line: Int = 0,  // later than every lane's place
@@ -188,6 +188,8 @@ type Kernel {
   claim every method except [run_cores] { @now == old @now }
   claim every method except [refill_pools] { @refill_timers.times == old @refill_timers.times }
   claim every method except [deal_bursts] { @burst_timers.times == old @burst_timers.times }
+
+  // Each core's turn has gone on as long as it had, and any lane that was first still is.
   claim every method except [
     run_cores,
     choose,
@@ -196,7 +198,13 @@ type Kernel {
     leave_queue,
     end_run,
     shut_down,
-  ] { same_turns(@cores, old @cores) }
+  ] {
+    @cores.size == old @cores.size and every number, core in @cores {
+      had = (old @cores)[number]
+      core.turn_used == had.turn_used
+        and (had.ready.is_empty() or core.ready.items().first() == had.ready.items().first())
+    }
+  }
 
 // Runs a scenario to its end, and returns the accounts as they stand then.
 pub fn run<E>(scenario: Scenario, observe: fn(Event) fails E) -> Ledger {

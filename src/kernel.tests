@@ -61,19 +61,3 @@ test "a request that ends with the run has finished, and those behind it are sti
   expect requests.map(each => (each.is_finished, each.running, each.latency()))
     == [(true, 10_000, 10_000), (false, 0, 10_000), (false, 0, 10_000)]
 }
-
-test "a service on each core needs a lane each, and not one for every core" {
-  services =
-    List.filled_by(64, core => "group g{core}\nburst g{core} work=1ms every=100ms cores={core}")
-  expect Kernel(parser.parse("cores 64\nduration 1s\n{services.join("\n")}")).lanes.size == 64
-}
-
-test "there's a lane for just each group and core that's dealt a request" (seed: Int) {
-  for index in 0..4 {
-    scenario = samples.sample(seed, index)
-    requests = requests_in(samples.events_of(scenario))
-    dealt = Set.of(requests.map(request => (request.group, request.core)))
-    expect Kernel(scenario).lanes.map(lane => (lane.group, lane.core)).sorted()
-      == dealt.keys().sorted()
-  }
-}

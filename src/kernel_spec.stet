@@ -80,15 +80,6 @@ spec fn only_roused(cores: [Core], before: [Core]) -> Bool {
   }
 }
 
-// Whether each core's turn has gone on as long as it had, and any lane that was first still is.
-spec fn same_turns(cores: [Core], before: [Core]) -> Bool {
-  cores.size == before.size and every number, core in cores {
-    had = before[number]
-    core.turn_used == had.turn_used
-      and (had.ready.is_empty() or core.ready.items().first() == had.ready.items().first())
-  }
-}
-
 // Whether a lane's first request has begun, and needs no more than this time.
 spec fn can_finish_within(lane: Lane, time: Int) -> Bool {
   not lane.is_empty() and lane.progress > 0 and lane.work_left() <= time
