@@ -67,7 +67,7 @@ type Kernel {
 }
   claim @spots.size == @lanes.size and @parked.size == @ledger.accounts.size
   claim @listings.size == @lanes.size and @listed.size == @ledger.accounts.size
-  claim @cores.size == @scenario.cores and @core_timers.count == @cores.size
+  claim @cores.size == @scenario.cores and @core_timers.times.size == @cores.size
   claim @now <= @scenario.duration
 
   // A lane that has requests is in one spot, and an empty one is in none.
@@ -149,11 +149,11 @@ type Kernel {
   }
 
   // No refill is early or late, and time never passes a burst that's due.
-  claim @refill_timers.count == @ledger.accounts.size
+  claim @refill_timers.times.size == @ledger.accounts.size
   claim every group, entry in @ledger.accounts {
     is_on_time(entry, @refill_timers.times[group], @now)
   }
-  claim @burst_timers.count == @scenario.bursts.size
+  claim @burst_timers.times.size == @scenario.bursts.size
   claim every time in @burst_timers.times { @now <= time }
 
   // A lane stays parked until the next refill of the group that ran dry, since that's the only time
@@ -243,13 +243,15 @@ fn Kernel.new(scenario: Scenario) -> Kernel {
   for id, group in scenario.groups {
     invariant has_groups(ledger, scenario.groups[..id])
     invariant ledger.cores == scenario.cores and ledger.slice_size == scenario.slice
-    invariant refill_timers.count == scenario.groups.size
+    invariant refill_timers.times.size == scenario.groups.size
     invariant every entry in ledger.accounts { is_untouched(entry) }
     invariant every done in 0..id {
       is_on_time(ledger.accounts[done], refill_timers.times[done], 0)
     }
 
-    invariant every later in id..refill_timers.count { refill_timers.times[later] == timers.unset }
+    invariant every later in id..refill_timers.times.size {
+      refill_timers.times[later] == timers.unset
+    }
 
     ledger.add_group(group.parent, group.limit)
     if group.limit is some(limit) { refill_timers.set(id, limit.period) }
@@ -257,7 +259,7 @@ fn Kernel.new(scenario: Scenario) -> Kernel {
 
   var burst_timers = Timers(scenario.bursts.size)
   for id, burst in scenario.bursts {
-    invariant burst_timers.count == scenario.bursts.size
+    invariant burst_timers.times.size == scenario.bursts.size
     invariant every done in 0..id { burst_timers.times[done] == scenario.bursts[done].at }
 
     burst_timers.set(id, burst.at)

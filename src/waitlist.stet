@@ -1,7 +1,7 @@
 // The lanes that one quota has parked. A refill takes them all, but a hand-back usually wakes just
 // one or two, and has to find those without visiting the rest. Under nested quotas it can also move
 // hundreds to another waitlist, so adding and removing a waiter have to be cheap too.
-import ./timers { Timers, unset }
+import ./min_tree { MinTree, unset }
 
 pub data Waiter { place: Int, core: Size, lane: Size } where place < unset
 
@@ -11,14 +11,14 @@ pub type Waitlist {
   unsorted: List<Waiter> = [],
   lines: List<Line> = [],
   line_numbers: List<u16?> = [],  // by core, for those that have had a waiter
-  firsts: Timers = Timers(0),     // Each line's timer is set to its lowest place.
+  firsts: MinTree = MinTree(0),   // each line's lowest place
 }
   claim every number, line in @lines { number_of(@line_numbers, line.core) == number }
   claim every core, entry in @line_numbers {
     if entry is some(number) { @lines.get(number)?.core == core }
   }
   claim @lines.size <= @firsts.count
-  claim every number, time in @firsts.times { time == (@lines.get(number)?.lowest() else unset) }
+  claim every number, place in @firsts.values { place == (@lines.get(number)?.lowest() else unset) }
   claim every each: Waiter { @unsorted.count_of(each) + Int(@is_sorted_in(each)) <= 1 }
 
 // The waiters on one core.
@@ -117,9 +117,8 @@ fn Waitlist.first_sorted(self) -> Waiter? {
     if @is_sorted_in(each) { result is some(found) and found.place <= each.place }
   }
 
-  place = @firsts.next_time(unset)
-  if place == unset { return none }
-  @lines[@firsts.due(place) else panic("a line has that place")].first()
+  if @firsts.least() == unset { return none }
+  @lines[@firsts.least_slot()].first()
 }
 
 fn Waitlist.line_number(self, core: Size) -> Size? { try (try @line_numbers.get(core)) }
@@ -133,14 +132,14 @@ inline fn Waitlist.sort(edit self) {
 fn Waitlist.sort_all(edit self) {
   claim @unsorted.is_empty() and every each: Waiter { @has(each) == (old self).has(each) }
 
-  // They usually came in the order of their places, and then the earliest bring few timers forward.
+  // They usually came in the order of their places, and then few of them lower much of the tree.
   @unsorted.reverse()
   while @unsorted.pop() is some(waiter) {
     invariant every each: Waiter { @has(each) == (old self).has(each) }
 
     number = @line_number(waiter.core) else @add_line(waiter.core)
     @lines[number].add(waiter)
-    @firsts.bring_forward(number, waiter.place)
+    @firsts.lower(number, waiter.place)
   }
 }
 
@@ -151,7 +150,7 @@ fn Waitlist.add_line(edit self, core: Size) -> Size {
   claim every each: Waiter { @is_sorted_in(each) == (old self).is_sorted_in(each) }
 
   number = @lines.size
-  if number == @firsts.count { @firsts = timers_for(@lines) }
+  if number == @firsts.count { @firsts = tree_for(@lines) }
   @lines.push(Line { core })
   @line_numbers.grow_to(core + 1, none)
   @line_numbers[core] = u16(number)
@@ -159,14 +158,14 @@ fn Waitlist.add_line(edit self, core: Size) -> Size {
 }
 
 // There's room for more lines than these.
-fn timers_for(lines: [Line]) -> Timers {
+fn tree_for(lines: [Line]) -> MinTree {
   claim result.count > lines.size
-  claim every number, time in result.times { time == (lines.get(number)?.lowest() else unset) }
+  claim every number, place in result.values { place == (lines.get(number)?.lowest() else unset) }
 
-  var firsts = Timers(max(2 * lines.size, 1))
+  var firsts = MinTree(max(2 * lines.size, 1))
   for done, line in lines {
-    invariant firsts.count > lines.size and every number, time in firsts.times {
-      time == if number < done { lines[number].lowest() } else { unset }
+    invariant firsts.count > lines.size and every number, place in firsts.values {
+      place == if number < done { lines[number].lowest() } else { unset }
     }
 
     firsts.set(done, line.lowest())
