@@ -9,6 +9,7 @@ import ./events { Event, Period, Request, Run, Stall, Stranding }
 import ./lane { Lane }
 import ./layout { Dealer, lay_out_lanes }
 import ./ledger { Ledger, is_dry, is_untouched }
+import ./min_tree
 import ./scenario { Burst, Group, Scenario, requests_sent, sent_by }
 import ./spenders { Seat, Spenders, can_be_spent }
 import ./timers { Timers }

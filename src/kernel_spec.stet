@@ -10,6 +10,7 @@ spec fn lists<T: Exact + Equal>(queue: [Size], spots: [T], spot: T) -> Bool {
 }
 
 // Whether a waitlist has just the lanes that this group has parked, each with its place and core.
+// It says `place < unset` because no Waiter can be built with any other place.
 spec fn holds(waiting: Waitlist, lanes: [Lane], spots: [Spot], group: Size) -> Bool {
   (every each: Waiter {
     if waiting.has(each) {
@@ -22,7 +23,7 @@ spec fn holds(waiting: Waitlist, lanes: [Lane], spots: [Spot], group: Size) -> B
     and every id, lane in lanes {
       if spots.get(id) == :parked(group) {
         lane.place is some(place)
-          and place < timers.unset
+          and place < min_tree.unset
           and waiting.has(Waiter { place, core: lane.core, lane: id })
       }
     }

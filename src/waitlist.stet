@@ -3,40 +3,48 @@
 // hundreds to another waitlist, so adding and removing a waiter have to be cheap too.
 import ./min_tree { MinTree, unset }
 
+// A core whose lowest place was `unset` would look as if it had no waiters, so no place may be
+// that.
 pub data Waiter { place: Int, core: Size, lane: Size } where place < unset
 
-// A waiter is only sorted into its core's line once somebody asks who's first, so a run in which
+// Each quota's waitlist may hold one of these for every core, so it's kept small. It's wide enough,
+// since a core has at most one heap and there are at most `units.max_cores` cores.
+type HeapNumber = u16
+
+// A waiter is only sorted into its core's heap once somebody asks who's first, so a run in which
 // nothing is handed back never pays for that.
 pub type Waitlist {
   unsorted: List<Waiter> = [],
-  lines: List<Line> = [],
-  line_numbers: List<u16?> = [],  // by core, for those that have had a waiter
-  firsts: MinTree = MinTree(0),   // each line's lowest place
+  heaps: List<CoreHeap> = [],
+  heap_numbers: List<HeapNumber?> = [],  // by core, for those that have had a waiter
+  lowest_places: MinTree = MinTree(0),   // each heap's lowest place
 }
-  claim every number, line in @lines { number_of(@line_numbers, line.core) == number }
-  claim every core, entry in @line_numbers {
-    if entry is some(number) { @lines.get(number)?.core == core }
+  claim every number, heap in @heaps { number_of(@heap_numbers, heap.core) == number }
+  claim every core, entry in @heap_numbers {
+    if entry is some(number) { @heaps.get(number)?.core == core }
   }
-  claim @lines.size <= @firsts.count
-  claim every number, place in @firsts.values { place == (@lines.get(number)?.lowest() else unset) }
+  claim @heaps.size <= @lowest_places.count
+  claim every number, place in @lowest_places.values {
+    place == (@heaps.get(number)?.lowest() else unset)
+  }
   claim every each: Waiter { @unsorted.count_of(each) + Int(@is_sorted_in(each)) <= 1 }
 
-// The waiters on one core.
-type Line { core: Size, waiters: Heap<Waiter> = Heap() }
+// The waiters on one core, with the lowest place on top.
+type CoreHeap { core: Size, waiters: Heap<Waiter> = Heap() }
   claim is_heap(@waiters.items(), is_before)
   claim every each: Waiter { @waiters.items().count_of(each) <= Int(each.core == @core) }
   claim every method { @core == old @core }
 
 fn is_before(waiter: Waiter, other: Waiter) -> Bool { waiter.place < other.place }
 
-spec fn number_of(line_numbers: [u16?], core: Size) -> Int? {
-  if line_numbers.get(core) is some(some(number)) { Int(number) } else { none }
+spec fn number_of(heap_numbers: [HeapNumber?], core: Size) -> Int? {
+  if heap_numbers.get(core) is some(some(number)) { Int(number) } else { none }
 }
 
 spec fn Waitlist.is_sorted_in(self, waiter: Waiter) -> Bool {
-  number_of(@line_numbers, waiter.core) is some(number)
-    and @lines.get(number) is some(line)
-    and line.has(waiter)
+  number_of(@heap_numbers, waiter.core) is some(number)
+    and @heaps.get(number) is some(heap)
+    and heap.has(waiter)
 }
 
 pub spec fn Waitlist.has(self, waiter: Waiter) -> Bool {
@@ -82,9 +90,9 @@ pub fn Waitlist.remove(edit self, waiter: Waiter) {
   claim every each: Waiter { @has(each) == ((old self).has(each) and each != waiter) }
 
   @sort()
-  number = @line_number(waiter.core) else return
-  @lines[number].remove(waiter)
-  @firsts.set(number, @lines[number].lowest())
+  number = @heap_number(waiter.core) else return
+  @heaps[number].remove(waiter)
+  @lowest_places.set(number, @heaps[number].lowest())
 }
 
 // The waiter with the lowest place.
@@ -108,7 +116,7 @@ pub fn Waitlist.first_on(edit self, core: Size) -> Waiter? {
   }
 
   @sort()
-  @lines[try @line_number(core)].first()
+  @heaps[try @heap_number(core)].first()
 }
 
 fn Waitlist.first_sorted(self) -> Waiter? {
@@ -117,11 +125,11 @@ fn Waitlist.first_sorted(self) -> Waiter? {
     if @is_sorted_in(each) { result is some(found) and found.place <= each.place }
   }
 
-  if @firsts.least() == unset { return none }
-  @lines[@firsts.least_slot()].first()
+  if @lowest_places.least() == unset { return none }
+  @heaps[@lowest_places.least_slot()].first()
 }
 
-fn Waitlist.line_number(self, core: Size) -> Size? { try (try @line_numbers.get(core)) }
+fn Waitlist.heap_number(self, core: Size) -> Size? { try (try @heap_numbers.get(core)) }
 
 inline fn Waitlist.sort(edit self) {
   claim @unsorted.is_empty() and every each: Waiter { @has(each) == (old self).has(each) }
@@ -137,46 +145,46 @@ fn Waitlist.sort_all(edit self) {
   while @unsorted.pop() is some(waiter) {
     invariant every each: Waiter { @has(each) == (old self).has(each) }
 
-    number = @line_number(waiter.core) else @add_line(waiter.core)
-    @lines[number].add(waiter)
-    @firsts.lower(number, waiter.place)
+    number = @heap_number(waiter.core) else @add_heap(waiter.core)
+    @heaps[number].add(waiter)
+    @lowest_places.lower(number, waiter.place)
   }
 }
 
-// Returns the number of the new line.
-fn Waitlist.add_line(edit self, core: Size) -> Size {
-  proved require number_of(@line_numbers, core) is none
-  claim number_of(@line_numbers, core) == result and @unsorted == old @unsorted
+// Returns the number of the new heap.
+fn Waitlist.add_heap(edit self, core: Size) -> Size {
+  proved require number_of(@heap_numbers, core) is none
+  claim number_of(@heap_numbers, core) == result and @unsorted == old @unsorted
   claim every each: Waiter { @is_sorted_in(each) == (old self).is_sorted_in(each) }
 
-  number = @lines.size
-  if number == @firsts.count { @firsts = tree_for(@lines) }
-  @lines.push(Line { core })
-  @line_numbers.grow_to(core + 1, none)
-  @line_numbers[core] = u16(number)
+  number = @heaps.size
+  if number == @lowest_places.count { @lowest_places = tree_for(@heaps) }
+  @heaps.push(CoreHeap { core })
+  @heap_numbers.grow_to(core + 1, none)
+  @heap_numbers[core] = HeapNumber(number)
   number
 }
 
-// There's room for more lines than these.
-fn tree_for(lines: [Line]) -> MinTree {
-  claim result.count > lines.size
-  claim every number, place in result.values { place == (lines.get(number)?.lowest() else unset) }
+// There's room for more heaps than these.
+fn tree_for(heaps: [CoreHeap]) -> MinTree {
+  claim result.count > heaps.size
+  claim every number, place in result.values { place == (heaps.get(number)?.lowest() else unset) }
 
-  var firsts = MinTree(max(2 * lines.size, 1))
-  for done, line in lines {
-    invariant firsts.count > lines.size and every number, place in firsts.values {
-      place == if number < done { lines[number].lowest() } else { unset }
+  var lowest_places = MinTree(max(2 * heaps.size, 1))
+  for done, heap in heaps {
+    invariant lowest_places.count > heaps.size and every number, place in lowest_places.values {
+      place == if number < done { heaps[number].lowest() } else { unset }
     }
 
-    firsts.set(done, line.lowest())
+    lowest_places.set(done, heap.lowest())
   }
 
-  firsts
+  lowest_places
 }
 
-spec fn Line.has(self, waiter: Waiter) -> Bool { @waiters.items().count_of(waiter) > 0 }
+spec fn CoreHeap.has(self, waiter: Waiter) -> Bool { @waiters.items().count_of(waiter) > 0 }
 
-fn Line.first(self) -> Waiter? {
+fn CoreHeap.first(self) -> Waiter? {
   claim if result is some(found) { @has(found) }
   claim every each: Waiter {
     if @has(each) { result is some(found) and found.place <= each.place }
@@ -185,9 +193,9 @@ fn Line.first(self) -> Waiter? {
   @waiters.peek()
 }
 
-fn Line.lowest(self) -> Int { @first()?.place else unset }
+fn CoreHeap.lowest(self) -> Int { @first()?.place else unset }
 
-fn Line.add(edit self, waiter: Waiter) {
+fn CoreHeap.add(edit self, waiter: Waiter) {
   proved require waiter.core == @core and not @has(waiter)
   claim every each: Waiter { @has(each) == ((old self).has(each) or each == waiter) }
   claim @lowest() == min((old self).lowest(), waiter.place)
@@ -195,7 +203,7 @@ fn Line.add(edit self, waiter: Waiter) {
   @waiters.push(waiter, is_before)
 }
 
-fn Line.remove(edit self, waiter: Waiter) {
+fn CoreHeap.remove(edit self, waiter: Waiter) {
   claim every each: Waiter { @has(each) == ((old self).has(each) and each != waiter) }
 
   if @first() == waiter {
