@@ -2,7 +2,7 @@
 import ./events { Request, Run, Stall }
 import ./kernel
 import ./scenario { Scenario }
-import ./strandings { Stranded, Strandings }
+import ./tally { CoreTime, Tally }
 import ./units { Micros, time_text }
 import ./wording { paragraph }
 
@@ -13,7 +13,7 @@ pub type Closeup {
   request: Request,
   bars: Map<Size, Bar> = Map(),  // only for the cores that have something to show
   throttled_by: Map<Size, Int> = Map(),
-  stranded: List<Stranded> = [],  // in the order of the cores
+  stranded: List<CoreTime> = [],  // in the order of the cores
 }
 
 data Bar { ran: u64 = 0, throttled: u64 = 0 }
@@ -28,18 +28,18 @@ pub fn watch(scenario: Scenario, slowest: [Request?], show: fn(Size, Closeup)) {
 
   // The services whose watched request waited for the period that's now ending, and what it
   // strands.
-  var waiting = List<Size>(), slices = List<Stranded>()
-  var strandings = Strandings(closeups.size, scenario.cores)
+  var waiting = List<Size>(), slices = List<CoreTime>()
+  var tally = Tally(closeups.size, scenario.cores)
   _ = kernel.run(scenario, event => match event {
     :ran(run) => if edit closeups[run.group] is some(closeup) { closeup.add_run(run) }
     :stalled(stall) => if edit closeups[stall.group] is some(closeup) {
       if closeup.add_stall(stall) and not stall.ended_early { waiting.push(stall.group) }
     }
     :stranded(slice) => if not waiting.is_empty() {
-      slices.push(Stranded { core: slice.core, time: slice.time })
+      slices.push(CoreTime { core: slice.core, time: slice.time })
     }
     :period(_) => if not waiting.is_empty() {
-      strandings.add(waiting, slices)
+      tally.add(waiting, slices)
       waiting.clear()
       slices.clear()
     }
@@ -48,7 +48,7 @@ pub fn watch(scenario: Scenario, slowest: [Request?], show: fn(Size, Closeup)) {
 
   for id, entry in take closeups {
     closeup = entry else continue
-    show(id, Closeup { ..closeup, stranded: strandings.total(id) })
+    show(id, Closeup { ..closeup, stranded: tally.total(id) })
   }
 }
 

@@ -1,9 +1,14 @@
 // What the kernel says as it runs. Every part of the report is worked out from these.
 import ./units { Micros }
 
-// When a period ends, its stalls come first, then its strandings, and then the period itself.
+// When a period ends, its stalls come first, then its stranded slices, and then the period itself.
 // A stall that ends early comes by itself.
-pub type Event = ran(Run) | stalled(Stall) | stranded(Stranding) | period(Period) | request(Request)
+pub type Event =
+  | ran(Run)
+  | stalled(Stall)
+  | stranded(StrandedSlice)
+  | period(Period)
+  | request(Request)
 
 // A task of the group had the core.
 pub data Run { group: Size, core: Size, from: Micros, until: Micros }
@@ -19,7 +24,7 @@ pub data Stall {
 }
 
 // A core's slice went unused to the end of a period in which its group ran dry elsewhere.
-pub data Stranding { group: Size, core: Size, at: Micros, time: Micros }
+pub data StrandedSlice { group: Size, core: Size, at: Micros, time: Micros }
 
 // One period of a group that has a quota. The end of the run may have cut it short.
 pub data Period { group: Size, used: Micros, stranded: Micros, trips: Size, ran_dry: Bool }

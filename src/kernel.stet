@@ -5,7 +5,7 @@
 // This file has the kernel's state and the rules that it keeps, and starts and ends a run. Each of
 // its parts has one kind of step.
 import ./account { Account }
-import ./events { Event, Period, Request, Run, Stall, Stranding }
+import ./events { Event, Period, Request, Run, Stall, StrandedSlice }
 import ./lane { Lane }
 import ./layout { Dealer, lay_out_lanes }
 import ./ledger { Ledger, is_dry, is_untouched }

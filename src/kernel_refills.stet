@@ -102,7 +102,7 @@ fn Kernel.end_period<E>(edit self, group: Size, observe: fn(Event) fails E) {
     for core in account.borrowers_start..account.borrowers_end {
       time = account.slices[core]
       if time > 0 {
-        observe(:stranded(Stranding { group, core, at: @now, time }))
+        observe(:stranded(StrandedSlice { group, core, at: @now, time }))
       }
     }
   }
