@@ -11,9 +11,15 @@ const max_other_rows = 12
 
 pub type Closeup {
   request: Request,
-  bars: Map<Size, Bar> = Map(),  // only for the cores that have something to show
+  throttled_by: Map<Size, Int>,
+  rows: List<Row>,  // the request's core, and each other that has something to show, in order
+}
+
+// What has been seen so far of a service while its request was in progress.
+type Recording {
+  request: Request,
+  bars: Map<Size, Bar>,  // for the request's core, and those on which the service ran or was parked
   throttled_by: Map<Size, Int> = Map(),
-  stranded: List<CoreTime> = [],  // in the order of the cores
 }
 
 data Bar { ran: u64 = 0, throttled: u64 = 0 }
@@ -23,17 +29,17 @@ data Row { core: Size, bar: Bar = Bar {}, stranded: i128 = 0 }
 // this runs the scenario again, which needs far less memory than keeping its events. The close-ups
 // are shown one at a time, in the order of the groups, since each may list every core.
 pub fn watch(scenario: Scenario, slowest: [Request?], show: fn(Size, Closeup)) {
-  var closeups = slowest.map(entry => entry.map(request => Closeup { request }))
-  if closeups.all(entry => entry is none) { return }
+  var recordings = slowest.map(entry => entry.map(request => Recording(request)))
+  if recordings.all(entry => entry is none) { return }
 
   // The services whose watched request waited for the period that's now ending, and what it
   // strands.
   var waiting = List<Size>(), slices = List<CoreTime>()
-  var tally = Tally(closeups.size, scenario.cores)
+  var tally = Tally(recordings.size, scenario.cores)
   _ = kernel.run(scenario, event => match event {
-    :ran(run) => if edit closeups[run.group] is some(closeup) { closeup.add_run(run) }
-    :stalled(stall) => if edit closeups[stall.group] is some(closeup) {
-      if closeup.add_stall(stall) and not stall.ended_early { waiting.push(stall.group) }
+    :ran(run) => if edit recordings[run.group] is some(recording) { recording.add_run(run) }
+    :stalled(stall) => if edit recordings[stall.group] is some(recording) {
+      if recording.add_stall(stall) and not stall.ended_early { waiting.push(stall.group) }
     }
     :stranded(slice) => if not waiting.is_empty() {
       slices.push(CoreTime { core: slice.core, time: slice.time })
@@ -46,19 +52,23 @@ pub fn watch(scenario: Scenario, slowest: [Request?], show: fn(Size, Closeup)) {
     :request(_) => {}
   })
 
-  for id, entry in take closeups {
-    closeup = entry else continue
-    show(id, Closeup { ..closeup, stranded: tally.total(id) })
+  for id, entry in take recordings {
+    Recording { request, bars, throttled_by } = entry else continue
+    show(id, Closeup { request, throttled_by, rows: rows_of(bars, tally.total(id)) })
   }
 }
 
-fn Closeup.add_run(edit self, run: Run) {
+fn Recording.new(request: Request) -> Recording {
+  Recording { request, bars: Map.of_pairs([(request.core, Bar {})]) }
+}
+
+fn Recording.add_run(edit self, run: Run) {
   touched = @columns_of(run.from, run.until)
   if touched != 0 { @bars.get_or_insert(run.core, Bar {}).ran |= touched }
 }
 
 // Returns whether the stall held up the watched request.
-fn Closeup.add_stall(edit self, stall: Stall) -> Bool {
+fn Recording.add_stall(edit self, stall: Stall) -> Bool {
   touched = @columns_of(stall.from, stall.until)
   if touched != 0 { @bars.get_or_insert(stall.core, Bar {}).throttled |= touched }
   overlap = min(stall.until, @request.ended) - max(stall.from, @request.arrived)
@@ -68,7 +78,7 @@ fn Closeup.add_stall(edit self, stall: Stall) -> Bool {
 }
 
 // The columns that a stretch of time touches, as bits.
-fn Closeup.columns_of(self, from: Micros, until: Micros) -> u64 {
+fn Recording.columns_of(self, from: Micros, until: Micros) -> u64 {
   start = max(from, @request.arrived) - @request.arrived
   end = min(until, @request.ended) - @request.arrived
   if start >= end { return 0 }
@@ -76,6 +86,18 @@ fn Closeup.columns_of(self, from: Micros, until: Micros) -> u64 {
   first = start * columns / @request.latency()
   after_last = (end * columns).ceil_div(@request.latency())
   (u64(1) << after_last) - (u64(1) << first)
+}
+
+// A row for each core that has a bar or stranded time. `stranded` is in the order of the cores.
+fn rows_of(bars: Map<Size, Bar>, stranded: [CoreTime]) -> List<Row> {
+  var rows = stranded.map(each => Row { core: each.core, stranded: each.time })
+  for core, bar in bars {
+    at = stranded.partition_point(each => each.core < core)
+    if stranded.get(at)?.core == core { rows[at].bar = bar } else { rows.push(Row { core, bar }) }
+  }
+
+  rows.sort_by_int(row => row.core)
+  rows
 }
 
 pub fn Closeup.describe(self, scenario: Scenario) -> Text {
@@ -99,34 +121,12 @@ fn Closeup.story(self, scenario: Scenario) -> Text {
   text
 }
 
-// The request's core, and each other that has something to show, in order.
-fn Closeup.rows(self) -> List<Row> {
-  var cores = @bars.keys()
-  _ = cores.push_unique(@request.core)
-  cores.sort()
-
-  var rows = List<Row>(), next = 0
-  for slice in @stranded {
-    while cores.get(next) is some(core) and core <= slice.core {
-      rows.push(Row { core, bar: @bars.get(core) else Bar {} })
-      next += 1
-    }
-
-    if rows.last()?.core != slice.core { rows.push(Row { core: slice.core }) }
-    rows[rows.size - 1].stranded = slice.time
-  }
-
-  for core in cores[next..] { rows.push(Row { core, bar: @bars.get(core) else Bar {} }) }
-  rows
-}
-
 // Neighboring cores that look alike share a line, and those with nothing to show are left out.
 fn Closeup.picture(self) -> Text {
   from = time_text(@request.arrived)
   var text = picture_line("", from + time_text(@request.ended).pad_start(columns - from.size), "")
   var alike = 0, other_rows = 0, hidden_cores = 0
-  rows = @rows()
-  for at, row in rows {
+  for at, row in @rows {
     core = row.core
     is_watched = core == @request.core
     if not is_watched and other_rows == max_other_rows {
@@ -136,7 +136,7 @@ fn Closeup.picture(self) -> Text {
 
     if not is_watched
         and core + 1 != @request.core
-        and rows.get(at + 1) == Row { ..row, core: core + 1 } {
+        and @rows.get(at + 1) == Row { ..row, core: core + 1 } {
       alike += 1
       continue
     }

@@ -43,8 +43,8 @@ test "a picture of many cores is cut short, but keeps the request's" {
 test "a close-up adds up to what the kernel said of its request" (seed: Int) {
   for closeup in closeups_of(samples.sample(seed, 0)) {
     expect closeup.throttled_by.values().sum() == closeup.request.throttled
-    expect closeup.rows().sum(row => Int(row.stranded)) == closeup.request.stranded
-    expect closeup.rows().first_where(row => row.core == closeup.request.core)?.stranded == 0
+    expect closeup.rows.sum(row => Int(row.stranded)) == closeup.request.stranded
+    expect closeup.rows.first_where(row => row.core == closeup.request.core)?.stranded == 0
   }
 }
 
@@ -185,12 +185,12 @@ test "a stall that ends as a request arrives isn't blamed for it" {
 
 test "a service on one core of many needs one row" {
   scenario = parser.parse("cores 64\nduration 1s\ngroup a\nburst a work=60ms cores=9")
-  expect closeups_of(scenario)[0].rows().size == 1
+  expect closeups_of(scenario)[0].rows.size == 1
 }
 
 test "a close-up keeps no row that has nothing to show" (seed: Int) {
   for closeup in closeups_of(samples.sample(seed, 0)) {
-    for row in closeup.rows() {
+    for row in closeup.rows {
       expect row != Row { core: row.core } or row.core == closeup.request.core
     }
   }
