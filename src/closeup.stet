@@ -7,7 +7,7 @@ import ./units { Micros, time_text }
 import ./wording { paragraph }
 
 const columns = 48  // A row has a bit for each, so there can be at most 63.
-const max_other_rows = 12
+const max_other_bands = 12
 
 pub type Closeup {
   request: Request,
@@ -24,6 +24,9 @@ type Recording {
 
 data Bar { ran: u64 = 0, throttled: u64 = 0 }
 data Row { core: Size, bar: Bar = Bar {}, stranded: i128 = 0 }
+
+// Neighboring cores that look alike, and so share a line of the picture. `row` is the first's.
+data Band { row: Row, cores: Size }
 
 // `slowest` has an entry for each group. Those requests are only known once a run has ended, so
 // this runs the scenario again, which needs far less memory than keeping its events. The close-ups
@@ -121,44 +124,52 @@ fn Closeup.story(self, scenario: Scenario) -> Text {
   text
 }
 
-// Neighboring cores that look alike share a line, and those with nothing to show are left out.
 fn Closeup.picture(self) -> Text {
   from = time_text(@request.arrived)
   var text = picture_line("", from + time_text(@request.ended).pad_start(columns - from.size), "")
-  var alike = 0, other_rows = 0, hidden_cores = 0
-  for at, row in @rows {
-    core = row.core
-    is_watched = core == @request.core
-    if not is_watched and other_rows == max_other_rows {
-      hidden_cores += 1
-      continue
-    }
-
-    if not is_watched
-        and core + 1 != @request.core
-        and @rows.get(at + 1) == Row { ..row, core: core + 1 } {
-      alike += 1
-      continue
-    }
-
-    label = if alike == 0 { "core {core}" } else { "cores {core - alike}-{core}" }
-    if is_watched {
-      text += picture_line(label, row.bar.symbols(), "<- the request")
-    } else {
-      each = if alike == 0 { "" } else { " each" }
-      note = if row.stranded > 0 { "{time_text(row.stranded)} stranded{each}" } else { "" }
-      text += picture_line(label, row.bar.symbols(), note)
-      other_rows += 1
-    }
-
-    alike = 0
+  bands = @shown_bands()
+  for band in bands {
+    text += band.line(is_watched: band.row.core == @request.core)
   }
 
+  hidden_cores = @rows.size - bands.sum(band => band.cores)
   if hidden_cores > 0 {
     text += picture_line("", "and {hidden_cores.with_noun("more core", "more cores")}", "")
   }
 
   text + picture_line("", "# running   x throttled   + both   . neither", "")
+}
+
+// The request's core always has a band to itself, among as many others as there's room for.
+fn Closeup.shown_bands(self) -> List<Band> {
+  at = @rows.partition_point(row => row.core < @request.core)
+  before = first_bands(@rows[..at], max_other_bands)
+  after = first_bands(@rows[at + 1..], max_other_bands - before.size)
+  before + [Band { row: @rows[at], cores: 1 }] + after
+}
+
+// Joins rows into bands, and stops when it has `count` of them.
+fn first_bands(rows: [Row], count: Int) -> List<Band> {
+  var bands = List<Band>(), at = 0
+  while at < rows.size and bands.size < count {
+    row = rows[at]
+    var cores = 1
+    while rows.get(at + cores) == Row { ..row, core: row.core + cores } { cores += 1 }
+    bands.push(Band { row, cores })
+    at += cores
+  }
+
+  bands
+}
+
+fn Band.line(self, is_watched: Bool) -> Text {
+  Row { core, bar, stranded } = @row
+  label = if @cores == 1 { "core {core}" } else { "cores {core}-{core + @cores - 1}" }
+  if is_watched { return picture_line(label, bar.symbols(), "<- the request") }
+
+  each = if @cores == 1 { "" } else { " each" }
+  note = if stranded > 0 { "{time_text(stranded)} stranded{each}" } else { "" }
+  picture_line(label, bar.symbols(), note)
 }
 
 fn picture_line(label: Str, middle: Str, note: Str) -> Text {
