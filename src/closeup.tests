@@ -68,6 +68,31 @@ test "a close-up is of the slowest request, and blames only quotas that held it 
   }
 }
 
+// What a picture says of one core.
+data CoreShown { bar: Text, stranded: Int, is_marked: Bool }
+
+// A picture as it's read back from its text: the cores that it shows, and how many it leaves out.
+data Reading { cores: Map<Size, CoreShown> = Map(), hidden: Int = 0 }
+
+fn read_back(closeup: Closeup) -> Reading {
+  var reading = Reading {}
+  for line in closeup.picture().lines() {
+    words = line.words().list()
+    if words is ["and", count, ..] { reading.hidden = count.to_int() else panic("it's a count") }
+    ["core" | "cores", range, bar, ..] = words else continue
+    ends = range.split('-').map(number => number.to_int() else panic("it's a core's number"))
+    note = if line.contains("stranded") { words[3] } else { "0ms" }
+    stranded = units.parse_time(note) else panic("it's a time")
+    is_marked = line.ends_with("<- the request")
+    for core in ends[0]..=ends[ends.size - 1] {
+      expect not reading.cores.has(core)
+      reading.cores[core] = CoreShown { bar, stranded, is_marked }
+    }
+  }
+
+  reading
+}
+
 // Asks of each column in turn whether any of the service's runs or stalls overlaps it.
 fn plain_bar(events: [Event], request: Request, core: Size) -> Text {
   var ran = List.filled(48, false), throttled = List.filled(48, false)
@@ -94,18 +119,12 @@ test "a picture shows what the service did on each core, and marks just the requ
   scenario = samples.sample(seed, 0)
   events = samples.events_of(scenario)
   for closeup in closeups_of(scenario) {
-    var bars = List.filled(scenario.cores, ".".repeat(48)), marked = List<Int>()
-    for line in closeup.picture().lines() {
-      ["core" | "cores", range, bar, ..] = line.words().list() else continue
-      ends = range.split('-').map(number => number.to_int() else panic("it's a core's number"))
-      for core in ends[0]..=ends[ends.size - 1] {
-        bars[core] = bar
-        if line.ends_with("<- the request") { marked.push(core) }
-      }
+    shown = read_back(closeup).cores
+    expect shown.filter((_, each) => each.is_marked).keys() == [closeup.request.core]
+    expect shown.keys().all(core => core < scenario.cores)
+    for core in 0..scenario.cores {
+      expect (shown.get(core)?.bar else ".".repeat(48)) == plain_bar(events, closeup.request, core)
     }
-
-    expect marked == [closeup.request.core]
-    expect bars == List.filled_by(scenario.cores, core => plain_bar(events, closeup.request, core))
   }
 }
 
@@ -134,20 +153,10 @@ test "a picture gives what each core stranded, however many services waited" (se
   events = samples.events_of(scenario)
   for closeup in closeups_of(scenario) {
     stranded = plain_stranded(events, closeup.request, scenario.cores)
-    var is_shown = stranded.map(_ => false), hidden = 0
-    for line in closeup.picture().lines() {
-      words = line.words().list()
-      if words is ["and", count, ..] { hidden = count.to_int() else panic("it's a count") }
-      ["core" | "cores", range, ..] = words else continue
-      ends = range.split('-').map(number => number.to_int() else panic("it's a core's number"))
-      for core in ends[0]..=ends[ends.size - 1] {
-        is_shown[core] = true
-        expect stranded[core]
-          == if line.contains("stranded") { units.parse_time(words[3]) } else { 0 }
-      }
-    }
+    Reading { cores, hidden } = read_back(closeup)
+    for core, shown in cores { expect shown.stranded == stranded[core] }
 
-    left_out = List.filled_by(scenario.cores, core => core).filter(core => not is_shown[core])
+    left_out = List.filled_by(scenario.cores, core => core).filter(core => not cores.has(core))
     expect hidden == left_out.count(core => {
       stranded[core] > 0 or plain_bar(events, closeup.request, core) != ".".repeat(48)
     })
