@@ -2,20 +2,14 @@
 # A hand-back takes about as long however many groups are parked or queued, and each group that it
 # wakes adds little.
 set -eu
-
-# Prints how many milliseconds the report took, on the scenario with one more line.
-time_with() {
-  start=$(date +%s%N)
-  { cat scenario; echo "$1"; } | "$PROGRAM" - > report
-  echo $((($(date +%s%N) - start) / 1000000))
-}
+. "$(dirname "$0")/helpers.sh"
 
 # Takes a `keep`, how many times as long the report may take with it, and a line of that report,
 # whatever its spacing.
 check() {
-  without=$(time_with "")
-  with=$(time_with "keep $1")
-  tr -s ' ' < report | grep -qxF -- " $3" || { echo "expected '$3' in:"; cat report; exit 1; }
+  without=$(time_of scenario)
+  with=$({ cat scenario; echo "keep $1"; } | time_of -)
+  expect_line "$3"
   test "$with" -le $(($2 * without + 2000)) || {
     echo "it took ${with}ms with keep, and ${without}ms without"
     exit 1

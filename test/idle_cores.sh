@@ -1,6 +1,7 @@
 #!/bin/sh
 # Cores that no request reaches change nothing in the report, and add little to its time.
 set -eu
+. "$(dirname "$0")/helpers.sh"
 
 # Prints how many milliseconds the report took. In every period, each of 64 services runs, strands
 # a slice and is throttled.
@@ -13,9 +14,8 @@ time_on() {
       echo "burst g$id requests=2 work=10us every=1ms cores=$((id * 2))-$((id * 2 + 1))"
     done
   } > scenario
-  start=$(date +%s%N)
-  "$PROGRAM" scenario > "report$1"
-  echo $((($(date +%s%N) - start) / 1000000))
+  time_of scenario
+  mv report "report$1"
 }
 
 few=$(time_on 128)

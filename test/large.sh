@@ -1,11 +1,7 @@
 #!/bin/sh
 # Runs the built program on a busy machine, and at the ends of every range.
 set -eu
-
-# Checks that the report has a line, whatever its spacing.
-expect_line() {
-  tr -s ' ' < report | grep -qxF -- " $1" || { echo "expected '$1' in:"; cat report; exit 1; }
-}
+. "$(dirname "$0")/helpers.sh"
 
 # 100 services in 10 teams, on 256 cores, get 1.5 million requests.
 {

@@ -1,13 +1,7 @@
 #!/bin/sh
 # However many slow services share a quota, explaining them takes a few times as long as --csv.
 set -eu
-
-# Prints how many milliseconds the program took on the scenario.
-time_of() {
-  start=$(date +%s%N)
-  "$PROGRAM" "$@" scenario > report
-  echo $((($(date +%s%N) - start) / 1000000))
-}
+. "$(dirname "$0")/helpers.sh"
 
 # Puts a service on each core, inside `p`. The last argument is awk for the options of its burst.
 check() {
@@ -21,8 +15,8 @@ check() {
       print "burst p/g" core " cores=" core " " ('"$3"')
     }
   }' > scenario
-  listing=$(time_of --csv)
-  explaining=$(time_of)
+  listing=$(time_of --csv scenario)
+  explaining=$(time_of scenario)
   test "$(grep -c '^WHY' report)" -ge $(($1 / 2))
   test "$explaining" -le $((8 * listing + 2000)) || {
     echo "the report took ${explaining}ms and --csv ${listing}ms, for: $*"
