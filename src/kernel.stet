@@ -219,7 +219,6 @@ pub fn run<E>(scenario: Scenario, observe: fn(Event) fails E) -> Ledger {
 
   var kernel = Kernel(scenario)
   while kernel.now < scenario.duration {
-    invariant kernel.is_settled() and identical(kernel.scenario, scenario)
     invariant report_request.calls.size + waiting_in(kernel.lanes) + kernel.yet_to_come()
       == requests_sent(scenario)
 

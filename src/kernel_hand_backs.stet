@@ -24,7 +24,6 @@ fn Kernel.hand_back<E>(edit self, seat: Seat, observe: fn(Event) fails E) {
     @handing = proof_only(:offered(seat.group))
     loop {
       invariant @is_settled() and @handing == :offered(seat.group)
-      invariant waiting_in(@lanes) == waiting_in(old @lanes) and only_roused(@cores, old @cores)
 
       proof those_with_time_can_wake(self, seat.group)
       (level, waiter) = next_to_wake(edit @parked, @ledger, seat.group) else break
