@@ -57,7 +57,11 @@ pub fn watch(scenario: Scenario, slowest: [Request?], show: fn(Size, Closeup)) {
 
   for id, entry in take recordings {
     Recording { request, bars, throttled_by } = entry else continue
-    show(id, Closeup { request, throttled_by, rows: rows_of(bars, tally.total(id)) })
+    rows = tally.map_total(id, also: bars.keys(), (core, stranded) => {
+      Row { core, bar: bars.get(core) else Bar {}, stranded }
+    })
+
+    show(id, Closeup { request, throttled_by, rows })
   }
 }
 
@@ -89,18 +93,6 @@ fn Recording.columns_of(self, from: Micros, until: Micros) -> u64 {
   first = start * columns / @request.latency()
   after_last = (end * columns).ceil_div(@request.latency())
   (u64(1) << after_last) - (u64(1) << first)
-}
-
-// A row for each core that has a bar or stranded time. `stranded` is in the order of the cores.
-fn rows_of(bars: Map<Size, Bar>, stranded: [CoreTime]) -> List<Row> {
-  var rows = stranded.map(each => Row { core: each.core, stranded: each.time })
-  for core, bar in bars {
-    at = stranded.partition_point(each => each.core < core)
-    if stranded.get(at)?.core == core { rows[at].bar = bar } else { rows.push(Row { core, bar }) }
-  }
-
-  rows.sort_by_int(row => row.core)
-  rows
 }
 
 pub fn Closeup.describe(self, scenario: Scenario) -> Text {

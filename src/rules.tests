@@ -1,6 +1,6 @@
 // The basic rules of quotas and throttling, checked from outside: against what ran where and when,
 // and not against the kernel's own books.
-import ./events { Event, Run, Stall, requests_in, runs_in, stalls_in, use_of }
+import ./events { Event, Stall, requests_in, runs_in, stalls_in, use_of }
 import ./kernel
 import ./samples
 import ./scenario { Burst, Group, Scenario }

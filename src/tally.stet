@@ -81,12 +81,22 @@ fn Tally.share_out(edit self) {
 }
 
 // A service's total for each core that stranded anything, in the order of the cores.
-pub fn Tally.total(edit self, id: Size) -> List<CoreTime> {
+fn Tally.total(edit self, id: Size) -> List<CoreTime> {
+  @map_total(id, also: [], (core, time) => CoreTime { core, time })
+}
+
+// Calls `make` with each of those cores and its total, in order. The cores in `also` are included
+// even if they stranded nothing.
+pub fn Tally.map_total<T>(edit self, id: Size, also: [Size], make: fn(Size, i128) -> T) -> List<T> {
   var cores = List<Size>()
   @holdings[id].own.add_to(edit @sums, edit cores)
   for number in @holdings[id].shared { @shared_pots[number].add_to(edit @sums, edit cores) }
+  for core in also {
+    if @sums[core] == 0 { cores.push(core) }
+  }
+
   cores.sort_by_int(core => core)
-  cores.map(core => CoreTime { core, time: replace(edit @sums[core], 0) })
+  cores.map(core => make(core, replace(edit @sums[core], 0)))
 }
 
 fn Pot.add(edit self, slices: [CoreTime]) {

@@ -33,6 +33,13 @@ fn some_time(times: [i128]) -> List<CoreTime> {
     .map(core => CoreTime { core, time: times[core] })
 }
 
+test "cores that are asked for are listed in order and once, whether or not they stranded time" {
+  var tally = Tally(services, cores)
+  tally.add([0], [CoreTime { core: 5, time: 2 }, CoreTime { core: 1, time: 3 }])
+  expect tally.map_total(0, also: [5, 3], (core, time) => (core, Int(time)))
+    == [(1, 3), (3, 0), (5, 2)]
+}
+
 fn Tally.entries(self) -> Int {
   @shared_pots.sum(pot => pot.by_core.size)
     + @holdings.sum(each => each.own.by_core.size + each.shared.size)
